@@ -1,0 +1,32 @@
+# Notes
+
+## Open questions
+The brief leaves these open. Each says what the program does until the owner decides.
+
+- **What if a scheme allows follow-through from a result, and also needs that result?** The two
+  rules of the brief then pull opposite ways, so the scheme is refused, even if the need is at the
+  end of a chain. For the same reason, a follow-through mark can need only method and dependent
+  marks.
+- **Is a dependent mark for a method or a result?** For a method, like the usual "dM". So a valid
+  approach on a wrong value earns it, unless the scheme lists that value's mark among its needs.
+- **Are there marks for a bare result, like the usual "B"?** No. The brief ties accuracy to an
+  approach, so an accuracy mark that needs no method or dependent mark is refused.
+
+## Rules that must always hold
+1. I never get a mark if I lost one that it needs, however long the chain between them.
+2. A lost mark costs me its points once, however many chains lead to it, and my total is exactly the
+   points of the marks that I was given.
+3. Where the scheme allows follow-through, correct work on my earlier wrong value earns the mark, as
+   long as I earned its own method marks.
+4. Correct work whose needs are met always earns its mark. Wrong or omitted work never does, and nor
+   does a result that follows through where the scheme doesn't allow it.
+5. Nobody is scored under a scheme with circular dependencies.
+6. I'm never scored on a guess: missing or contradictory observations are reported instead.
+7. The reason beside each mark is the true one.
+
+## Other rules
+- A mark is given whole or not at all.
+- The order of a scheme's lines, or of the observations, never changes a score.
+- An observation that's repeated with the same meaning counts once, and so does a repeated name in
+  a list.
+- Ids are compared exactly, so `m1` isn't `M1`.
