@@ -1,0 +1,10 @@
+// Short ways to write marks in tests. A list of ids is written as words, as in "M1 M2".
+import ./scheme { Mark }
+
+pub fn ids(words: Str) -> Set<Text> { Set.of(words.words().map(word => copy word)) }
+
+pub fn method(id: Str) -> Mark { Mark { id, kind: :method } }
+
+pub fn accuracy(id: Str, needs: Str) -> Mark { Mark { id, kind: :accuracy, needs: ids(needs) } }
+
+pub fn dependent(id: Str, needs: Str) -> Mark { Mark { id, kind: :dependent, needs: ids(needs) } }

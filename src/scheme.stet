@@ -1,0 +1,97 @@
+// An examiner's mark scheme. The only way to get a Scheme is through `Scheme.new`, which refuses
+// one that can't be marked fairly.
+
+pub type Kind =
+  | method     // a valid approach
+  | accuracy   // a right result from that approach
+  | dependent  // a valid approach that only counts after certain other marks
+
+pub type Points = Int where it >= 1
+
+// One step of the problem, and the credit for it.
+pub data Mark {
+  id: Text,
+  kind: Kind,
+  points: Points = 1,
+  needs: Set<Text> = Set(),  // This mark is withheld unless all of these are given.
+  description: Text = "",
+}
+
+pub type Flaw =
+  | no_marks
+  | too_many_points
+  | repeated_id(Text)
+  | unknown_mark(mark: Text, unknown: Text)
+  | method_with_needs(Text)
+  | dependent_without_needs(Text)
+  | accuracy_without_method(Text)
+
+pub Flaw is Shown {
+  fn text(self) -> Text {
+    match self {
+      :no_marks => "the scheme has no marks"
+      :too_many_points => "the points add up to more than {Int.max_value()}"
+      :repeated_id(id) => "more than one mark is called {id}"
+      :unknown_mark(id, unknown) => "{id} names {unknown}, which isn't in the scheme"
+      :method_with_needs(id) => "{id} needs other marks, so make it a dependent mark"
+      :dependent_without_needs(id) => "{id} is a dependent mark, so it must need another mark"
+      :accuracy_without_method(id) =>
+        "{id} is an accuracy mark, so it must need a method or dependent mark"
+    }
+  }
+}
+
+pub data BadScheme { flaws: List<Flaw> }
+
+pub type Scheme {
+  pub readonly marks: Map<Text, Mark>,  // by id, in the examiner's order
+  pub readonly available: Int,          // the points for full marks
+}
+
+pub fn Scheme.new(marks: [Mark]) -> Scheme fails BadScheme {
+  if marks.is_empty() { fail BadScheme { flaws: [:no_marks] } }
+
+  by_id = index_by_id(marks)
+  refuse_any(marks.flat_map(mark => unknown_names(mark, by_id)))
+  refuse_any(marks.filter_map(mark => kind_flaw(mark, by_id)))
+  Scheme { marks: by_id, available: total_points(marks) }
+}
+
+fn refuse_any(take flaws: List<Flaw>) {
+  if not flaws.is_empty() { fail BadScheme { flaws } }
+}
+
+fn index_by_id(marks: [Mark]) -> Map<Text, Mark> {
+  var by_id = Map<Text, Mark>(), repeated = Set<Text>()
+  for mark in marks {
+    if by_id.has(mark.id) { repeated.add(mark.id) } else { by_id[mark.id] = mark }
+  }
+
+  refuse_any(repeated.map(id => Flaw.repeated_id(id)))
+  by_id
+}
+
+fn unknown_names(mark: Mark, marks: Map<Text, Mark>) -> List<Flaw> {
+  mark.needs.filter_map(id => if marks.has(id) { none } else { Flaw.unknown_mark(mark.id, id) })
+}
+
+// Finds a mark whose needs don't suit its kind. That usually means that the examiner left a need
+// out, and the mark would be given too freely.
+fn kind_flaw(mark: Mark, marks: Map<Text, Mark>) -> Flaw? {
+  match mark.kind {
+    :method if not mark.needs.is_empty() => :method_with_needs(mark.id)
+    :dependent if mark.needs.is_empty() => :dependent_without_needs(mark.id)
+    :accuracy if mark.needs.all(id => marks[id].kind is :accuracy) =>
+      :accuracy_without_method(mark.id)
+    else => none
+  }
+}
+
+fn total_points(marks: [Mark]) -> Int {
+  var total = 0
+  for mark in marks {
+    total = total.checked_add(mark.points) else fail BadScheme { flaws: [:too_many_points] }
+  }
+
+  total
+}

@@ -1,0 +1,46 @@
+import ./helpers { accuracy, dependent, ids, method }
+
+fn flaws_of(marks: [Mark]) -> List<Flaw> {
+  _ = Scheme.new(marks) catch e { return e.flaws }
+  []
+}
+
+test "a scheme keeps the examiner's order, and adds up the points" {
+  scheme = Scheme.new([accuracy("A1", "M1"), Mark { ..method("M1"), points: 3 }])
+  expect scheme.marks.keys() == ["A1", "M1"]
+  expect scheme.available == 4
+}
+
+test "a scheme needs marks, each with an id of its own" {
+  expect flaws_of([]) == [:no_marks]
+  expect flaws_of([method("M1"), method("M1"), method("M1")]) == [:repeated_id("M1")]
+}
+
+test "every name that isn't in the scheme is reported" {
+  expect flaws_of([method("M1"), accuracy("A1", "m1 M1"), dependent("D1", "M2")])
+    == [:unknown_mark("A1", "m1"), :unknown_mark("D1", "M2")]
+}
+
+test "a mark's needs have to suit its kind" {
+  expect flaws_of([
+    method("M1"),
+    Mark { ..method("M2"), needs: ids("M1") },
+    dependent("D1", ""),
+    accuracy("A1", ""),
+    accuracy("A2", "A1"),
+    accuracy("A3", "A2 M1"),
+    accuracy("A4", "D1"),
+  ])
+    == [
+      :method_with_needs("M2"),
+      :dependent_without_needs("D1"),
+      :accuracy_without_method("A1"),
+      :accuracy_without_method("A2"),
+    ]
+}
+
+test "points that can't be added up are refused" {
+  huge = Mark { ..method("M1"), points: Int.max_value() }
+  expect flaws_of([huge]) == []
+  expect flaws_of([huge, method("M2")]) == [:too_many_points]
+}
