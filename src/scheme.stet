@@ -1,5 +1,6 @@
 // An examiner's mark scheme. The only way to get a Scheme is through `Scheme.new`, which refuses
 // one that can't be marked fairly.
+import graph
 
 pub type Kind =
   | method     // a valid approach
@@ -25,6 +26,7 @@ pub type Flaw =
   | method_with_needs(Text)
   | dependent_without_needs(Text)
   | accuracy_without_method(Text)
+  | circular(List<Text>)  // Each mark depends on the next, and the last on the first.
 
 pub Flaw is Shown {
   fn text(self) -> Text {
@@ -37,6 +39,7 @@ pub Flaw is Shown {
       :dependent_without_needs(id) => "{id} is a dependent mark, so it must need another mark"
       :accuracy_without_method(id) =>
         "{id} is an accuracy mark, so it must need a method or dependent mark"
+      :circular(ids) => "circular dependency: {(ids + ids.first_items(1)).join(" -> ")}"
     }
   }
 }
@@ -45,7 +48,18 @@ pub data BadScheme { flaws: List<Flaw> }
 
 pub type Scheme {
   pub readonly marks: Map<Text, Mark>,  // by id, in the examiner's order
+  pub readonly order: List<Text>,       // the ids, each after those that it depends on
   pub readonly available: Int,          // the points for full marks
+}
+  claim is_marking_order(@order, @marks)
+
+// Every mark comes once, and after all that it depends on.
+pub spec fn is_marking_order(order: [Text], marks: Map<Text, Mark>) -> Bool {
+  (every id, _ in marks { order.has(id) }) and every at, id in order {
+    marks.has(id)
+      and not order[..at].has(id)
+      and every need in marks[id].needs { order[..at].has(need) }
+  }
 }
 
 pub fn Scheme.new(marks: [Mark]) -> Scheme fails BadScheme {
@@ -53,8 +67,9 @@ pub fn Scheme.new(marks: [Mark]) -> Scheme fails BadScheme {
 
   by_id = index_by_id(marks)
   refuse_any(marks.flat_map(mark => unknown_names(mark, by_id)))
+  order = marking_order(by_id)
   refuse_any(marks.filter_map(mark => kind_flaw(mark, by_id)))
-  Scheme { marks: by_id, available: total_points(marks) }
+  Scheme { marks: by_id, order, available: total_points(marks) }
 }
 
 fn refuse_any(take flaws: List<Flaw>) {
@@ -73,6 +88,33 @@ fn index_by_id(marks: [Mark]) -> Map<Text, Mark> {
 
 fn unknown_names(mark: Mark, marks: Map<Text, Mark>) -> List<Flaw> {
   mark.needs.filter_map(id => if marks.has(id) { none } else { Flaw.unknown_mark(mark.id, id) })
+}
+
+fn marking_order(marks: Map<Text, Mark>) -> List<Text> {
+  claim if succeeds { is_marking_order(result, marks) }
+
+  var edges = List<(Text, Text)>()
+  for id, mark in marks {
+    for need in mark.needs { edges.push((id, need)) }
+  }
+
+  order = match graph.dependency_order(marks.keys(), edges) {
+    :sorted(ids) => ids
+    :cycle(ids) => fail BadScheme { flaws: [:circular(ids)] }
+  }
+
+  // The library makes no claim about its order, and every score rests on it, so it's checked.
+  var placed = Set<Text>()
+  for at, id in order {
+    invariant every other: Text { placed.has(other) == order[..at].has(other) }
+
+    is_ready = marks.has(id) and not placed.has(id) and placed.has_all(marks[id].needs)
+    if not is_ready { panic("the sort put a mark in the wrong place") }
+    placed.add(id)
+  }
+
+  if not marks.all((id, _) => placed.has(id)) { panic("the sort left a mark out") }
+  order
 }
 
 // Finds a mark whose needs don't suit its kind. That usually means that the examiner left a need

@@ -44,3 +44,27 @@ test "points that can't be added up are refused" {
   expect flaws_of([huge]) == []
   expect flaws_of([huge, method("M2")]) == [:too_many_points]
 }
+
+test "marks are ordered after the marks that they need" {
+  scheme = Scheme.new([accuracy("A1", "D1"), dependent("D1", "M1"), method("M1")])
+  expect scheme.order == ["M1", "D1", "A1"]
+}
+
+test "a circle is refused, and only the marks on it are named" {
+  expect flaws_of([dependent("D1", "D1")]) == [:circular(["D1"])]
+
+  flaws = flaws_of([
+    method("M1"),
+    accuracy("A0", "D1"),
+    dependent("D1", "M1 A2"),
+    dependent("D2", "D1"),
+    accuracy("A2", "D2"),
+  ])
+
+  expect flaws.map(flaw => "{flaw}") == ["circular dependency: D1 -> A2 -> D2 -> D1"]
+}
+
+test "two chains that meet aren't a circle" {
+  diamond = [method("M1"), dependent("D1", "M1"), dependent("D2", "M1"), accuracy("A1", "D1 D2")]
+  expect flaws_of(diamond) == []
+}
