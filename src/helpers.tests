@@ -1,4 +1,6 @@
-// Short ways to write marks in tests. A list of ids is written as words, as in "M1 M2".
+// Short ways to write marks and observations in tests. A list of ids is written as words, as in "M1
+// M2".
+import ./observations { Observation, Work }
 import ./scheme { Mark }
 
 pub fn ids(words: Str) -> Set<Text> { Set.of(words.words().map(word => copy word)) }
@@ -8,3 +10,5 @@ pub fn method(id: Str) -> Mark { Mark { id, kind: :method } }
 pub fn accuracy(id: Str, needs: Str) -> Mark { Mark { id, kind: :accuracy, needs: ids(needs) } }
 
 pub fn dependent(id: Str, needs: Str) -> Mark { Mark { id, kind: :dependent, needs: ids(needs) } }
+
+pub fn saw(mark: Str, take work: Work) -> Observation { Observation { mark, work } }

@@ -1,0 +1,38 @@
+import ./helpers { accuracy, method, saw }
+
+fn two_parts() -> Scheme {
+  Scheme.new([method("M1"), accuracy("A1", "M1"), method("M2"), accuracy("A2", "M2")])
+}
+
+fn problems_of(observations: [Observation]) -> List<Problem> {
+  _ = work_by_mark(two_parts(), observations) catch BadObservations(e) { return e.problems }
+  []
+}
+
+test "observations may come in any order, and may be repeated" {
+  work = work_by_mark(two_parts(), [
+    saw("A2", :omitted),
+    saw("M1", :correct),
+    saw("A1", :wrong),
+    saw("M2", :omitted),
+    saw("A1", :wrong),
+  ])
+
+  expect ["M1", "A1", "M2", "A2"].map(id => work[id]) == [:correct, :wrong, :omitted, :omitted]
+}
+
+test "every step that wasn't observed is reported" {
+  expect problems_of([]) == [:missing("M1"), :missing("A1"), :missing("M2"), :missing("A2")]
+}
+
+test "different problems are reported together, once each" {
+  expect problems_of([
+    saw("M1", :correct),
+    saw("M1", :wrong),
+    saw("M1", :omitted),
+    saw("a1", :correct),
+    saw("a1", :wrong),
+    saw("M2", :correct),
+    saw("A2", :correct),
+  ]) == [:conflicting("M1"), :unknown_mark("a1"), :missing("A1")]
+}
