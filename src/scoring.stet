@@ -1,0 +1,98 @@
+// Turns one student's observations into marks, each with its reason.
+import ./observations { BadObservations, Observation, Work, work_by_mark }
+import ./scheme { Mark, Scheme }
+
+// What a step's work is worth, leaving aside the marks that it needs.
+pub type Merit = correct | wrong | omitted
+
+// Why a mark was given or withheld.
+pub data Verdict {
+  merit: Merit,
+  unmet: Set<Text>,  // the marks that this one needs, and that were withheld
+}
+
+pub fn Verdict.is_given(self) -> Bool { @merit is :correct and @unmet.is_empty() }
+
+pub data Score {
+  verdicts: Map<Text, Verdict>,  // one for each of the scheme's marks, by id
+  earned: Int,
+}
+
+pub fn Score.is_given(self, id: Str) -> Bool { is_given(@verdicts, id) }
+
+fn is_given(verdicts: Map<Text, Verdict>, id: Str) -> Bool {
+  verdicts.get(id) is some(verdict) and verdict.is_given()
+}
+
+pub fn score(scheme: Scheme, observations: [Observation]) -> Score fails BadObservations {
+  // Every mark is decided from an observation of its step.
+  claim if succeeds {
+    every id, _ in scheme.marks {
+      result.verdicts.has(id) and observations.any(seen => seen.mark == id)
+    }
+  }
+
+  // A mark is given exactly when its work is correct and all that it needs was given.
+  claim if succeeds {
+    every seen in observations {
+      scheme.marks.has(seen.mark)
+        and result.is_given(seen.mark)
+          == (seen.work is :correct
+            and every need in scheme.marks[seen.mark].needs { result.is_given(need) })
+    }
+  }
+
+  // Each mark counts once: it's either earned or lost.
+  claim if succeeds {
+    result.earned
+      == scheme.marks.values().sum(mark => if result.is_given(mark.id) { mark.points } else { 0 })
+  }
+
+  work = work_by_mark(scheme, observations)
+  verdicts = judge_all(scheme, work)
+  prove every id, mark in scheme.marks {
+    is_given(verdicts, id)
+      == (work[id] is :correct and every need in mark.needs { is_given(verdicts, need) })
+  }
+
+  earned =
+    scheme.marks.values().sum(mark => if is_given(verdicts, mark.id) { mark.points } else { 0 })
+  Score { verdicts, earned }
+}
+
+// Each mark is judged once, after those that it needs, so a loss reaches the end of every chain in
+// one pass.
+fn judge_all(scheme: Scheme, work: Map<Text, Work>) -> Map<Text, Verdict> {
+  proved require every id, _ in scheme.marks { work.has(id) }
+  claim every id, mark in scheme.marks {
+    result.has(id) and is_true_of(result[id], mark, work[id], result)
+  }
+
+  var verdicts = Map<Text, Verdict>()
+  for at, id in scheme.order {
+    invariant every other: Text { verdicts.has(other) == scheme.order[..at].has(other) }
+    invariant every done, verdict in verdicts {
+      scheme.marks.has(done) and is_true_of(verdict, scheme.marks[done], work[done], verdicts)
+    }
+
+    unmet = scheme.marks[id].needs.filter(need => not verdicts[need].is_given())
+    verdicts[id] = Verdict { merit: merit_of(work[id]), unmet }
+  }
+
+  verdicts
+}
+
+// The verdict has the work's merit, and blames all the needs that were withheld and nothing else.
+spec fn is_true_of(verdict: Verdict, mark: Mark, work: Work, verdicts: Map<Text, Verdict>) -> Bool {
+  verdict.merit == merit_of(work)
+    and (every id in verdict.unmet { mark.needs.has(id) })
+    and every need in mark.needs {
+      verdicts.has(need) and verdict.unmet.has(need) == not verdicts[need].is_given()
+    }
+}
+
+table merit_of(work: Work) -> Merit {
+  :correct => :correct
+  :wrong   => :wrong
+  :omitted => :omitted
+}
