@@ -14,9 +14,13 @@ pub data Mark {
   id: Text,
   kind: Kind,
   points: Points = 1,
-  needs: Set<Text> = Set(),  // This mark is withheld unless all of these are given.
+  needs: Set<Text> = Set(),    // This mark is withheld unless all of these are given.
+  follows: Set<Text> = Set(),  // A wrong value from these marks may be followed through.
   description: Text = "",
 }
+
+// The marks that come before this one in the working.
+fn Mark.earlier(self) -> Set<Text> { @needs.union(@follows) }
 
 pub type Flaw =
   | no_marks
@@ -27,6 +31,10 @@ pub type Flaw =
   | dependent_without_needs(Text)
   | accuracy_without_method(Text)
   | circular(List<Text>)  // Each mark depends on the next, and the last on the first.
+  | method_with_follow_through(Text)
+  | follows_a_method(mark: Text, source: Text)
+  | follow_through_needs_a_result(mark: Text, need: Text)
+  | follow_through_needs_its_source(mark: Text, source: Text)
 
 pub Flaw is Shown {
   fn text(self) -> Text {
@@ -40,6 +48,13 @@ pub Flaw is Shown {
       :accuracy_without_method(id) =>
         "{id} is an accuracy mark, so it must need a method or dependent mark"
       :circular(ids) => "circular dependency: {(ids + ids.first_items(1)).join(" -> ")}"
+      :method_with_follow_through(id) =>
+        "{id} is a mark for a method, which a wrong value never costs, so it can't have follows"
+      :follows_a_method(id, source) => "{id} follows {source}, which isn't an accuracy mark"
+      :follow_through_needs_a_result(id, need) =>
+        "{id} allows follow-through, so it can need only method and dependent marks, and not {need}"
+      :follow_through_needs_its_source(id, source) =>
+        "{id} follows {source}, but also needs it through other marks, so that slip would cost it"
     }
   }
 }
@@ -58,7 +73,8 @@ pub spec fn is_marking_order(order: [Text], marks: Map<Text, Mark>) -> Bool {
   (every id, _ in marks { order.has(id) }) and every at, id in order {
     marks.has(id)
       and not order[..at].has(id)
-      and every need in marks[id].needs { order[..at].has(need) }
+      and (every need in marks[id].needs { order[..at].has(need) })
+      and every source in marks[id].follows { order[..at].has(source) }
   }
 }
 
@@ -69,6 +85,8 @@ pub fn Scheme.new(marks: [Mark]) -> Scheme fails BadScheme {
   refuse_any(marks.flat_map(mark => unknown_names(mark, by_id)))
   order = marking_order(by_id)
   refuse_any(marks.filter_map(mark => kind_flaw(mark, by_id)))
+  refuse_any(marks.flat_map(mark => follow_through_flaws(mark, by_id)))
+  refuse_any(defeated_follow_through(marks))
   Scheme { marks: by_id, order, available: total_points(marks) }
 }
 
@@ -87,7 +105,7 @@ fn index_by_id(marks: [Mark]) -> Map<Text, Mark> {
 }
 
 fn unknown_names(mark: Mark, marks: Map<Text, Mark>) -> List<Flaw> {
-  mark.needs.filter_map(id => if marks.has(id) { none } else { Flaw.unknown_mark(mark.id, id) })
+  mark.earlier().filter_map(id => if marks.has(id) { none } else { Flaw.unknown_mark(mark.id, id) })
 }
 
 fn marking_order(marks: Map<Text, Mark>) -> List<Text> {
@@ -95,7 +113,7 @@ fn marking_order(marks: Map<Text, Mark>) -> List<Text> {
 
   var edges = List<(Text, Text)>()
   for id, mark in marks {
-    for need in mark.needs { edges.push((id, need)) }
+    for earlier in mark.earlier() { edges.push((id, earlier)) }
   }
 
   order = match graph.dependency_order(marks.keys(), edges) {
@@ -108,7 +126,7 @@ fn marking_order(marks: Map<Text, Mark>) -> List<Text> {
   for at, id in order {
     invariant every other: Text { placed.has(other) == order[..at].has(other) }
 
-    is_ready = marks.has(id) and not placed.has(id) and placed.has_all(marks[id].needs)
+    is_ready = marks.has(id) and not placed.has(id) and placed.has_all(marks[id].earlier())
     if not is_ready { panic("the sort put a mark in the wrong place") }
     placed.add(id)
   }
@@ -127,6 +145,43 @@ fn kind_flaw(mark: Mark, marks: Map<Text, Mark>) -> Flaw? {
       :accuracy_without_method(mark.id)
     else => none
   }
+}
+
+fn follow_through_flaws(mark: Mark, marks: Map<Text, Mark>) -> List<Flaw> {
+  if mark.follows.is_empty() { return [] }
+  if mark.kind is not :accuracy { return [:method_with_follow_through(mark.id)] }
+
+  var flaws = List<Flaw>()
+  for source in mark.follows {
+    if marks[source].kind is not :accuracy { flaws.push(:follows_a_method(mark.id, source)) }
+  }
+
+  // A result that it needed could be spoiled by the very slip that it's meant to survive.
+  for need in mark.needs {
+    if marks[need].kind is :accuracy { flaws.push(:follow_through_needs_a_result(mark.id, need)) }
+  }
+
+  flaws
+}
+
+// Finds follow-through that a chain of needs would take away again. The search runs forward from
+// each source, because few marks need a result, while many may lie behind a follower.
+fn defeated_follow_through(marks: [Mark]) -> List<Flaw> {
+  var needed_by = Map<Text, List<Text>>(), followed_by = Map<Text, List<Text>>()
+  for mark in marks {
+    for need in mark.needs { needed_by.get_or_insert(need, []).push(mark.id) }
+    for source in mark.follows { followed_by.get_or_insert(source, []).push(mark.id) }
+  }
+
+  var flaws = List<Flaw>()
+  for source, followers in followed_by {
+    lost_with_source = graph.reachable([source], id => needed_by.get(id) else [])
+    for id in followers {
+      if lost_with_source.has(id) { flaws.push(:follow_through_needs_its_source(id, source)) }
+    }
+  }
+
+  flaws
 }
 
 fn total_points(marks: [Mark]) -> Int {

@@ -68,3 +68,35 @@ test "two chains that meet aren't a circle" {
   diamond = [method("M1"), dependent("D1", "M1"), dependent("D2", "M1"), accuracy("A1", "D1 D2")]
   expect flaws_of(diamond) == []
 }
+
+// Adds marks to a first part, in which A1 needs M1.
+fn after_first_part(marks: [Mark]) -> List<Flaw> {
+  flaws_of([method("M1"), accuracy("A1", "M1")] + marks)
+}
+
+test "follow-through may share a method with its source" {
+  expect after_first_part([dependent("D2", "M1"), accuracy("A2", "M1 D2", follows: "A1")]) == []
+}
+
+test "follow-through runs from one accuracy mark to another" {
+  expect after_first_part([accuracy("A2", "M1", follows: "A9")]) == [:unknown_mark("A2", "A9")]
+  expect after_first_part([accuracy("A2", "M1", follows: "M1")]) == [:follows_a_method("A2", "M1")]
+  expect after_first_part([Mark { ..method("M2"), follows: ids("A1") }])
+    == [:method_with_follow_through("M2")]
+}
+
+test "follow-through counts toward a circle" {
+  expect after_first_part([accuracy("A2", "M1", follows: "A2")]) == [:circular(["A2"])]
+  expect after_first_part([accuracy("A2", "M1", follows: "A3"), accuracy("A3", "M1 A2")])
+    == [:circular(["A2", "A3"])]
+}
+
+test "follow-through that the slip itself would cost is refused" {
+  expect after_first_part([accuracy("A2", "M1 A1", follows: "A1")])
+    == [:follow_through_needs_a_result("A2", "A1")]
+  expect after_first_part([
+    dependent("D2", "A1"),
+    dependent("D3", "D2"),
+    accuracy("A3", "D3", follows: "A1"),
+  ]) == [:follow_through_needs_its_source("A3", "A1")]
+}
