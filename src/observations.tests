@@ -1,4 +1,4 @@
-import ./helpers { accuracy, method, saw }
+import ./helpers { accuracy, following, method, saw }
 
 fn two_parts() -> Scheme {
   Scheme.new([method("M1"), accuracy("A1", "M1"), method("M2"), accuracy("A2", "M2")])
@@ -35,4 +35,28 @@ test "different problems are reported together, once each" {
     saw("M2", :correct),
     saw("A2", :correct),
   ]) == [:conflicting("M1"), :unknown_mark("a1"), :missing("A1")]
+}
+
+// Both methods are valid, and the results are as given.
+fn with_results(first: Work, second: Work) -> List<Problem> {
+  problems_of([saw("M1", :correct), saw("A1", first), saw("M2", :correct), saw("A2", second)])
+}
+
+test "work can follow a wrong value, whether or not the scheme rewards that" {
+  expect with_results(:wrong, following("A1")) == []
+}
+
+test "work can't follow a value that was right, or was never found" {
+  expect with_results(each(:correct, :omitted), following("A1"))
+    == [:source_is_not_wrong("A2", "A1")]
+}
+
+test "work can only follow a result" {
+  expect with_results(:wrong, following("M1 A1 A9"))
+    == [:source_is_not_a_result("A2", "M1"), :source_is_not_a_result("A2", "A9")]
+}
+
+test "follow-through has to start from a slip" {
+  expect with_results(following("A2"), following("A1")) == [:circular(["A1", "A2"])]
+  expect with_results(:wrong, following("A1 A2")) == [:circular(["A2"])]
 }

@@ -3,7 +3,13 @@ import ./observations { BadObservations, Observation, Work, work_by_mark }
 import ./scheme { Mark, Scheme }
 
 // What a step's work is worth, leaving aside the marks that it needs.
-pub type Merit = correct | wrong | omitted
+pub type Merit =
+  | correct
+  | followed_through(Set<Text>)  // correct work on the wrong values from these marks
+  // The result rests on these wrong values, and the scheme doesn't allow it.
+  | not_allowed(Set<Text>)
+  | wrong
+  | omitted
 
 // Why a mark was given or withheld.
 pub data Verdict {
@@ -11,7 +17,9 @@ pub data Verdict {
   unmet: Set<Text>,  // the marks that this one needs, and that were withheld
 }
 
-pub fn Verdict.is_given(self) -> Bool { @merit is :correct and @unmet.is_empty() }
+pub fn Verdict.is_given(self) -> Bool {
+  (@merit is :correct | :followed_through(_)) and @unmet.is_empty()
+}
 
 pub data Score {
   verdicts: Map<Text, Verdict>,  // one for each of the scheme's marks, by id
@@ -32,12 +40,12 @@ pub fn score(scheme: Scheme, observations: [Observation]) -> Score fails BadObse
     }
   }
 
-  // A mark is given exactly when its work is correct and all that it needs was given.
+  // A mark is given exactly when its work deserves it and all that it needs was given.
   claim if succeeds {
     every seen in observations {
       scheme.marks.has(seen.mark)
         and result.is_given(seen.mark)
-          == (seen.work is :correct
+          == (deserves(scheme.marks[seen.mark], seen.work)
             and every need in scheme.marks[seen.mark].needs { result.is_given(need) })
     }
   }
@@ -52,12 +60,19 @@ pub fn score(scheme: Scheme, observations: [Observation]) -> Score fails BadObse
   verdicts = judge_all(scheme, work)
   prove every id, mark in scheme.marks {
     is_given(verdicts, id)
-      == (work[id] is :correct and every need in mark.needs { is_given(verdicts, need) })
+      == (deserves(mark, work[id]) and every need in mark.needs { is_given(verdicts, need) })
   }
 
   earned =
     scheme.marks.values().sum(mark => if is_given(verdicts, mark.id) { mark.points } else { 0 })
   Score { verdicts, earned }
+}
+
+// An earlier wrong value never costs a method, and costs a result unless the scheme allows it.
+pub spec fn deserves(mark: Mark, work: Work) -> Bool {
+  work is :correct
+    or (work is :follows(sources)
+      and (mark.kind is not :accuracy or every id in sources { mark.follows.has(id) }))
 }
 
 // Each mark is judged once, after those that it needs, so a loss reaches the end of every chain in
@@ -75,8 +90,9 @@ fn judge_all(scheme: Scheme, work: Map<Text, Work>) -> Map<Text, Verdict> {
       scheme.marks.has(done) and is_true_of(verdict, scheme.marks[done], work[done], verdicts)
     }
 
-    unmet = scheme.marks[id].needs.filter(need => not verdicts[need].is_given())
-    verdicts[id] = Verdict { merit: merit_of(work[id]), unmet }
+    mark = scheme.marks[id]
+    unmet = mark.needs.filter(need => not verdicts[need].is_given())
+    verdicts[id] = Verdict { merit: merit_of(mark, work[id]), unmet }
   }
 
   verdicts
@@ -84,15 +100,22 @@ fn judge_all(scheme: Scheme, work: Map<Text, Work>) -> Map<Text, Verdict> {
 
 // The verdict has the work's merit, and blames all the needs that were withheld and nothing else.
 spec fn is_true_of(verdict: Verdict, mark: Mark, work: Work, verdicts: Map<Text, Verdict>) -> Bool {
-  verdict.merit == merit_of(work)
+  verdict.merit == merit_of(mark, work)
     and (every id in verdict.unmet { mark.needs.has(id) })
     and every need in mark.needs {
       verdicts.has(need) and verdict.unmet.has(need) == not verdicts[need].is_given()
     }
 }
 
-table merit_of(work: Work) -> Merit {
-  :correct => :correct
-  :wrong   => :wrong
-  :omitted => :omitted
+fn merit_of(mark: Mark, work: Work) -> Merit {
+  claim (result is :correct | :followed_through(_)) == deserves(mark, work)
+
+  match work {
+    :correct => :correct
+    :wrong => :wrong
+    :omitted => :omitted
+    :follows(sources) if mark.kind is :accuracy and not mark.follows.has_all(sources) =>
+      :not_allowed(sources.difference(mark.follows))
+    :follows(sources) => :followed_through(sources)
+  }
 }

@@ -1,4 +1,4 @@
-import ./helpers { accuracy, dependent, ids, method, saw }
+import ./helpers { accuracy, dependent, following, ids, method, saw }
 
 // Scores a student whose work is correct at every step but those in `slips`.
 fn score_with(marks: [Mark], slips: [Observation]) -> Score {
@@ -46,4 +46,50 @@ test "a mark that two chains lead to is lost once" {
 
 test "nobody is scored on incomplete observations" {
   expect score(Scheme.new([method("M1")]), []) fails BadObservations { .. }
+}
+
+// The second result may follow the first, and the third may follow the second.
+fn three_parts() -> List<Mark> {
+  [
+    method("M1"),
+    accuracy("A1", "M1"),
+    method("M2"),
+    accuracy("A2", "M2", follows: "A1"),
+    dependent("D3", "M2"),
+    accuracy("A3", "D3", follows: "A2"),
+  ]
+}
+
+test "a slip that's followed through twice costs one mark" {
+  slips = [saw("A1", :wrong), saw("A2", following("A1")), saw("A3", following("A2"))]
+  result = score_with(three_parts(), slips)
+  expect result.earned == 5
+  expect result.verdicts["A3"] == Verdict { merit: :followed_through(ids("A2")), unmet: ids("") }
+}
+
+test "follow-through survives a wrong method in the earlier part" {
+  slips = [saw("M1", :wrong), saw("A1", :wrong), saw("A2", following("A1"))]
+  expect score_with(three_parts(), slips).is_given("A2")
+}
+
+test "follow-through needs its own method" {
+  slips = [saw("A1", :wrong), saw("M2", :wrong), saw("A2", following("A1"))]
+  result = score_with(three_parts(), slips)
+  expect not result.is_given("A2") and result.verdicts["A2"].unmet == ids("M2")
+}
+
+test "every wrong value that a result rests on has to be allowed" {
+  slips = [saw("A1", :wrong), saw("A2", :wrong), saw("A3", following("A1 A2"))]
+  result = score_with(three_parts(), slips)
+  expect not result.is_given("A3") and result.verdicts["A3"].merit == :not_allowed(ids("A1"))
+}
+
+test "a valid approach on a wrong value keeps its mark" {
+  slips = [saw("A1", :wrong), saw("M2", following("A1")), saw("D3", following("A1"))]
+  expect score_with(three_parts(), slips).earned == 5
+}
+
+test "a mark that's given by follow-through meets another's need" {
+  slips = [saw("A1", :wrong), saw("A2", following("A1"))]
+  expect score_with(three_parts() + [dependent("D4", "A2")], slips).is_given("D4")
 }
