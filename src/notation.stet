@@ -1,0 +1,109 @@
+// Reads schemes and observations from text, with one entry on each line:
+//
+//     A2 accuracy 1 needs M2 follows A1: The area is 30
+//     A2 follows A1: used 14 for the length
+//
+// Blank lines, and those that begin with #, are skipped. This module only checks how things are
+// written. `Scheme.new` and `score` check what they mean.
+import ./observations { Observation, Work }
+import ./scheme { Kind, Mark, Points }
+
+pub type Mistake =
+  | not_a_mark
+  | keyword_as_id(Text)
+  | unknown_kind(Text)
+  | bad_points(Text)
+  | not_a_clause(Text)
+  | empty_clause(Text)
+  | not_an_observation
+
+pub Mistake is Shown {
+  fn text(self) -> Text {
+    match self {
+      :not_a_mark => "expected an id, a kind and points, as in: M1 method 1"
+      :keyword_as_id(word) => "a mark can't be called {word}"
+      :unknown_kind(word) => "expected method, accuracy or dependent, but found {word}"
+      :bad_points(word) => "expected points from 1 to {Int.max_value()}, but found {word}"
+      :not_a_clause(word) => "expected needs, follows or a colon, but found {word}"
+      :empty_clause(keyword) => "expected at least one mark after {keyword}"
+      :not_an_observation => "expected an id, and then correct, wrong, omitted, or follows and ids"
+    }
+  }
+}
+
+pub data BadLine { number: Int, mistake: Mistake }
+
+pub BadLine is Shown {
+  fn text(self) -> Text { "line {@number}: {@mistake}" }
+}
+
+pub data BadNotation { lines: List<BadLine> }
+
+pub fn read_marks(text: Str) -> List<Mark> fails BadNotation { read_entries(text, read_mark) }
+
+// What comes after a colon is the marker's own remark, and isn't kept.
+pub fn read_observations(text: Str) -> List<Observation> fails BadNotation {
+  read_entries(text, (words, _) => read_observation(words))
+}
+
+// Passes `read_entry` each line's words, and what's after its colon. Every bad line is reported.
+fn read_entries<Entry: Owned>(
+  text: Str,
+  read_entry: fn([Text], Str) -> Entry fails Mistake,
+) -> List<Entry> {
+  // A lone CR has to end a line too, or a description would swallow the entries after it.
+  plain = text.trim_prefix("\u{feff}").replace("\r\n", "\n").replace("\r", "\n")
+
+  var entries = List<Entry>(), bad_lines = List<BadLine>()
+  for index, line in plain.lines() {
+    if line.is_blank() or line.trim_start().starts_with("#") { continue }
+
+    (head, description) = line.cut(':')
+    words = head.replace(",", " ").words().map(word => copy word)
+    entry = read_entry(words, (description else "").trim()) catch mistake {
+      bad_lines.push(BadLine { number: index + 1, mistake })
+      continue
+    }
+
+    entries.push(entry)
+  }
+
+  if not bad_lines.is_empty() { fail BadNotation { lines: bad_lines } }
+  entries
+}
+
+fn read_mark(words: [Text], description: Str) -> Mark {
+  [id, kind_word, points_word, ..] = words else fail Mistake.not_a_mark
+  if is_keyword(id) { fail Mistake.keyword_as_id(id) }
+
+  kind = Kind.from_name(kind_word) else fail Mistake.unknown_kind(kind_word)
+  points = read_points(points_word) else fail Mistake.bad_points(points_word)
+
+  var mark = Mark { id, kind, points, description }, rest = words[3..]
+  while rest.first() is some(keyword) {
+    if not is_keyword(keyword) { fail Mistake.not_a_clause(keyword) }
+
+    ids = rest[1..].first_items(rest[1..].find_where(word => is_keyword(word)) else rest.size)
+    if ids.is_empty() { fail Mistake.empty_clause(keyword) }
+    if keyword == "needs" { mark.needs.extend(ids) } else { mark.follows.extend(ids) }
+    rest = rest[1 + ids.size..]
+  }
+
+  mark
+}
+
+fn is_keyword(word: Str) -> Bool { word is "needs" | "follows" }
+
+fn read_points(word: Str) -> Points? { Points.of(try word.to_int()) }
+
+fn read_observation(words: [Text]) -> Observation {
+  work: Work = match words {
+    [_, "correct"] => :correct
+    [_, "wrong"] => :wrong
+    [_, "omitted"] => :omitted
+    [_, "follows", _, ..] => :follows(Set.of(words[2..]))
+    else => fail Mistake.not_an_observation
+  }
+
+  Observation { mark: words[0], work }
+}
