@@ -1,0 +1,41 @@
+import ./helpers { accuracy, ids, method, saw }
+import ./scheme { Mark }
+import ./scoring { score }
+
+fn reason_for(kind: Kind, merit: Merit, unmet: Str = "") -> Text {
+  reason(kind, Verdict { merit, unmet: ids(unmet) })
+}
+
+test "the reasons for giving a mark" {
+  expect reason_for(each(:method, :dependent), :correct) == "given: valid method"
+  expect reason_for(:accuracy, :correct) == "given: right result"
+  expect reason_for(:accuracy, :followed_through(ids("A1 A2")))
+    == "given: follows through correctly from A1 and A2"
+  expect reason_for(:dependent, :followed_through(ids("A1")))
+    == "given: valid method, despite the wrong value from A1"
+}
+
+test "the reasons for withholding a mark" {
+  expect reason_for(each(:method, :dependent), :wrong) == "withheld: invalid method"
+  expect reason_for(:accuracy, :wrong) == "withheld: wrong result"
+  expect reason_for(:method, :omitted) == "withheld: not attempted"
+  expect reason_for(:accuracy, :not_allowed(ids("A1")))
+    == "withheld: the scheme doesn't allow follow-through from A1"
+  expect reason_for(:accuracy, :correct, unmet: "M1")
+    == "withheld: right result; it needs M1, which was withheld"
+  expect reason_for(:accuracy, :wrong, unmet: "M1 D2")
+    == "withheld: wrong result; it needs M1 and D2, which were withheld"
+}
+
+test "a sheet is in the examiner's order, and can't control the terminal" {
+  scheme = Scheme.new([
+    Mark { ..accuracy("A1", "M1"), description: "x = 2\u{1b}" },
+    Mark { ..method("M1"), points: 10, description: "Factors" },
+  ])
+
+  expect mark_sheet(scheme, score(scheme, [saw("M1", :correct), saw("A1", :wrong)])).lines() == [
+    "A1     x = 2\u{fffd}     0/1  withheld: wrong result",
+    "M1     Factors  10/10  given: valid method",
+    "Total           10/11",
+  ]
+}
