@@ -1,0 +1,189 @@
+// Compares the library with a slow, plain model of the rules in NOTES.md, on random schemes and
+// students. The model shares no code with the library.
+import random
+import ./observations { BadObservations, Observation, Work }
+import ./scheme { Kind, Mark, Scheme }
+import ./scoring { score }
+
+// The model
+
+fn find_mark(marks: [Mark], id: Str) -> read Mark {
+  marks.first_where(mark => mark.id == id) else panic("the generators only name real marks")
+}
+
+fn is_result(marks: [Mark], id: Str) -> Bool { find_mark(marks, id).kind is :accuracy }
+
+// Whether one or more links lead from `start` to `goal`.
+fn leads_to(links: [(Text, Text)], start: Str, goal: Str) -> Bool {
+  var reached = Set<Text>()
+  for _ in links {
+    for (from, to) in links {
+      if from == start or reached.has(from) { reached.add(to) }
+    }
+  }
+
+  reached.has(goal)
+}
+
+fn has_circle(links: [(Text, Text)]) -> Bool { links.any(((id, _)) => leads_to(links, id, id)) }
+
+fn is_usable(marks: [Mark]) -> Bool {
+  needs = marks.flat_map(mark => mark.needs.map(id => (mark.id, id)))
+  follows = marks.flat_map(mark => mark.follows.map(id => (mark.id, id)))
+  not has_circle(needs + follows)
+    and follows.all(((id, source)) => is_result(marks, source) and not leads_to(needs, id, source))
+    and marks.all(mark => {
+      methods = mark.needs.count(id => not is_result(marks, id))
+      match mark.kind {
+        :method => mark.needs.is_empty() and mark.follows.is_empty()
+        :dependent => mark.needs.size > 0 and mark.follows.is_empty()
+        :accuracy => methods > 0 and (mark.follows.is_empty() or methods == mark.needs.size)
+      }
+    })
+}
+
+fn work_at(observations: [Observation], id: Str) -> Work? {
+  observations.first_where(seen => seen.mark == id)?.work
+}
+
+fn is_scorable(marks: [Mark], observations: [Observation]) -> Bool {
+  var follows = List<(Text, Text)>()
+  for seen in observations {
+    if seen.work is :follows(sources) { follows.append(sources.map(id => (seen.mark, id))) }
+  }
+
+  marks.all(mark => work_at(observations, mark.id) is not none)
+    and observations.all(seen => work_at(observations, seen.mark) == seen.work)
+    and not has_circle(follows)
+    and follows.all(((_, id)) => {
+      is_result(marks, id) and work_at(observations, id) is some(:wrong | :follows(_))
+    })
+}
+
+fn earns(marks: [Mark], observations: [Observation], id: Str) -> Bool {
+  mark = find_mark(marks, id)
+  is_good = match work_at(observations, id) {
+    some(:correct) => true
+    some(:follows(sources)) => not is_result(marks, id) or sources.all(s => mark.follows.has(s))
+    else => false
+  }
+
+  is_good and mark.needs.all(need => earns(marks, observations, need))
+}
+
+// The generators
+
+// Picks ids among the marks that suit. Now and then it picks one that doesn't, to make a flaw.
+fn pick_ids(edit rng: random.Rng, marks: [Mark], suits: fn(Int, Mark) -> Bool) -> Set<Text> {
+  var ids = Set<Text>()
+  for at, mark in marks {
+    odds = if suits(at, mark) { 100 } else { 1 }
+    if rng.below(150) < odds { ids.add(mark.id) }
+  }
+
+  ids
+}
+
+fn random_marks(edit rng: random.Rng) -> List<Mark> {
+  var marks = List<Mark>()
+  for at in 0..1 + rng.below(7) {
+    kind = if at == 0 {
+      Kind.method
+    } else {
+      [Kind.method, :dependent, :accuracy, :accuracy][rng.below(4)]
+    }
+
+    marks.push(Mark { id: "S{at}", kind, points: 1 + rng.below(5) })
+  }
+
+  for at in 0..marks.size {
+    kind = marks[at].kind
+    has_follow_through = kind is :accuracy and rng.below(3) > 0
+    needs = pick_ids(edit rng, marks, (other, mark) => {
+      other < at and kind is not :method and not (has_follow_through and mark.kind is :accuracy)
+    })
+
+    follows = pick_ids(edit rng, marks, (other, mark) => {
+      other < at and has_follow_through and mark.kind is :accuracy
+    })
+
+    marks[at].needs = needs
+    marks[at].follows = follows
+  }
+
+  marks
+}
+
+// Most steps are observed once, and a few are left out or observed twice.
+fn random_observations(edit rng: random.Rng, marks: [Mark]) -> List<Observation> {
+  var observations = List<Observation>()
+  for mark in marks {
+    count = match rng.below(40) {
+      0 => 0
+      1 => 2
+      else => 1
+    }
+
+    for _ in 0..count {
+      sources = pick_ids(edit rng, marks, (_, source) => {
+        source.kind is :accuracy and work_at(observations, source.id) is some(:wrong | :follows(_))
+      })
+
+      work: Work = match rng.below(8) {
+        0 => :omitted
+        1 => :wrong
+        2..=3 if mark.kind is :accuracy => :wrong
+        else => if sources.is_empty() { :correct } else { :follows(sources) }
+      }
+
+      observations.push(Observation { mark: mark.id, work })
+    }
+  }
+
+  observations
+}
+
+// The comparison
+
+// Returns the number of accuracy marks that were given by follow-through.
+fn compare_with_model(edit rng: random.Rng) -> Int {
+  var marks = random_marks(edit rng), observations = random_observations(edit rng, marks)
+  rng.shuffle(edit marks)
+  rng.shuffle(edit observations)
+
+  scheme = Scheme.new(marks) catch _ {
+    expect not is_usable(marks)
+    return 0
+  }
+
+  expect is_usable(marks)
+
+  result = score(scheme, observations) catch BadObservations(_) {
+    expect not is_scorable(marks, observations)
+    return 0
+  }
+
+  expect is_scorable(marks, observations)
+
+  for mark in marks {
+    expect result.is_given(mark.id) == earns(marks, observations, mark.id)
+    expect result.verdicts[mark.id].unmet
+      == mark.needs.filter(id => not earns(marks, observations, id))
+  }
+
+  given = marks.filter(mark => earns(marks, observations, mark.id))
+  expect result.earned == given.sum(mark => mark.points)
+  expect scheme.available == marks.sum(mark => mark.points)
+  given.count(mark => mark.kind is :accuracy and work_at(observations, mark.id) != :correct)
+}
+
+test "the library agrees with the model" (seed: u64) {
+  var rng = random.new(seed)
+  _ = compare_with_model(edit rng)
+}
+
+test "a long run agrees too, and often reaches follow-through" {
+  var rng = random.new(1), followed_through = 0
+  for _ in 0..40_000 { followed_through += compare_with_model(edit rng) }
+  expect followed_through >= 100
+}
