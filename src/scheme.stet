@@ -67,6 +67,8 @@ pub type Scheme {
   pub readonly available: Int,          // the points for full marks
 }
   claim is_marking_order(@order, @marks)
+  claim every id, mark in @marks { mark.id == id }
+  claim @available == @marks.values().sum(mark => mark.points)
 
 // Every mark comes once, and after all that it depends on.
 pub spec fn is_marking_order(order: [Text], marks: Map<Text, Mark>) -> Bool {
@@ -79,6 +81,8 @@ pub spec fn is_marking_order(order: [Text], marks: Map<Text, Mark>) -> Bool {
 }
 
 pub fn Scheme.new(marks: [Mark]) -> Scheme fails BadScheme {
+  claim if succeeds { identical(result.marks.values(), marks) }
+
   if marks.is_empty() { fail BadScheme { flaws: [:no_marks] } }
 
   by_id = index_by_id(marks)
@@ -95,8 +99,16 @@ fn refuse_any(take flaws: List<Flaw>) {
 }
 
 fn index_by_id(marks: [Mark]) -> Map<Text, Mark> {
+  claim if succeeds { identical(result.values(), marks) }
+  claim if succeeds {
+    every id, mark in result { mark.id == id }
+  }
+
   var by_id = Map<Text, Mark>(), repeated = Set<Text>()
-  for mark in marks {
+  for at, mark in marks {
+    invariant if repeated.is_empty() { identical(by_id.values(), marks[..at]) }
+    invariant every id, kept in by_id { kept.id == id }
+
     if by_id.has(mark.id) { repeated.add(mark.id) } else { by_id[mark.id] = mark }
   }
 
@@ -185,6 +197,8 @@ fn defeated_follow_through(marks: [Mark]) -> List<Flaw> {
 }
 
 fn total_points(marks: [Mark]) -> Int {
+  claim if succeeds { result == marks.sum(mark => mark.points) }
+
   var total = 0
   for mark in marks {
     total = total.checked_add(mark.points) else fail BadScheme { flaws: [:too_many_points] }

@@ -56,6 +56,16 @@ pub fn score(scheme: Scheme, observations: [Observation]) -> Score fails BadObse
       == scheme.marks.values().sum(mark => if result.is_given(mark.id) { mark.points } else { 0 })
   }
 
+  // A verdict blames exactly the needs that were withheld.
+  claim if succeeds {
+    every id, mark in scheme.marks {
+      every other: Text {
+        result.verdicts[id].unmet.has(other)
+          == (mark.needs.has(other) and not result.is_given(other))
+      }
+    }
+  }
+
   work = work_by_mark(scheme, observations)
   verdicts = judge_all(scheme, work)
   prove every id, mark in scheme.marks {
