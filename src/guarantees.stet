@@ -1,8 +1,8 @@
 // The harms that a student must never suffer, and the credit that they must never get, stated
 // apart from the rule that `score` follows. Nothing here runs.
 import ./observations { Observation }
-import ./scheme { Scheme }
-import ./scoring { Score, score }
+import ./scheme { Scheme, needs_no_result }
+import ./scoring { deserves, score }
 
 // Each mark in the chain needs the next one.
 pub spec fn is_chain_of_needs(scheme: Scheme, chain: [Text]) -> Bool {
@@ -56,6 +56,31 @@ pub proof fn each_loss_costs_once(scheme: Scheme, observations: [Observation]) {
     0 <= marked.earned
       and scheme.available - marked.earned
         == scheme.marks.values().sum(mark => if marked.is_given(mark.id) { 0 } else { mark.points })
+  }
+}
+
+// Nothing here asks how the earlier steps went, or whether their marks were given.
+pub proof fn follow_through_survives(
+  scheme: Scheme,
+  observations: [Observation],
+  seen: Observation,
+) {
+  require observations.has(seen), scheme.marks.has(seen.mark)
+
+  spec mark = scheme.marks[seen.mark]
+
+  require seen.work is :follows(sources) and every id in sources { mark.follows.has(id) }
+
+  claim if score(scheme, observations) returns marked {
+    marked.is_given(seen.mark)
+      == every id in mark.needs { scheme.marks[id].kind is :accuracy or marked.is_given(id) }
+  }
+
+  prove not mark.follows.is_empty()
+  prove needs_no_result(mark, scheme.marks)
+  prove deserves(mark, seen.work)
+  prove if score(scheme, observations) returns marked {
+    marked.is_given(seen.mark) == every id in mark.needs { marked.is_given(id) }
   }
 }
 

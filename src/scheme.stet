@@ -69,6 +69,11 @@ pub type Scheme {
   claim is_marking_order(@order, @marks)
   claim every id, mark in @marks { mark.id == id }
   claim @available == @marks.values().sum(mark => mark.points)
+  claim every _, mark in @marks { mark.follows.is_empty() or needs_no_result(mark, @marks) }
+
+pub spec fn needs_no_result(mark: Mark, marks: Map<Text, Mark>) -> Bool {
+  every need in mark.needs { marks.has(need) and marks[need].kind is not :accuracy }
+}
 
 // Every mark comes once, and after all that it depends on.
 pub spec fn is_marking_order(order: [Text], marks: Map<Text, Mark>) -> Bool {
@@ -160,6 +165,8 @@ fn kind_flaw(mark: Mark, marks: Map<Text, Mark>) -> Flaw? {
 }
 
 fn follow_through_flaws(mark: Mark, marks: Map<Text, Mark>) -> List<Flaw> {
+  claim if result.is_empty() { mark.follows.is_empty() or needs_no_result(mark, marks) }
+
   if mark.follows.is_empty() { return [] }
   if mark.kind is not :accuracy { return [:method_with_follow_through(mark.id)] }
 
