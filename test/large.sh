@@ -1,0 +1,40 @@
+#!/bin/sh
+# Runs schemes far larger than any exam's through the built program, $PROGRAM. Recursion would run
+# out of stack on these, and a walk of every chain would never end.
+set -eu
+parts=50000
+
+expect_total() {
+  "$PROGRAM" score scheme student > out
+  tail -n 1 out | grep -qxE "Total +$1" || { echo "expected $1, but got: $(tail -n 1 out)"; exit 1; }
+}
+
+# Each pair of marks needs both of the pair before, so the chains double at every step.
+awk -v n=$parts 'BEGIN {
+  for (i = n; i > 1; i--) {
+    print "L" i, "dependent 1 needs L" i - 1, "R" i - 1
+    print "R" i, "dependent 1 needs L" i - 1, "R" i - 1
+  }
+  print "L1 method 1"
+  print "R1 method 1"
+}' > scheme
+awk '{ print $1, ($1 == "L1" ? "wrong" : "correct") }' scheme > student
+expect_total "1/$((2 * parts))"
+
+# The same scheme, closed into a circle.
+sed "s/^L1 method 1/L1 dependent 1 needs L$parts/" scheme > circle
+code=0
+"$PROGRAM" score circle student > out 2> err || code=$?
+test "$code" = 1
+test ! -s out
+grep -q 'circular dependency' err
+
+# One slip at the start, followed through to the end.
+awk -v n=$parts 'BEGIN {
+  for (i = 1; i <= n; i++) {
+    print "M" i, "method 1"
+    print "A" i, "accuracy 1 needs M" i, (i > 1 ? "follows A" i - 1 : "")
+  }
+}' > scheme
+awk '{ print $1, ($1 == "A1" ? "wrong" : $6 == "follows" ? "follows " $7 : "correct") }' scheme > student
+expect_total "$((2 * parts - 1))/$((2 * parts))"
