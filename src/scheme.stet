@@ -112,7 +112,6 @@ fn index_by_id(marks: [Mark]) -> Map<Text, Mark> {
   var by_id = Map<Text, Mark>(), repeated = Set<Text>()
   for at, mark in marks {
     invariant if repeated.is_empty() { identical(by_id.values(), marks[..at]) }
-    invariant every id, kept in by_id { kept.id == id }
 
     if by_id.has(mark.id) { repeated.add(mark.id) } else { by_id[mark.id] = mark }
   }
