@@ -66,9 +66,9 @@ program to start from.
 | Call | Returns | Or fails with |
 |-|-|-|
 | `scheme.Scheme.new(marks)` | a checked `Scheme`, for any number of students | `BadScheme` |
-| `scoring.score(scheme, observations)` | a `Score`: the total, and each mark's `Verdict` | `BadObservations` |
+| `scoring.score(scheme, observations)` | a `Score`: its scheme, the total, and each mark's `Verdict` | `BadObservations` |
 | `notation.read_marks(text)`, `notation.read_observations(text)` | the lists that those two take | `BadNotation` |
-| `report.mark_sheet(scheme, score)`, `report.reason(kind, verdict)` | text for people | |
+| `report.mark_sheet(score)`, `report.reason(kind, verdict)` | text for people | |
 
 Each failure holds a list of cases, which you can match on or print.
 

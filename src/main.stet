@@ -84,7 +84,7 @@ fn mark_student(scheme: Scheme, file: cli.File) -> Text fails Refusal {
     }
   }
 
-  report.mark_sheet(scheme, score)
+  report.mark_sheet(score)
 }
 
 fn read(file: cli.File) -> Text fails Refusal {

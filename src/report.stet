@@ -3,19 +3,37 @@ import unicode
 import ./scheme { Kind, Scheme }
 import ./scoring { Merit, Score, Verdict }
 
-// A line for each mark, in the examiner's order, and then the total. `score` must come from
-// `scheme`.
-pub fn mark_sheet(scheme: Scheme, score: Score) -> Text {
-  var rows = List<List<Text>>()
-  for id, mark in scheme.marks {
-    verdict = score.verdicts[id]
-    points = if verdict.is_given() { mark.points } else { 0 }
-    rows.push([id, mark.description, "{points}/{mark.points}", reason(mark.kind, verdict)])
+// A line for each mark, in the examiner's order, and then the total.
+pub fn mark_sheet(score: Score) -> Text {
+  unicode.format_table(sheet_rows(score), [:left, :left, :right])
+}
+
+fn sheet_rows(score: Score) -> List<List<Text>> {
+  spec marks = score.scheme.marks.values()
+
+  // Each row shows just what its mark added to the total, beside the reason from its own verdict.
+  claim result.size == marks.size + 1
+  claim every at, mark in marks {
+    result[at].size == 4
+      and result[at][0] == mark.id
+      and result[at][2]
+        == fraction(if score.is_given(mark.id) { mark.points } else { 0 }, mark.points)
+      and result[at][3] == reason(mark.kind, score.verdicts[mark.id])
   }
 
-  rows.push(["Total", "", "{score.earned}/{scheme.available}"])
-  unicode.format_table(rows, [:left, :left, :right])
+  claim result[marks.size] == ["Total", "", fraction(score.earned, score.scheme.available)]
+
+  var rows = List<List<Text>>()
+  for id, mark in score.scheme.marks {
+    points = fraction(score.points(id), mark.points)
+    rows.push([id, mark.description, points, reason(mark.kind, score.verdicts[id])])
+  }
+
+  rows.push(["Total", "", fraction(score.earned, score.scheme.available)])
+  rows
 }
+
+fn fraction(points: Int, available: Int) -> Text { "{points}/{available}" }
 
 // Says whether a mark was given, and why. If it was lost in two ways, both are named.
 pub fn reason(kind: Kind, verdict: Verdict) -> Text {

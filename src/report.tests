@@ -33,9 +33,24 @@ test "a sheet is in the examiner's order, and can't control the terminal" {
     Mark { ..method("M1"), points: 10, description: "Factors" },
   ])
 
-  expect mark_sheet(scheme, score(scheme, [saw("M1", :correct), saw("A1", :wrong)])).lines() == [
+  expect mark_sheet(score(scheme, [saw("M1", :correct), saw("A1", :wrong)])).lines() == [
     "A1     x = 2\u{fffd}     0/1  withheld: wrong result",
     "M1     Factors  10/10  given: valid method",
     "Total           10/11",
   ]
+}
+
+test "a score keeps its own scheme, though another has the same ids" {
+  var scheme = Scheme.new([method("M1"), accuracy("A1", "M1")])
+  seen = [saw("M1", :correct), saw("A1", :correct)]
+  first = score(scheme, seen)
+  scheme =
+    Scheme.new([Mark { ..method("M1"), points: 3 }, Mark { ..accuracy("A1", "M1"), points: 4 }])
+  second = score(scheme, seen)
+
+  expect mark_sheet(first).lines()
+    == ["M1       1/1  given: valid method", "A1       1/1  given: right result", "Total    2/2"]
+
+  expect mark_sheet(second).lines()
+    == ["M1       3/3  given: valid method", "A1       4/4  given: right result", "Total    7/7"]
 }

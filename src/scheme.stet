@@ -61,10 +61,11 @@ pub Flaw is Shown {
 
 pub data BadScheme { flaws: List<Flaw> }
 
+// Every score keeps a copy of its scheme, so the large fields are Frozen, which copies share.
 pub type Scheme {
-  pub readonly marks: Map<Text, Mark>,  // by id, in the examiner's order
-  pub readonly order: List<Text>,       // the ids, each after those that it depends on
-  pub readonly available: Int,          // the points for full marks
+  pub readonly marks: Frozen<Map<Text, Mark>>,  // by id, in the examiner's order
+  pub readonly order: Frozen<List<Text>>,       // the ids, each after those that it depends on
+  pub readonly available: Int,                  // the points for full marks
 }
   claim is_marking_order(@order, @marks)
   claim every id, mark in @marks { mark.id == id }
@@ -96,7 +97,7 @@ pub fn Scheme.new(marks: [Mark]) -> Scheme fails BadScheme {
   refuse_any(marks.filter_map(mark => kind_flaw(mark, by_id)))
   refuse_any(marks.flat_map(mark => follow_through_flaws(mark, by_id)))
   refuse_any(defeated_follow_through(marks))
-  Scheme { marks: by_id, order, available: total_points(marks) }
+  Scheme { marks: Frozen.of(by_id), order: Frozen.of(order), available: total_points(marks) }
 }
 
 fn refuse_any(take flaws: List<Flaw>) {

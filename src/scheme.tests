@@ -47,7 +47,7 @@ test "points that can't be added up are refused" {
 
 test "marks are ordered after the marks that they need" {
   scheme = Scheme.new([accuracy("A1", "D1"), dependent("D1", "M1"), method("M1")])
-  expect scheme.order == ["M1", "D1", "A1"]
+  expect scheme.order.value == ["M1", "D1", "A1"]
 }
 
 test "a circle is refused, and only the marks on it are named" {

@@ -21,18 +21,36 @@ pub fn Verdict.is_given(self) -> Bool {
   (@merit is :correct | :followed_through(_)) and @unmet.is_empty()
 }
 
-pub data Score {
-  verdicts: Map<Text, Verdict>,  // one for each of the scheme's marks, by id
-  earned: Int,
+// Only `score` can make one, so its verdicts and its total always belong to its scheme.
+pub type Score {
+  pub readonly scheme: Scheme,
+  pub readonly verdicts: Map<Text, Verdict>,  // by id
+  pub readonly earned: Int,
 }
+  claim every id, _ in @scheme.marks { @verdicts.has(id) }
+  claim @earned == @scheme.marks.values().sum(mark => points_earned(@verdicts, mark))
 
 pub fn Score.is_given(self, id: Str) -> Bool { is_given(@verdicts, id) }
+
+// What the mark with this id added to the total.
+pub fn Score.points(self, id: Str) -> Int {
+  require @scheme.marks.has(id)
+  claim result == if @is_given(id) { @scheme.marks[id].points } else { 0 }
+
+  points_earned(@verdicts, @scheme.marks[id])
+}
+
+fn points_earned(verdicts: Map<Text, Verdict>, mark: Mark) -> Int {
+  if is_given(verdicts, mark.id) { mark.points } else { 0 }
+}
 
 fn is_given(verdicts: Map<Text, Verdict>, id: Str) -> Bool {
   verdicts.get(id) is some(verdict) and verdict.is_given()
 }
 
 pub fn score(scheme: Scheme, observations: [Observation]) -> Score fails BadObservations {
+  claim if succeeds { identical(result.scheme, scheme) }
+
   // Every mark is decided from an observation of its step.
   claim if succeeds {
     every id, _ in scheme.marks {
@@ -73,9 +91,8 @@ pub fn score(scheme: Scheme, observations: [Observation]) -> Score fails BadObse
       == (deserves(mark, work[id]) and every need in mark.needs { is_given(verdicts, need) })
   }
 
-  earned =
-    scheme.marks.values().sum(mark => if is_given(verdicts, mark.id) { mark.points } else { 0 })
-  Score { verdicts, earned }
+  earned = scheme.marks.values().sum(mark => points_earned(verdicts, mark))
+  Score { scheme, verdicts, earned }
 }
 
 // An earlier wrong value never costs a method, and costs a result unless the scheme allows it.
