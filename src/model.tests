@@ -3,6 +3,7 @@
 import random
 import ./observations { BadObservations, Observation, Work }
 import ./scheme { Kind, Mark, Scheme }
+import ./report
 import ./scoring { score }
 
 // The model
@@ -69,6 +70,47 @@ fn earns(marks: [Mark], observations: [Observation], id: Str) -> Bool {
   }
 
   is_good and mark.needs.all(need => earns(marks, observations, need))
+}
+
+// The words beside a mark on the sheet.
+fn explanation(marks: [Mark], observations: [Observation], mark: Mark) -> Text {
+  for_result = mark.kind is :accuracy
+  work = work_at(observations, mark.id) else panic("only a scorable student has a sheet")
+  merit: Text = match work {
+    :correct => if for_result { "right result" } else { "valid method" }
+    :wrong => if for_result { "wrong result" } else { "invalid method" }
+    :omitted => "not attempted"
+    :follows(sources) => {
+      used = sources.keys().join(" and ")
+      barred = sources.keys().filter(id => not mark.follows.has(id)).join(" and ")
+      if not for_result {
+        "valid method, despite the wrong value from {used}"
+      } else if barred.is_empty() {
+        "follows through correctly from {used}"
+      } else {
+        "the scheme doesn't allow follow-through from {barred}"
+      }
+    }
+  }
+
+  lost = mark.needs.keys().filter(id => not earns(marks, observations, id))
+  match lost {
+    [] => if earns(marks, observations, mark.id) { "given: {merit}" } else { "withheld: {merit}" }
+    [id] => "withheld: {merit}; it needs {id}, which was withheld"
+    else => "withheld: {merit}; it needs {lost.join(" and ")}, which were withheld"
+  }
+}
+
+// The sheet's lines, with one space between words.
+fn sheet(marks: [Mark], observations: [Observation]) -> List<Text> {
+  var lines = List<Text>(), total = 0
+  for mark in marks {
+    points = if earns(marks, observations, mark.id) { mark.points } else { 0 }
+    total += points
+    lines.push("{mark.id} {points}/{mark.points} {explanation(marks, observations, mark)}")
+  }
+
+  lines + ["Total {total}/{marks.sum(mark => mark.points)}"]
 }
 
 // The generators
@@ -170,6 +212,9 @@ fn compare_with_model(edit rng: random.Rng) -> Int {
     expect result.verdicts[mark.id].unmet
       == mark.needs.filter(id => not earns(marks, observations, id))
   }
+
+  expect report.mark_sheet(result).lines().map(line => line.words().list().join(" "))
+    == sheet(marks, observations)
 
   given = marks.filter(mark => earns(marks, observations, mark.id))
   expect result.earned == given.sum(mark => mark.points)

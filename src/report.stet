@@ -37,6 +37,8 @@ fn fraction(points: Int, available: Int) -> Text { "{points}/{available}" }
 
 // Says whether a mark was given, and why. If it was lost in two ways, both are named.
 pub fn reason(kind: Kind, verdict: Verdict) -> Text {
+  claim result.starts_with(if verdict.is_given() { "given: " } else { "withheld: " })
+
   work = describe(kind, verdict.merit)
   if verdict.is_given() { return "given: {work}" }
   if verdict.unmet.is_empty() { return "withheld: {work}" }

@@ -74,6 +74,13 @@ pub fn score(scheme: Scheme, observations: [Observation]) -> Score fails BadObse
       == scheme.marks.values().sum(mark => if result.is_given(mark.id) { mark.points } else { 0 })
   }
 
+  // A verdict says what was observed, and names just the wrong values that decided it.
+  claim if succeeds {
+    every seen in observations {
+      is_merit_of(result.verdicts[seen.mark].merit, scheme.marks[seen.mark], seen.work)
+    }
+  }
+
   // A verdict blames exactly the needs that were withheld.
   claim if succeeds {
     every id, mark in scheme.marks {
@@ -89,6 +96,8 @@ pub fn score(scheme: Scheme, observations: [Observation]) -> Score fails BadObse
   prove every id, mark in scheme.marks {
     is_given(verdicts, id)
       == (deserves(mark, work[id]) and every need in mark.needs { is_given(verdicts, need) })
+  } by {
+    true_verdict_decides(verdicts, id, mark, work[id])
   }
 
   earned = scheme.marks.values().sum(mark => points_earned(verdicts, mark))
@@ -100,6 +109,22 @@ pub spec fn deserves(mark: Mark, work: Work) -> Bool {
   work is :correct
     or (work is :follows(sources)
       and (mark.kind is not :accuracy or every id in sources { mark.follows.has(id) }))
+}
+
+// When each merit is the true one. `merit_of` is checked against this, so they mustn't share code.
+pub spec fn is_merit_of(merit: Merit, mark: Mark, work: Work) -> Bool {
+  match merit {
+    :correct => work is :correct
+    :wrong => work is :wrong
+    :omitted => work is :omitted
+    :followed_through(named) =>
+      work is :follows(sources) and deserves(mark, work) and named == sources
+    :not_allowed(named) => work is :follows(sources)
+      and not deserves(mark, work)
+      and every id: Text {
+        named.has(id) == (sources.has(id) and not mark.follows.has(id))
+      }
+  }
 }
 
 // Each mark is judged once, after those that it needs, so a loss reaches the end of every chain in
@@ -127,15 +152,22 @@ fn judge_all(scheme: Scheme, work: Map<Text, Work>) -> Map<Text, Verdict> {
 
 // The verdict has the work's merit, and blames all the needs that were withheld and nothing else.
 spec fn is_true_of(verdict: Verdict, mark: Mark, work: Work, verdicts: Map<Text, Verdict>) -> Bool {
-  verdict.merit == merit_of(mark, work)
+  is_merit_of(verdict.merit, mark, work)
     and (every id in verdict.unmet { mark.needs.has(id) })
     and every need in mark.needs {
       verdicts.has(need) and verdict.unmet.has(need) == not verdicts[need].is_given()
     }
 }
 
+proof fn true_verdict_decides(verdicts: Map<Text, Verdict>, id: Text, mark: Mark, work: Work) {
+  require verdicts.has(id), is_true_of(verdicts[id], mark, work, verdicts)
+  claim is_given(verdicts, id)
+    == (deserves(mark, work) and every need in mark.needs { is_given(verdicts, need) })
+}
+
 fn merit_of(mark: Mark, work: Work) -> Merit {
   claim (result is :correct | :followed_through(_)) == deserves(mark, work)
+  claim is_merit_of(result, mark, work)
 
   match work {
     :correct => :correct
