@@ -7,6 +7,11 @@ The brief leaves these open. Each says what the program does until the owner dec
   rules of the brief then pull opposite ways, so the scheme is refused, even if the need is at the
   end of a chain. For the same reason, a follow-through mark can need only method and dependent
   marks.
+- **May a slip cost a follow-through mark by way of some other result?** Today it may. Say A4
+  follows A2, which follows A1, and A4's method needs A1. Or say A5 follows A1, and its method needs
+  a result that A1's wrong value spoils, with no follow-through. Both schemes are accepted, and a
+  slip at A1 costs the method, and so the mark. That's taken as the examiner's choice of method
+  requirements. Refusing such schemes would be stricter, but only the first can be seen in a scheme.
 - **Is a dependent mark for a method or a result?** For a method, like the usual "dM". So a valid
   approach on a wrong value earns it, unless the scheme lists that value's mark among its needs.
 - **Are there marks for a bare result, like the usual "B"?** No. The brief ties accuracy to an
@@ -17,7 +22,7 @@ The brief leaves these open. Each says what the program does until the owner dec
 2. A lost mark costs me its points once, however many chains lead to it, and my total is exactly the
    points of the marks that I was given.
 3. Where the scheme allows follow-through, correct work on my earlier wrong value earns the mark, as
-   long as I earned its own method marks.
+   long as I earned its own method marks. Losing the result that I followed never takes those away.
 4. Correct work whose needs are met always earns its mark. Wrong or omitted work never does, and nor
    does a result that follows through where the scheme doesn't allow it.
 5. Nobody is scored under a scheme with circular dependencies.

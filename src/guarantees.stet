@@ -1,8 +1,10 @@
 // The harms that a student must never suffer, and the credit that they must never get, stated
 // apart from the rule that `score` follows. Nothing here runs.
 import ./observations { Observation }
-import ./scheme { Scheme, needs_no_result }
+import ./scheme { Length, Scheme, needs_no_result, rests_on, rests_on_within }
 import ./scoring { deserves, score }
+
+part proofs/guarantees
 
 // Each mark in the chain needs the next one.
 pub spec fn is_chain_of_needs(scheme: Scheme, chain: [Text]) -> Bool {
@@ -25,15 +27,6 @@ pub proof fn no_scheme_is_circular(scheme: Scheme, chain: [Text]) {
   claim chain[0] != chain[chain.size - 1]
 
   ends_earlier(scheme, chain)
-}
-
-spec fn place(scheme: Scheme, id: Str) -> Int { scheme.order.find(id) else scheme.order.size }
-
-proof fn ends_earlier(scheme: Scheme, chain: [Text]) {
-  require chain.size >= 2, is_chain_of_dependencies(scheme, chain)
-  claim place(scheme, chain[chain.size - 1]) < place(scheme, chain[0])
-
-  if chain.size > 2 { ends_earlier(scheme, chain[..chain.size - 1]) }
 }
 
 pub proof fn a_loss_reaches_every_dependent(
@@ -84,6 +77,46 @@ pub proof fn follow_through_survives(
   }
 }
 
+// No chain of needs leads from a mark to a result that it may follow.
+pub proof fn no_follower_needs_its_source(scheme: Scheme, chain: [Text]) {
+  require chain.size >= 2, is_chain_of_needs(scheme, chain)
+  claim not scheme.marks[chain[0]].follows.has(chain[chain.size - 1])
+
+  rests_on_end(scheme, chain)
+}
+
+// Whether two students' work is equally good at every step, leaving aside those in `slips`.
+pub spec fn are_alike_but_for(
+  slips: Set<Text>,
+  scheme: Scheme,
+  first: [Observation],
+  second: [Observation],
+) -> Bool {
+  every one in first {
+    every other in second {
+      if one.mark == other.mark and scheme.marks.has(one.mark) and not slips.has(one.mark) {
+        deserves(scheme.marks[one.mark], one.work) == deserves(scheme.marks[one.mark], other.work)
+      }
+    }
+  }
+}
+
+// One student may have the right value at each result that a mark follows, while the other slips
+// there and follows it through. Either both get the mark, or neither does.
+pub proof fn a_slip_never_costs_its_follower(
+  scheme: Scheme,
+  id: Text,
+  first: [Observation],
+  second: [Observation],
+) {
+  require scheme.marks.has(id), are_alike_but_for(scheme.marks[id].follows, scheme, first, second)
+  claim if score(scheme, first) returns one {
+    if score(scheme, second) returns other { one.is_given(id) == other.is_given(id) }
+  }
+
+  alike_so_far(scheme.marks[id].follows, scheme, first, second, scheme.order.size)
+}
+
 pub proof fn bad_work_earns_nothing(
   scheme: Scheme,
   observations: [Observation],
@@ -100,13 +133,4 @@ pub proof fn a_perfect_answer_gets_every_mark(scheme: Scheme, observations: [Obs
   }
 
   perfect_so_far(scheme, observations, scheme.order.size)
-}
-
-proof fn perfect_so_far(scheme: Scheme, observations: [Observation], count: Int) {
-  require 0 <= count <= scheme.order.size, every seen in observations { seen.work is :correct }
-  claim if score(scheme, observations) returns marked {
-    every id in scheme.order[..count] { marked.is_given(id) }
-  }
-
-  if count > 0 { perfect_so_far(scheme, observations, count - 1) }
 }

@@ -2,6 +2,8 @@
 // one that can't be marked fairly.
 import graph
 
+part proofs/scheme
+
 pub type Kind =
   | method     // a valid approach
   | accuracy   // a right result from that approach
@@ -71,9 +73,33 @@ pub type Scheme {
   claim every id, mark in @marks { mark.id == id }
   claim @available == @marks.values().sum(mark => mark.points)
   claim every _, mark in @marks { mark.follows.is_empty() or needs_no_result(mark, @marks) }
+  claim no_follower_rests_on_its_source(@marks)
 
 pub spec fn needs_no_result(mark: Mark, marks: Map<Text, Mark>) -> Bool {
   every need in mark.needs { marks.has(need) and marks[need].kind is not :accuracy }
+}
+
+pub spec fn no_follower_rests_on_its_source(marks: Map<Text, Mark>) -> Bool {
+  every id, mark in marks {
+    every source in mark.follows { not rests_on(marks, id, source) }
+  }
+}
+
+// A number of links in a chain, which has no limit.
+pub spec data Length { links: Int }
+
+// Whether `id` is `goal`, or needs it through a chain of any length.
+pub spec fn rests_on(marks: Map<Text, Mark>, id: Text, goal: Text) -> Bool {
+  any length: Length { rests_on_within(marks, id, goal, length.links) }
+}
+
+pub spec fn rests_on_within(marks: Map<Text, Mark>, id: Text, goal: Text, links: Int) -> Bool {
+  decreases links
+
+  id == goal
+    or (links > 0
+      and marks.has(id)
+      and any need in marks[id].needs { rests_on_within(marks, need, goal, links - 1) })
 }
 
 // Every mark comes once, and after all that it depends on.
@@ -96,7 +122,7 @@ pub fn Scheme.new(marks: [Mark]) -> Scheme fails BadScheme {
   order = marking_order(by_id)
   refuse_any(marks.filter_map(mark => kind_flaw(mark, by_id)))
   refuse_any(marks.flat_map(mark => follow_through_flaws(mark, by_id)))
-  refuse_any(defeated_follow_through(marks))
+  refuse_any(defeated_follow_through(by_id))
   Scheme { marks: Frozen.of(by_id), order: Frozen.of(order), available: total_points(marks) }
 }
 
@@ -185,22 +211,79 @@ fn follow_through_flaws(mark: Mark, marks: Map<Text, Mark>) -> List<Flaw> {
 
 // Finds follow-through that a chain of needs would take away again. The search runs forward from
 // each source, because few marks need a result, while many may lie behind a follower.
-fn defeated_follow_through(marks: [Mark]) -> List<Flaw> {
-  var needed_by = Map<Text, List<Text>>(), followed_by = Map<Text, List<Text>>()
-  for mark in marks {
-    for need in mark.needs { needed_by.get_or_insert(need, []).push(mark.id) }
-    for source in mark.follows { followed_by.get_or_insert(source, []).push(mark.id) }
-  }
+fn defeated_follow_through(marks: Map<Text, Mark>) -> List<Flaw> {
+  claim result.is_empty() == no_follower_rests_on_its_source(marks)
 
+  needed_by = named_by(marks, :needs)
+  followed_by = named_by(marks, :follows)
   var flaws = List<Flaw>()
   for source, followers in followed_by {
-    lost_with_source = graph.reachable([source], id => needed_by.get(id) else [])
-    for id in followers {
-      if lost_with_source.has(id) { flaws.push(:follow_through_needs_its_source(id, source)) }
+    invariant flaws.is_empty() == every done, ids in followed_by {
+      _rest.has(done) or every id in ids { not rests_on(marks, id, done) }
+    }
+
+    lost = lost_with(source, marks, needed_by)
+    spec was_empty = flaws.is_empty()
+    for at, id in followers {
+      invariant flaws.is_empty()
+        == (was_empty and every done in followers[..at] { not lost.has(done) })
+
+      if lost.has(id) { flaws.push(:follow_through_needs_its_source(id, source)) }
     }
   }
 
   flaws
+}
+
+type Clause = needs | follows
+
+fn Mark.names(self, clause: Clause) -> read Set<Text> {
+  match clause {
+    :needs => @needs
+    :follows => @follows
+  }
+}
+
+// For each id, the marks that name it in this clause.
+fn named_by(marks: Map<Text, Mark>, clause: Clause) -> Map<Text, List<Text>> {
+  claim is_inverse(result, marks, clause)
+
+  var inverse = Map<Text, List<Text>>()
+  for id, mark in marks {
+    invariant every named: Text {
+      every other: Text {
+        lists(inverse, named, other)
+          == (names(marks, other, clause, named) and not _rest.has(other))
+      }
+    }
+
+    spec before = inverse
+    ids = mark.names(clause)
+    for new in ids {
+      invariant every named: Text {
+        every other: Text {
+          lists(inverse, named, other)
+            == (lists(before, named, other)
+              or (other == id and ids.has(named) and not _rest.has(named)))
+        }
+      }
+
+      inverse.get_or_insert(new, []).push(id)
+    }
+  }
+
+  inverse
+}
+
+// The marks that are withheld whenever `source` is, including itself.
+fn lost_with(source: Text, marks: Map<Text, Mark>, needed_by: Map<Text, List<Text>>) -> Set<Text> {
+  proved require is_inverse(needed_by, marks, :needs)
+  claim every id: Text { result.has(id) == rests_on(marks, id, source) }
+
+  lost = graph.reachable([source], id => needed_by.get(id) else [])
+  proof search_finds_all(marks, source, lost)
+  proof search_finds_no_more(marks, source, lost.keys(), lost.size)
+  lost
 }
 
 fn total_points(marks: [Mark]) -> Int {

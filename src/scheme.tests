@@ -100,3 +100,14 @@ test "follow-through that the slip itself would cost is refused" {
     accuracy("A3", "D3", follows: "A1"),
   ]) == [:follow_through_needs_its_source("A3", "A1")]
 }
+
+test "each follower that needs its source is named, and no other" {
+  expect after_first_part([
+    accuracy("A2", "M1"),
+    dependent("D1", "A1"),
+    dependent("D2", "A2"),
+    accuracy("A3", "D1", follows: "A2 A1"),
+    accuracy("A4", "D1 D2", follows: "A2"),
+    accuracy("A5", "D2", follows: "A1"),
+  ]) == [:follow_through_needs_its_source("A4", "A2"), :follow_through_needs_its_source("A3", "A1")]
+}

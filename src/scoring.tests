@@ -93,3 +93,19 @@ test "a mark that's given by follow-through meets another's need" {
   slips = [saw("A1", :wrong), saw("A2", following("A1"))]
   expect score_with(three_parts() + [dependent("D4", "A2")], slips).is_given("D4")
 }
+
+// The next two pin an open question in NOTES.md.
+test "a method can need the first slip behind the result that's followed" {
+  marks = three_parts() + [dependent("D4", "A1"), accuracy("A4", "D4", follows: "A2")]
+  result =
+    score_with(marks, [saw("A1", :wrong), saw("A2", following("A1")), saw("A4", following("A2"))])
+  expect result.verdicts["A4"] == Verdict { merit: :followed_through(ids("A2")), unmet: ids("D4") }
+}
+
+test "a method can need another result that the slip spoiled" {
+  marks = three_parts()
+    + [accuracy("A4", "M2"), dependent("D5", "A4"), accuracy("A5", "D5", follows: "A1")]
+  result =
+    score_with(marks, [saw("A1", :wrong), saw("A4", following("A1")), saw("A5", following("A1"))])
+  expect result.verdicts["A5"] == Verdict { merit: :followed_through(ids("A1")), unmet: ids("D5") }
+}

@@ -1,0 +1,81 @@
+// Lemmas for the claims in guarantees.stet.
+part of guarantees
+
+spec fn place(scheme: Scheme, id: Str) -> Int { scheme.order.find(id) else scheme.order.size }
+
+proof fn ends_earlier(scheme: Scheme, chain: [Text]) {
+  require chain.size >= 2, is_chain_of_dependencies(scheme, chain)
+  claim place(scheme, chain[chain.size - 1]) < place(scheme, chain[0])
+
+  if chain.size > 2 { ends_earlier(scheme, chain[..chain.size - 1]) }
+}
+
+proof fn rests_on_end(scheme: Scheme, chain: [Text]) {
+  require chain.size >= 1, is_chain_of_needs(scheme, chain)
+  claim rests_on(scheme.marks, chain[0], chain[chain.size - 1])
+
+  if chain.size > 1 {
+    rests_on_end(scheme, chain[1..])
+    rests_on_through(scheme, chain[0], chain[1], chain[chain.size - 1])
+  } else {
+    rests_on_itself(scheme, chain[0])
+  }
+}
+
+proof fn rests_on_itself(scheme: Scheme, id: Text) {
+  claim rests_on(scheme.marks, id, id)
+
+  prove rests_on_within(scheme.marks, id, id, Length { links: 0 }.links)
+}
+
+proof fn rests_on_through(scheme: Scheme, id: Text, need: Text, goal: Text) {
+  require scheme.marks.has(id), scheme.marks[id].needs.has(need)
+  claim if rests_on(scheme.marks, need, goal) { rests_on(scheme.marks, id, goal) }
+
+  prove every length: Length {
+    if rests_on_within(scheme.marks, need, goal, length.links) { rests_on(scheme.marks, id, goal) }
+  } by {
+    longer = Length { links: max(length.links, 0) + 1 }
+    prove rests_on_within(scheme.marks, id, goal, longer.links)
+  }
+}
+
+proof fn alike_so_far(
+  slips: Set<Text>,
+  scheme: Scheme,
+  first: [Observation],
+  second: [Observation],
+  count: Int,
+) {
+  require 0 <= count <= scheme.order.size, are_alike_but_for(slips, scheme, first, second)
+  claim if score(scheme, first) returns one {
+    if score(scheme, second) returns other {
+      every id in scheme.order[..count] {
+        one.is_given(id) == other.is_given(id)
+          or any slip in slips { rests_on(scheme.marks, id, slip) }
+      }
+    }
+  }
+
+  if count > 0 {
+    alike_so_far(slips, scheme, first, second, count - 1)
+    last = scheme.order[count - 1]
+    rests_on_itself(scheme, last)
+    prove every need in scheme.marks[last].needs {
+      every slip in slips {
+        if rests_on(scheme.marks, need, slip) { rests_on(scheme.marks, last, slip) }
+      }
+    } by {
+      rests_on_through(scheme, last, need, slip)
+    }
+  }
+}
+
+proof fn perfect_so_far(scheme: Scheme, observations: [Observation], count: Int) {
+  require 0 <= count <= scheme.order.size, every seen in observations { seen.work is :correct }
+  claim if score(scheme, observations) returns marked {
+    every id in scheme.order[..count] { marked.is_given(id) }
+  }
+
+  if count > 0 { perfect_so_far(scheme, observations, count - 1) }
+}

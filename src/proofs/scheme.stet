@@ -1,0 +1,65 @@
+// Lemmas for the claims in scheme.stet.
+part of scheme
+
+spec fn is_inverse(inverse: Map<Text, List<Text>>, marks: Map<Text, Mark>, clause: Clause) -> Bool {
+  every named: Text {
+    every id: Text { lists(inverse, named, id) == names(marks, id, clause, named) }
+  }
+}
+
+spec fn lists(inverse: Map<Text, List<Text>>, named: Text, id: Text) -> Bool {
+  inverse.has(named) and inverse[named].has(id)
+}
+
+spec fn names(marks: Map<Text, Mark>, id: Text, clause: Clause, named: Text) -> Bool {
+  marks.has(id) and marks[id].names(clause).has(named)
+}
+
+// Whether `lost` has every mark that needs one of its marks.
+spec fn is_closed(lost: Set<Text>, marks: Map<Text, Mark>) -> Bool {
+  every id, mark in marks {
+    every need in mark.needs { lost.has(id) or not lost.has(need) }
+  }
+}
+
+proof fn search_finds_all(marks: Map<Text, Mark>, source: Text, lost: Set<Text>) {
+  require lost.has(source), is_closed(lost, marks)
+  claim every id: Text { lost.has(id) or not rests_on(marks, id, source) }
+
+  prove every id: Text {
+    every length: Length {
+      lost.has(id) or not rests_on_within(marks, id, source, length.links)
+    }
+  } by {
+    search_finds(marks, source, lost, id, length.links)
+  }
+}
+
+proof fn search_finds(marks: Map<Text, Mark>, source: Text, lost: Set<Text>, id: Text, links: Int) {
+  require lost.has(source), is_closed(lost, marks)
+  decreases links
+  claim lost.has(id) or not rests_on_within(marks, id, source, links)
+
+  if links > 0 and marks.has(id) {
+    prove every need in marks[id].needs {
+      lost.has(need) or not rests_on_within(marks, need, source, links - 1)
+    } by {
+      search_finds(marks, source, lost, need, links - 1)
+    }
+  }
+}
+
+proof fn search_finds_no_more(marks: Map<Text, Mark>, source: Text, found: [Text], count: Int) {
+  require 0 <= count <= found.size
+  require every at, id in found {
+    id == source or (marks.has(id) and any earlier in 0..at { marks[id].needs.has(found[earlier]) })
+  }
+
+  claim every at in 0..count { rests_on_within(marks, found[at], source, count) }
+  claim every id in found[..count] { rests_on(marks, id, source) }
+
+  if count > 0 { search_finds_no_more(marks, source, found, count - 1) }
+  prove every at in 0..count {
+    rests_on_within(marks, found[at], source, Length { links: count }.links)
+  }
+}
