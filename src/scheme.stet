@@ -1,6 +1,7 @@
 // An examiner's mark scheme. The only way to get a Scheme is through `Scheme.new`, which refuses
 // one that can't be marked fairly.
 import graph
+import ./ordering
 
 part proofs/scheme
 
@@ -148,34 +149,36 @@ fn index_by_id(marks: [Mark]) -> Map<Text, Mark> {
 }
 
 fn unknown_names(mark: Mark, marks: Map<Text, Mark>) -> List<Flaw> {
+  claim result.is_empty() == knows_names(mark, marks)
+
   mark.earlier().filter_map(id => if marks.has(id) { none } else { Flaw.unknown_mark(mark.id, id) })
 }
 
 fn marking_order(marks: Map<Text, Mark>) -> List<Text> {
+  proved require names_are_known(marks)
   claim if succeeds { is_marking_order(result, marks) }
 
-  var edges = List<(Text, Text)>()
-  for id, mark in marks {
-    for earlier in mark.earlier() { edges.push((id, earlier)) }
-  }
-
-  order = match graph.dependency_order(marks.keys(), edges) {
+  match ordering.sort(links_of(marks)) {
     :sorted(ids) => ids
     :cycle(ids) => fail BadScheme { flaws: [:circular(ids)] }
   }
+}
 
-  // The library makes no claim about its order, and every score rests on it, so it's checked.
-  var placed = Set<Text>()
-  for at, id in order {
-    invariant every other: Text { placed.has(other) == order[..at].has(other) }
+fn links_of(marks: Map<Text, Mark>) -> ordering.Links {
+  claim are_links_of(result, marks)
 
-    is_ready = marks.has(id) and not placed.has(id) and placed.has_all(marks[id].earlier())
-    if not is_ready { panic("the sort put a mark in the wrong place") }
-    placed.add(id)
+  var links = ordering.Links()
+  for id, mark in marks {
+    invariant every other: Text {
+      links.has(other) == (marks.has(other) and not _rest.has(other))
+    }
+
+    invariant every done, earlier in links { marks.has(done) and are_earlier(earlier, marks[done]) }
+
+    links[id] = mark.earlier().into_list()
   }
 
-  if not marks.all((id, _) => placed.has(id)) { panic("the sort left a mark out") }
-  order
+  links
 }
 
 // Finds a mark whose needs don't suit its kind. That usually means that the examiner left a need
