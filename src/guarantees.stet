@@ -1,6 +1,6 @@
 // The harms that a student must never suffer, and the credit that they must never get, stated
 // apart from the rule that `score` follows. Nothing here runs.
-import ./observations { Observation }
+import ./observations { Observation, Problem, has_problem, is_circle, is_observed, is_result }
 import ./scheme { Length, Scheme, needs_no_result, rests_on, rests_on_within }
 import ./scoring { deserves, score }
 
@@ -133,4 +133,32 @@ pub proof fn a_perfect_answer_gets_every_mark(scheme: Scheme, observations: [Obs
   }
 
   perfect_so_far(scheme, observations, scheme.order.size)
+}
+
+// A student is never scored on a guess, and never refused for nothing.
+pub proof fn just_sound_observations_are_scored(scheme: Scheme, observations: [Observation]) {
+  claim if score(scheme, observations) returns _ { are_sound(scheme, observations) }
+  claim if score(scheme, observations) fails _ { not are_sound(scheme, observations) }
+
+  sound_means_no_problem(scheme, observations)
+}
+
+// Just the scheme's steps were observed, each with one meaning, and work only follows from wrong
+// values, with no circle.
+pub spec fn are_sound(scheme: Scheme, observations: [Observation]) -> Bool {
+  (every id: Text { is_observed(observations, id) == scheme.marks.has(id) })
+    and (every one in observations {
+      every other in observations { one.mark != other.mark or one.work == other.work }
+    })
+    and (every seen in observations {
+      if seen.work is :follows(sources) {
+        every source in sources { has_wrong_value(scheme, observations, source) }
+      }
+    })
+    and every ids: List<Text> { not is_circle(observations, ids) }
+}
+
+pub spec fn has_wrong_value(scheme: Scheme, observations: [Observation], id: Text) -> Bool {
+  is_result(scheme, id)
+    and any seen in observations { seen.mark == id and seen.work is :wrong | :follows(_) }
 }

@@ -1,6 +1,8 @@
 // What a marker saw one student do, and the checks that it's complete and consistent.
-import graph
+import ./ordering { after }
 import ./scheme { Scheme }
+
+part proofs/observations
 
 pub type Sources = Set<Text> where not it.is_empty()
 
@@ -39,6 +41,41 @@ pub Problem is Shown {
 
 pub data BadObservations { problems: List<Problem> }
 
+// When each problem is really there.
+pub spec fn has_problem(scheme: Scheme, observations: [Observation], problem: Problem) -> Bool {
+  match problem {
+    :unknown_mark(id) => is_observed(observations, id) and not scheme.marks.has(id)
+    :missing(id) => scheme.marks.has(id) and not is_observed(observations, id)
+    :conflicting(id) => any one in observations {
+      one.mark == id and any other in observations { other.mark == id and other.work != one.work }
+    }
+    :source_is_not_a_result(id, source) =>
+      follows(observations, id, source) and not is_result(scheme, source)
+    :source_is_not_wrong(id, source) => follows(observations, id, source)
+      and any seen in observations { seen.mark == source and seen.work is :correct | :omitted }
+    :circular(ids) => is_circle(observations, ids)
+  }
+}
+
+pub spec fn is_observed(observations: [Observation], id: Text) -> Bool {
+  any seen in observations { seen.mark == id }
+}
+
+pub spec fn is_result(scheme: Scheme, id: Text) -> Bool {
+  scheme.marks.has(id) and scheme.marks[id].kind is :accuracy
+}
+
+pub spec fn follows(observations: [Observation], id: Text, source: Text) -> Bool {
+  any seen in observations {
+    seen.mark == id and seen.work is :follows(sources) and sources.has(source)
+  }
+}
+
+// Each step follows the next, and the last follows the first.
+pub spec fn is_circle(observations: [Observation], ids: [Text]) -> Bool {
+  ids.size > 0 and every at, id in ids { follows(observations, id, after(ids, at)) }
+}
+
 // Returns the work at each step of the scheme. A gap isn't taken for omitted work, since the marker
 // may just have overlooked the step.
 pub fn work_by_mark(scheme: Scheme, observations: [Observation]) -> Map<Text, Work>
@@ -53,6 +90,38 @@ pub fn work_by_mark(scheme: Scheme, observations: [Observation]) -> Map<Text, Wo
     }
   }
 
+  // Observations are refused exactly when they have a problem, and no problem is made up.
+  claim if succeeds {
+    every problem: Problem { not has_problem(scheme, observations, problem) }
+  }
+
+  claim if fails BadObservations { problems } {
+    problems.size > 0 and every problem in problems { has_problem(scheme, observations, problem) }
+  }
+
+  work = collect_work(scheme, observations)
+  var problems = source_problems(scheme, work)
+  links = followed_results(scheme, work)
+  proof same_follows(scheme, observations, work)
+  match ordering.sort(links) {
+    :cycle(ids) => problems.push(:circular(ids))
+    :sorted(order) => {
+      proof if problems.is_empty() { no_problem(scheme, observations, work, links, order) }
+    }
+  }
+
+  if not problems.is_empty() { fail BadObservations { problems } }
+  work
+}
+
+// Fails unless each of the scheme's steps, and no other, was observed with just one meaning.
+fn collect_work(scheme: Scheme, observations: [Observation]) -> Map<Text, Work>
+    fails BadObservations {
+  claim if succeeds { is_work_of(result, scheme, observations) }
+  claim if fails BadObservations { problems } {
+    problems.size > 0 and every problem in problems { has_problem(scheme, observations, problem) }
+  }
+
   var work = Map<Text, Work>(), problems = Set<Problem>()
   for at, seen in observations {
     invariant if problems.is_empty() {
@@ -60,6 +129,16 @@ pub fn work_by_mark(scheme: Scheme, observations: [Observation]) -> Map<Text, Wo
         scheme.marks.has(earlier.mark) and work.get(earlier.mark) == earlier.work
       }
     }
+
+    invariant every earlier in observations[..at] {
+      work.has(earlier.mark) or not scheme.marks.has(earlier.mark)
+    }
+
+    invariant every id, step in work {
+      any earlier in observations { earlier.mark == id and earlier.work == step }
+    }
+
+    invariant every problem in problems { has_problem(scheme, observations, problem) }
 
     if not scheme.marks.has(seen.mark) {
       problems.add(:unknown_mark(seen.mark))
@@ -69,32 +148,61 @@ pub fn work_by_mark(scheme: Scheme, observations: [Observation]) -> Map<Text, Wo
   }
 
   for id, _ in scheme.marks {
+    invariant every problem in problems { has_problem(scheme, observations, problem) }
+
     if not work.has(id) { problems.add(:missing(id)) }
   }
 
   if not problems.is_empty() { fail BadObservations { problems: problems.into_list() } }
-
-  contradictions = follow_through_problems(scheme, work)
-  if not contradictions.is_empty() { fail BadObservations { problems: contradictions } }
   work
 }
 
-// Work can only follow through from a wrong value, and that has to go back to a real slip.
-fn follow_through_problems(scheme: Scheme, work: Map<Text, Work>) -> List<Problem> {
-  var problems = List<Problem>(), edges = List<(Text, Text)>()
+// Work can only follow through from a result whose value is wrong.
+fn source_problems(scheme: Scheme, work: Map<Text, Work>) -> List<Problem> {
+  proved require every id, _ in scheme.marks { work.has(id) }
+  claim every problem in result { is_source_problem(scheme, work, problem) }
+  claim if result.is_empty() {
+    every _, step in work { has_good_sources(scheme, work, step) }
+  }
+
+  var problems = List<Problem>()
   for id, step in work {
+    invariant every problem in problems { is_source_problem(scheme, work, problem) }
+
     :follows(sources) = step else continue
     for source in sources {
-      if scheme.marks.get(source)?.kind is not some(:accuracy) {
+      invariant every problem in problems { is_source_problem(scheme, work, problem) }
+
+      if not is_accuracy_mark(scheme, source) {
         problems.push(:source_is_not_a_result(id, source))
       } else if work[source] is :correct | :omitted {
         problems.push(:source_is_not_wrong(id, source))
-      } else {
-        edges.push((id, source))
       }
     }
   }
 
-  if graph.dependency_order(work.keys(), edges) is :cycle(ids) { problems.push(:circular(ids)) }
   problems
+}
+
+// For each step that follows through, the results that it follows.
+fn followed_results(scheme: Scheme, work: Map<Text, Work>) -> ordering.Links {
+  claim are_links_of(result, scheme, work)
+
+  var links = ordering.Links()
+  for id, step in work {
+    invariant every other: Text {
+      links.has(other) == (work.get(other) is some(:follows(_)) and not _rest.has(other))
+    }
+
+    invariant every done, ids in links { are_followed(ids, scheme, work, done) }
+
+    :follows(sources) = step else continue
+    links[id] = sources.keys().filter(source => is_accuracy_mark(scheme, source))
+  }
+
+  links
+}
+
+fn is_accuracy_mark(scheme: Scheme, id: Str) -> Bool {
+  scheme.marks.get(id)?.kind is some(:accuracy)
 }

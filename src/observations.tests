@@ -60,3 +60,14 @@ test "follow-through has to start from a slip" {
   expect with_results(following("A2"), following("A1")) == [:circular(["A1", "A2"])]
   expect with_results(:wrong, following("A1 A2")) == [:circular(["A2"])]
 }
+
+test "a circle is reported beside a bad source, but not through one" {
+  expect with_results(following("A2 M1"), following("A1"))
+    == [:source_is_not_a_result("A1", "M1"), :circular(["A1", "A2"])]
+  expect problems_of([
+    saw("M1", following("A1")),
+    saw("A1", following("M1")),
+    saw("M2", :correct),
+    saw("A2", :correct),
+  ]) == [:source_is_not_a_result("A1", "M1")]
+}

@@ -1,5 +1,5 @@
 // Turns one student's observations into marks, each with its reason.
-import ./observations { BadObservations, Observation, Work, work_by_mark }
+import ./observations { BadObservations, Observation, Problem, Work, has_problem, work_by_mark }
 import ./scheme { Mark, Scheme }
 
 // What a step's work is worth, leaving aside the marks that it needs.
@@ -49,6 +49,15 @@ fn is_given(verdicts: Map<Text, Verdict>, id: Str) -> Bool {
 }
 
 pub fn score(scheme: Scheme, observations: [Observation]) -> Score fails BadObservations {
+  // A student is refused exactly when the observations have a problem, and none is made up.
+  claim if succeeds {
+    every problem: Problem { not has_problem(scheme, observations, problem) }
+  }
+
+  claim if fails BadObservations { problems } {
+    problems.size > 0 and every problem in problems { has_problem(scheme, observations, problem) }
+  }
+
   claim if succeeds { identical(result.scheme, scheme) }
 
   // Every mark is decided from an observation of its step.

@@ -79,3 +79,48 @@ proof fn perfect_so_far(scheme: Scheme, observations: [Observation], count: Int)
 
   if count > 0 { perfect_so_far(scheme, observations, count - 1) }
 }
+
+proof fn sound_means_no_problem(scheme: Scheme, observations: [Observation]) {
+  spec no_problem = every problem: Problem { not has_problem(scheme, observations, problem) }
+
+  claim are_sound(scheme, observations) == no_problem
+
+  if no_problem {
+    prove every id: Text {
+      not has_problem(scheme, observations, :unknown_mark(id))
+        and not has_problem(scheme, observations, :missing(id))
+        and not has_problem(scheme, observations, :conflicting(id))
+    }
+
+    prove every id: Text {
+      every source: Text {
+        not has_problem(scheme, observations, :source_is_not_a_result(id, source))
+          and not has_problem(scheme, observations, :source_is_not_wrong(id, source))
+      }
+    }
+
+    prove every ids: List<Text> { not is_circle(observations, ids) } by {
+      prove not has_problem(scheme, observations, :circular(ids))
+    }
+
+    prove every id: Text { is_observed(observations, id) == scheme.marks.has(id) }
+    prove every one in observations {
+      every other in observations { one.mark != other.mark or one.work == other.work }
+    } by {
+      prove not has_problem(scheme, observations, :conflicting(one.mark))
+    }
+
+    prove every seen in observations {
+      if seen.work is :follows(sources) {
+        every source in sources { has_wrong_value(scheme, observations, source) }
+      }
+    } by {
+      if seen.work is :follows(used) {
+        prove every source in used { has_wrong_value(scheme, observations, source) } by {
+          prove not has_problem(scheme, observations, :source_is_not_a_result(seen.mark, source))
+          prove not has_problem(scheme, observations, :source_is_not_wrong(seen.mark, source))
+        }
+      }
+    }
+  }
+}

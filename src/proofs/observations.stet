@@ -1,0 +1,88 @@
+// Lemmas for the claims in observations.stet.
+part of observations
+
+// Whether `work` says just what the observations do, for just the scheme's steps.
+spec fn is_work_of(work: Map<Text, Work>, scheme: Scheme, observations: [Observation]) -> Bool {
+  (every id, _ in scheme.marks { work.has(id) })
+    and (every id, _ in work { is_observed(observations, id) })
+    and every seen in observations {
+      scheme.marks.has(seen.mark) and work.get(seen.mark) == seen.work
+    }
+}
+
+spec fn uses_value(work: Map<Text, Work>, id: Text, source: Text) -> Bool {
+  work.get(id) is some(:follows(sources)) and sources.has(source)
+}
+
+proof fn same_follows(scheme: Scheme, observations: [Observation], work: Map<Text, Work>) {
+  require is_work_of(work, scheme, observations)
+  claim every id: Text {
+    every source: Text {
+      follows(observations, id, source) == uses_value(work, id, source)
+    }
+  }
+}
+
+spec fn is_source_problem(scheme: Scheme, work: Map<Text, Work>, problem: Problem) -> Bool {
+  match problem {
+    :source_is_not_a_result(id, source) =>
+      uses_value(work, id, source) and not is_result(scheme, source)
+    :source_is_not_wrong(id, source) =>
+      uses_value(work, id, source) and work.get(source) is some(:correct | :omitted)
+    else => false
+  }
+}
+
+spec fn has_good_sources(scheme: Scheme, work: Map<Text, Work>, step: Work) -> Bool {
+  :follows(sources) = step else return true
+  every source in sources {
+    is_result(scheme, source) and work.get(source) is some(:wrong | :follows(_))
+  }
+}
+
+spec fn are_links_of(links: ordering.Links, scheme: Scheme, work: Map<Text, Work>) -> Bool {
+  (every id: Text { links.has(id) == (work.get(id) is some(:follows(_))) })
+    and every id, ids in links { are_followed(ids, scheme, work, id) }
+}
+
+spec fn are_followed(ids: [Text], scheme: Scheme, work: Map<Text, Work>, id: Text) -> Bool {
+  every source: Text {
+    ids.has(source) == (uses_value(work, id, source) and is_result(scheme, source))
+  }
+}
+
+proof fn no_problem(
+  scheme: Scheme,
+  observations: [Observation],
+  work: Map<Text, Work>,
+  links: ordering.Links,
+  order: [Text],
+) {
+  require is_work_of(work, scheme, observations), are_links_of(links, scheme, work)
+  require ordering.is_order(order, links)
+  require every _, step in work { has_good_sources(scheme, work, step) }
+  claim every problem: Problem { not has_problem(scheme, observations, problem) }
+
+  same_follows(scheme, observations, work)
+  prove every problem: Problem { not has_problem(scheme, observations, problem) } by {
+    match problem {
+      :circular(ids) => {
+        ordering.an_order_rules_out_circles(order, links, ids)
+        if is_circle(observations, ids) {
+          prove every at, id in ids { uses_value(work, id, after(ids, at)) }
+          prove every at, id in ids { links.has(id) and links[id].has(after(ids, at)) }
+        }
+
+        prove not is_circle(observations, ids)
+      }
+      :source_is_not_a_result(id, source) | :source_is_not_wrong(id, source) => {
+        prove if follows(observations, id, source) {
+          is_result(scheme, source) and work.get(source) is some(:wrong | :follows(_))
+        }
+
+        prove not has_problem(scheme, observations, problem)
+      }
+      else => { prove not has_problem(scheme, observations, problem) }
+    }
+  }
+}
