@@ -1,6 +1,8 @@
 // The harms that a student must never suffer, and the credit that they must never get, stated
 // apart from the rule that `score` follows. Nothing here runs.
-import ./observations { Observation, Problem, has_problem, is_circle, is_observed, is_result }
+import ./observations {
+  Observation, Problem, follows, has_problem, is_circle, is_observed, is_result,
+}
 import ./scheme { Length, Scheme, needs_no_result, rests_on, rests_on_within }
 import ./scoring { deserves, score }
 
@@ -161,4 +163,39 @@ pub spec fn are_sound(scheme: Scheme, observations: [Observation]) -> Bool {
 pub spec fn has_wrong_value(scheme: Scheme, observations: [Observation], id: Text) -> Bool {
   is_result(scheme, id)
     and any seen in observations { seen.mark == id and seen.work is :wrong | :follows(_) }
+}
+
+// Each step in the trail follows the next one.
+pub spec fn is_trail(observations: [Observation], trail: [Text]) -> Bool {
+  every at in 1..trail.size { follows(observations, trail[at - 1], trail[at]) }
+}
+
+// Trace a scored student's follow-through back, by any route. Each step leads to a result with a
+// wrong value, and no trail is longer than the scheme, so each one ends at a result that's :wrong.
+pub proof fn follow_through_goes_back_to_a_slip(
+  scheme: Scheme,
+  observations: [Observation],
+  trail: [Text],
+) {
+  require trail.size >= 2, is_trail(observations, trail)
+
+  spec end = trail[trail.size - 1]
+
+  claim if score(scheme, observations) returns _ {
+    trail.size <= scheme.marks.size
+      and is_result(scheme, end)
+      and ((any seen in observations { seen.mark == end and seen.work is :wrong })
+        or any source: Text { follows(observations, end, source) })
+  }
+
+  just_sound_observations_are_scored(scheme, observations)
+  if are_sound(scheme, observations) {
+    trail_is_short(scheme, observations, trail)
+    prove has_wrong_value(scheme, observations, end)
+    prove every seen in observations {
+      if seen.mark == end and seen.work is :follows(sources) {
+        follows(observations, end, sources.key_at(0))
+      }
+    }
+  }
 }

@@ -124,3 +124,33 @@ proof fn sound_means_no_problem(scheme: Scheme, observations: [Observation]) {
     }
   }
 }
+
+proof fn trail_is_short(scheme: Scheme, observations: [Observation], trail: [Text]) {
+  require trail.size >= 2, is_trail(observations, trail), are_sound(scheme, observations)
+  claim trail.size <= scheme.marks.size
+
+  prove every later in 0..trail.size {
+    every at in 0..later { trail[at] != trail[later] }
+  } by {
+    never_returns(scheme, observations, trail, at, later)
+  }
+
+  prove every id in trail { scheme.marks.keys().has(id) }
+
+  pigeonhole(trail, id => id, scheme.marks.keys())
+}
+
+proof fn never_returns(
+  scheme: Scheme,
+  observations: [Observation],
+  trail: [Text],
+  at: Int,
+  later: Int,
+) {
+  require 0 <= at < later < trail.size,
+    is_trail(observations, trail),
+    are_sound(scheme, observations)
+  claim trail[at] != trail[later]
+
+  prove not is_circle(observations, trail[at..later])
+}
