@@ -1,7 +1,7 @@
 // An examiner's mark scheme. The only way to get a Scheme is through `Scheme.new`, which refuses
 // one that can't be marked fairly.
 import graph
-import ./ordering
+import ./ordering { after }
 
 part proofs/scheme
 
@@ -76,6 +76,48 @@ pub type Scheme {
   claim every _, mark in @marks { mark.follows.is_empty() or needs_no_result(mark, @marks) }
   claim no_follower_rests_on_its_source(@marks)
 
+// The rules for a scheme, as README.md gives them.
+pub spec fn is_usable(marks: Map<Text, Mark>) -> Bool {
+  marks.size > 0
+    and names_are_known(marks)
+    and (every ids: List<Text> { not is_circle(ids, marks) })
+    and (every _, mark in marks {
+      needs_suit_kind(mark, marks) and follows_suit_kind(mark, marks)
+    })
+    and no_follower_rests_on_its_source(marks)
+    and marks.values().sum(mark => mark.points) <= Int.max_value()
+}
+
+pub spec fn names_are_known(marks: Map<Text, Mark>) -> Bool {
+  every _, mark in marks { knows_names(mark, marks) }
+}
+
+pub spec fn knows_names(mark: Mark, marks: Map<Text, Mark>) -> Bool {
+  (every id in mark.needs { marks.has(id) }) and every id in mark.follows { marks.has(id) }
+}
+
+// Each mark needs or follows the next, and the last needs or follows the first.
+pub spec fn is_circle(ids: [Text], marks: Map<Text, Mark>) -> Bool {
+  ids.size > 0 and every at, id in ids {
+    marks.has(id) and (marks[id].needs.has(after(ids, at)) or marks[id].follows.has(after(ids, at)))
+  }
+}
+
+pub spec fn needs_suit_kind(mark: Mark, marks: Map<Text, Mark>) -> Bool {
+  match mark.kind {
+    :method => mark.needs.size == 0
+    :dependent => mark.needs.size > 0
+    :accuracy => any id in mark.needs { marks.has(id) and marks[id].kind is not :accuracy }
+  }
+}
+
+pub spec fn follows_suit_kind(mark: Mark, marks: Map<Text, Mark>) -> Bool {
+  mark.follows.size == 0
+    or (mark.kind is :accuracy
+      and needs_no_result(mark, marks)
+      and every id in mark.follows { marks.has(id) and marks[id].kind is :accuracy })
+}
+
 pub spec fn needs_no_result(mark: Mark, marks: Map<Text, Mark>) -> Bool {
   every need in mark.needs { marks.has(need) and marks[need].kind is not :accuracy }
 }
@@ -116,13 +158,20 @@ pub spec fn is_marking_order(order: [Text], marks: Map<Text, Mark>) -> Bool {
 pub fn Scheme.new(marks: [Mark]) -> Scheme fails BadScheme {
   claim if succeeds { identical(result.marks.values(), marks) }
 
+  // A scheme is accepted exactly when its ids differ and it keeps the rules.
+  claim if succeeds { is_usable(result.marks) }
+  claim if fails and index_by_id(marks) returns indexed { not is_usable(indexed) }
+
   if marks.is_empty() { fail BadScheme { flaws: [:no_marks] } }
 
   by_id = index_by_id(marks)
   refuse_any(marks.flat_map(mark => unknown_names(mark, by_id)))
   order = marking_order(by_id)
   refuse_any(marks.filter_map(mark => kind_flaw(mark, by_id)))
+  prove every mark in marks { needs_suit_kind(mark, by_id) }
   refuse_any(marks.flat_map(mark => follow_through_flaws(mark, by_id)))
+  prove every mark in marks { follows_suit_kind(mark, by_id) }
+  prove every _, mark in by_id { marks.has(mark) }
   refuse_any(defeated_follow_through(by_id))
   Scheme { marks: Frozen.of(by_id), order: Frozen.of(order), available: total_points(marks) }
 }
@@ -132,6 +181,7 @@ fn refuse_any(take flaws: List<Flaw>) {
 }
 
 fn index_by_id(marks: [Mark]) -> Map<Text, Mark> {
+  claim succeeds == marks.all_distinct(mark => mark.id)
   claim if succeeds { identical(result.values(), marks) }
   claim if succeeds {
     every id, mark in result { mark.id == id }
@@ -140,6 +190,11 @@ fn index_by_id(marks: [Mark]) -> Map<Text, Mark> {
   var by_id = Map<Text, Mark>(), repeated = Set<Text>()
   for at, mark in marks {
     invariant if repeated.is_empty() { identical(by_id.values(), marks[..at]) }
+    invariant every id: Text {
+      by_id.has(id) == any earlier in marks[..at] { earlier.id == id }
+    }
+
+    invariant repeated.is_empty() == marks[..at].all_distinct(earlier => earlier.id)
 
     if by_id.has(mark.id) { repeated.add(mark.id) } else { by_id[mark.id] = mark }
   }
@@ -157,10 +212,22 @@ fn unknown_names(mark: Mark, marks: Map<Text, Mark>) -> List<Flaw> {
 fn marking_order(marks: Map<Text, Mark>) -> List<Text> {
   proved require names_are_known(marks)
   claim if succeeds { is_marking_order(result, marks) }
+  claim succeeds == every ids: List<Text> { not is_circle(ids, marks) }
 
-  match ordering.sort(links_of(marks)) {
-    :sorted(ids) => ids
-    :cycle(ids) => fail BadScheme { flaws: [:circular(ids)] }
+  links = links_of(marks)
+  match ordering.sort(links) {
+    :sorted(order) => {
+      prove every ids: List<Text> { not is_circle(ids, marks) } by {
+        same_circles(ids, links, marks)
+        ordering.an_order_rules_out_circles(order, links, ids)
+      }
+
+      order
+    }
+    :cycle(ids) => {
+      proof same_circles(ids, links, marks)
+      fail BadScheme { flaws: [:circular(ids)] }
+    }
   }
 }
 
@@ -184,6 +251,9 @@ fn links_of(marks: Map<Text, Mark>) -> ordering.Links {
 // Finds a mark whose needs don't suit its kind. That usually means that the examiner left a need
 // out, and the mark would be given too freely.
 fn kind_flaw(mark: Mark, marks: Map<Text, Mark>) -> Flaw? {
+  proved require knows_names(mark, marks)
+  claim (result is none) == needs_suit_kind(mark, marks)
+
   match mark.kind {
     :method if not mark.needs.is_empty() => :method_with_needs(mark.id)
     :dependent if mark.needs.is_empty() => :dependent_without_needs(mark.id)
@@ -194,7 +264,8 @@ fn kind_flaw(mark: Mark, marks: Map<Text, Mark>) -> Flaw? {
 }
 
 fn follow_through_flaws(mark: Mark, marks: Map<Text, Mark>) -> List<Flaw> {
-  claim if result.is_empty() { mark.follows.is_empty() or needs_no_result(mark, marks) }
+  proved require knows_names(mark, marks)
+  claim result.is_empty() == follows_suit_kind(mark, marks)
 
   if mark.follows.is_empty() { return [] }
   if mark.kind is not :accuracy { return [:method_with_follow_through(mark.id)] }
@@ -290,6 +361,7 @@ fn lost_with(source: Text, marks: Map<Text, Mark>, needed_by: Map<Text, List<Tex
 }
 
 fn total_points(marks: [Mark]) -> Int {
+  claim succeeds == (marks.sum(mark => mark.points) <= Int.max_value())
   claim if succeeds { result == marks.sum(mark => mark.points) }
 
   var total = 0

@@ -1,14 +1,6 @@
 // Lemmas for the claims in scheme.stet.
 part of scheme
 
-spec fn names_are_known(marks: Map<Text, Mark>) -> Bool {
-  every _, mark in marks { knows_names(mark, marks) }
-}
-
-spec fn knows_names(mark: Mark, marks: Map<Text, Mark>) -> Bool {
-  (every id in mark.needs { marks.has(id) }) and every id in mark.follows { marks.has(id) }
-}
-
 spec fn are_links_of(links: ordering.Links, marks: Map<Text, Mark>) -> Bool {
   (every id: Text { links.has(id) == marks.has(id) })
     and every id, mark in marks { are_earlier(links[id], mark) }
@@ -16,6 +8,11 @@ spec fn are_links_of(links: ordering.Links, marks: Map<Text, Mark>) -> Bool {
 
 spec fn are_earlier(ids: [Text], mark: Mark) -> Bool {
   every id: Text { ids.has(id) == (mark.needs.has(id) or mark.follows.has(id)) }
+}
+
+proof fn same_circles(ids: [Text], links: ordering.Links, marks: Map<Text, Mark>) {
+  require are_links_of(links, marks)
+  claim is_circle(ids, marks) == ordering.is_circle(ids, links)
 }
 
 spec fn is_inverse(inverse: Map<Text, List<Text>>, marks: Map<Text, Mark>, clause: Clause) -> Bool {
