@@ -2,6 +2,10 @@
 // marks score SCHEME OBSERVATIONS...
 //
 // The command that drives the library. Only this module reads files or prints.
+
+// This covers the library too, so no scheme or student can cause a missing key or an overflow.
+must only panic explicitly
+
 import cli
 import io
 import printf

@@ -109,8 +109,27 @@ pub fn score(scheme: Scheme, observations: [Observation]) -> Score fails BadObse
     true_verdict_decides(verdicts, id, mark, work[id])
   }
 
-  earned = scheme.marks.values().sum(mark => points_earned(verdicts, mark))
-  Score { scheme, verdicts, earned }
+  Score { scheme, earned: total_earned(scheme, verdicts), verdicts }
+}
+
+// This can't overflow, since the scheme's points add up to an Int.
+fn total_earned(scheme: Scheme, verdicts: Map<Text, Verdict>) -> Int {
+  spec marks = scheme.marks.values()
+
+  claim result == marks.sum(mark => points_earned(verdicts, mark))
+
+  var total = 0
+  spec var done = 0
+  for _, mark in scheme.marks {
+    invariant done == marks.size - _rest.size()
+    invariant total == marks[..done].sum(each => points_earned(verdicts, each))
+    invariant 0 <= total <= marks[..done].sum(each => each.points)
+
+    total += points_earned(verdicts, mark)
+    spec done += 1
+  }
+
+  total
 }
 
 // An earlier wrong value never costs a method, and costs a result unless the scheme allows it.
