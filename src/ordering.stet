@@ -57,6 +57,7 @@ fn check_order(order: [Text], links: Links) -> Bool {
   claim result == is_order(order, links)
 
   var placed = Set<Text>()
+  placed.reserve(order.size)
   for at, id in order {
     invariant every other: Text { placed.has(other) == order[..at].has(other) }
     invariant every done in 0..at { is_in_place(order, done, links) }
@@ -67,7 +68,10 @@ fn check_order(order: [Text], links: Links) -> Bool {
     if not (is_ready and placed.add(id)) { return false }
   }
 
-  links.all((id, _) => placed.has(id))
+  // The steps differ and are all keys, so counting them shows whether any was left out.
+  proof pigeonhole(order, id => id, links.keys())
+  proof if links.keys().all(id => order.has(id)) { pigeonhole(links.keys(), id => id, order) }
+  order.size == links.size
 }
 
 fn check_circle(ids: [Text], links: Links) -> Bool {

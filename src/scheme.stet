@@ -235,6 +235,7 @@ fn links_of(marks: Map<Text, Mark>) -> ordering.Links {
   claim are_links_of(result, marks)
 
   var links = ordering.Links()
+  links.reserve(marks.size)
   for id, mark in marks {
     invariant every other: Text {
       links.has(other) == (marks.has(other) and not _rest.has(other))
@@ -242,7 +243,7 @@ fn links_of(marks: Map<Text, Mark>) -> ordering.Links {
 
     invariant every done, earlier in links { marks.has(done) and are_earlier(earlier, marks[done]) }
 
-    links[id] = mark.earlier().into_list()
+    links[id] = mark.needs.keys() + mark.follows.keys()
   }
 
   links
