@@ -115,3 +115,64 @@ test "output that's lost isn't reported as success" with scenarios {
     expect process.wait_for_exit(1m) == 3
   })
 }
+
+test "each fault in a scheme is explained, with its ids in the right places" with scenarios {
+  (lines, message) = each(
+    ("M1 method 1", "more than one mark is called M1"),
+    ("M2 method 9223372036854775806", "the points add up to more than 9223372036854775807"),
+    ("A2 accuracy 1 needs M9", "A2 names M9, which isn't in the scheme"),
+    ("M2 method 1 needs M1", "M2 needs other marks, so make it a dependent mark"),
+    ("D2 dependent 1", "D2 is a dependent mark, so it must need another mark"),
+    (
+      "A2 accuracy 1 needs A1",
+      "A2 is an accuracy mark, so it must need a method or dependent mark",
+    ),
+    (
+      "M2 method 1 follows A1",
+      "M2 is a mark for a method, which a wrong value never costs, so it can't have follows",
+    ),
+    ("A2 accuracy 1 needs M1 follows M1", "A2 follows M1, which isn't an accuracy mark"),
+    (
+      "A2 accuracy 1 needs M1 A1 follows A1",
+      "A2 allows follow-through, so it can need only method and dependent marks, and not A1",
+    ),
+    (
+      "D2 dependent 1 needs A1\nA2 accuracy 1 needs D2 follows A1",
+      "A2 follows A1, but also needs it through other marks, so that slip would cost it",
+    ),
+    ("M2 method", "line 3: expected an id, a kind and points, as in: M1 method 1"),
+    ("needs method 1", "line 3: a mark can't be called needs"),
+    ("M2 method 1 Adds", "line 3: expected needs, follows or a colon, but found Adds"),
+    ("A2 accuracy 1 needs", "line 3: expected at least one mark after needs"),
+  )
+
+  with_tool(() => {
+    write_file("bad", "M1 method 1\nA1 accuracy 1 needs M1\n{lines}\n")
+    expect run_command("check bad")
+      == CommandResult { exit_code: 1, stderr: complaints("bad", [message]) }
+  })
+}
+
+test "a scheme of nothing but comments is refused" with scenarios {
+  with_tool(() => {
+    write_file("bad", "# M1 method 1\n")
+    stderr = complaints("bad", ["the scheme has no marks"])
+    expect run_command("check bad") == CommandResult { exit_code: 1, stderr }
+  })
+}
+
+test "follow-through from no real slip is explained, and gets no sheet" with scenarios {
+  with_tool(() => {
+    write_file(
+      "cy",
+      "M1 correct\nA1 omitted\nM2 follows A1\nA2 follows A3\nD3 follows M2\nA3 follows A2",
+    )
+    stderr = complaints("cy", [
+      "M2 follows A1, but no wrong value was observed there",
+      "D3 follows M2, which isn't one of the scheme's accuracy marks",
+      "steps follow each other in a circle: A2 -> A3 -> A2",
+    ])
+
+    expect run_command("score triangle cy") == CommandResult { exit_code: 1, stderr }
+  })
+}

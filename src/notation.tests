@@ -53,3 +53,94 @@ test "an observation that isn't understood is never skipped" {
     lines: [BadLine { number: 2, mistake: :not_an_observation }],
   }
 }
+
+// Ids that a careless reader might take for a kind, a number, a comment or another id.
+table Name | text: Str {
+  upper    | "M1"
+  lower    | "m1"
+  part     | "3(a)#2"
+  kind     | "method"
+  work     | "correct"
+  number   | "7"
+  accent   | "é"
+}
+
+type Gap = space | tab | comma
+type Remark = nothing | plain | with_notation
+
+fn id_set(names: [Name]) -> Set<Text> { Set.of(names.map(name => copy name.text)) }
+
+fn clause(keyword: Str, names: [Name]) -> List<Text> {
+  if names.is_empty() { [] } else { [copy keyword] + names.map(name => copy name.text) }
+}
+
+table gap_text(gap: Gap) -> Str {
+  :space => " "
+  :tab   => "\t"
+  :comma => ", "
+}
+
+table remark_text(remark: Remark) -> Str {
+  :nothing       => ""
+  :plain         => "Adds three sides"
+  :with_notation => "needs M1, follows 3:4 # wrong"
+}
+
+fn written(words: [Text], gap: Gap, remark: Remark) -> Text {
+  ending = if remark is :nothing { "" } else { ": {remark_text(remark)}" }
+  "{words.join(gap_text(gap))}{ending}\n"
+}
+
+data MarkLine {
+  name: Name,
+  kind: Kind,
+  points: Points,
+  needs: List<Name>,
+  follows: List<Name>,
+  follows_first: Bool,
+  remark: Remark,
+}
+
+test "any scheme reads back as it was written" (lines: List<MarkLine>, gap: Gap) {
+  var text = "", marks = List<Mark>()
+  for line in lines {
+    id = copy line.name.text
+    needs = clause("needs", line.needs)
+    follows = clause("follows", line.follows)
+    clauses = if line.follows_first { follows + needs } else { needs + follows }
+    head: List<Text> = [id, line.kind.name, "{line.points}"]
+    text.add(written(head + clauses, gap, line.remark))
+    marks.push(Mark {
+      id,
+      kind: line.kind,
+      points: line.points,
+      needs: id_set(line.needs),
+      follows: id_set(line.follows),
+      description: remark_text(line.remark),
+    })
+  }
+
+  expect read_marks(text) == marks
+}
+
+type Note = correct | wrong | omitted | follows(Name, List<Name>)
+
+test "any observations read back as they were written" (
+  lines: List<(Name, Note, Remark)>,
+  gap: Gap,
+) {
+  var text = "", observations = List<Observation>()
+  for (name, note, remark) in lines {
+    (words, work): (List<Text>, Work) = match note {
+      :correct => (["correct"], :correct)
+      :wrong => (["wrong"], :wrong)
+      :omitted => (["omitted"], :omitted)
+      :follows(first, rest) => (clause("follows", [first] + rest), :follows(id_set([first] + rest)))
+    }
+
+    text.add(written([copy name.text] + words, gap, remark))
+    observations.push(saw(name.text, work))
+  }
+
+  expect read_observations(text) == observations
+}

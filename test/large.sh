@@ -38,3 +38,11 @@ awk -v n=$parts 'BEGIN {
 }' > scheme
 awk '{ print $1, ($1 == "A1" ? "wrong" : $6 == "follows" ? "follows " $7 : "correct") }' scheme > student
 expect_total "$((2 * parts - 1))/$((2 * parts))"
+
+# The same student, with the first slip following the last, so that it starts from nothing.
+sed "s/^A1 wrong/A1 follows A$parts/" student > circle
+code=0
+"$PROGRAM" score scheme circle > out 2> err || code=$?
+test "$code" = 1
+test ! -s out
+grep -q 'steps follow each other in a circle' err
