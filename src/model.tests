@@ -1,16 +1,18 @@
 // Compares the library with a slow, plain model of the rules in NOTES.md, on random schemes and
 // students. The model shares no code with the library.
 import random
-import ./observations { BadObservations, Observation, Work }
-import ./scheme { Kind, Mark, Scheme }
+import ./observations { BadObservations, Observation, Problem, Work }
+import ./scheme { Flaw, Kind, Mark, Scheme }
 import ./report
 import ./scoring { score }
 
 // The model
 
 fn find_mark(marks: [Mark], id: Str) -> read Mark {
-  marks.first_where(mark => mark.id == id) else panic("the generators only name real marks")
+  marks.first_where(mark => mark.id == id) else panic("unknown ids are ruled out first")
 }
+
+fn is_known(marks: [Mark], id: Str) -> Bool { marks.any(mark => mark.id == id) }
 
 fn is_result(marks: [Mark], id: Str) -> Bool { find_mark(marks, id).kind is :accuracy }
 
@@ -31,7 +33,9 @@ fn has_circle(links: [(Text, Text)]) -> Bool { links.any(((id, _)) => leads_to(l
 fn is_usable(marks: [Mark]) -> Bool {
   needs = marks.flat_map(mark => mark.needs.map(id => (mark.id, id)))
   follows = marks.flat_map(mark => mark.follows.map(id => (mark.id, id)))
-  not has_circle(needs + follows)
+  marks.all(mark => marks.count(other => other.id == mark.id) == 1)
+    and (needs + follows).all(((_, id)) => is_known(marks, id))
+    and not has_circle(needs + follows)
     and follows.all(((id, source)) => is_result(marks, source) and not leads_to(needs, id, source))
     and marks.all(mark => {
       methods = mark.needs.count(id => not is_result(marks, id))
@@ -55,6 +59,8 @@ fn is_scorable(marks: [Mark], observations: [Observation]) -> Bool {
 
   marks.all(mark => work_at(observations, mark.id) is not none)
     and observations.all(seen => work_at(observations, seen.mark) == seen.work)
+    and observations.all(seen => is_known(marks, seen.mark))
+    and follows.all(((_, id)) => is_known(marks, id))
     and not has_circle(follows)
     and follows.all(((_, id)) => {
       is_result(marks, id) and work_at(observations, id) is some(:wrong | :follows(_))
@@ -115,6 +121,8 @@ fn sheet(marks: [Mark], observations: [Observation]) -> List<Text> {
 
 // The generators
 
+const stranger = "s0"  // No mark has this id.
+
 // Picks ids among the marks that suit. Now and then it picks one that doesn't, to make a flaw.
 fn pick_ids(edit rng: random.Rng, marks: [Mark], suits: fn(Int, Mark) -> Bool) -> Set<Text> {
   var ids = Set<Text>()
@@ -123,6 +131,7 @@ fn pick_ids(edit rng: random.Rng, marks: [Mark], suits: fn(Int, Mark) -> Bool) -
     if rng.below(150) < odds { ids.add(mark.id) }
   }
 
+  if rng.below(500) == 0 { ids.add(stranger) }
   ids
 }
 
@@ -153,6 +162,7 @@ fn random_marks(edit rng: random.Rng) -> List<Mark> {
     marks[at].follows = follows
   }
 
+  if rng.below(100) == 0 { marks.push(Mark { id: "S0", kind: :method }) }
   marks
 }
 
@@ -182,26 +192,54 @@ fn random_observations(edit rng: random.Rng, marks: [Mark]) -> List<Observation>
     }
   }
 
+  if rng.below(100) == 0 {
+    observations.push(Observation { mark: stranger, work: :correct })
+  }
+
   observations
 }
 
 // The comparison
 
-// Returns the number of accuracy marks that were given by follow-through.
-fn compare_with_model(edit rng: random.Rng) -> Int {
+fn flaw_name(flaw: Flaw) -> Str {
+  match flaw {
+    :repeated_id(_) => "repeated id"
+    :unknown_mark(_, _) => "unknown need or source"
+    :circular(_) => "circular scheme"
+    :follow_through_needs_a_result(_, _) => "follower needs a result"
+    :follow_through_needs_its_source(_, _) => "follower needs its source"
+    else => "other flaw"
+  }
+}
+
+fn problem_name(problem: Problem) -> Str {
+  match problem {
+    :unknown_mark(_) => "unknown step"
+    :missing(_) => "missing step"
+    :conflicting(_) => "conflict"
+    :source_is_not_a_result(_, _) => "source isn't a result"
+    :source_is_not_wrong(_, _) => "source isn't wrong"
+    :circular(_) => "circular working"
+  }
+}
+
+// Returns the number of accuracy marks that were given by follow-through, and counts refusals.
+fn compare_with_model(edit rng: random.Rng, edit refusals: Map<Text, Int>) -> Int {
   var marks = random_marks(edit rng), observations = random_observations(edit rng, marks)
   rng.shuffle(edit marks)
   rng.shuffle(edit observations)
 
-  scheme = Scheme.new(marks) catch _ {
+  scheme = Scheme.new(marks) catch bad {
     expect not is_usable(marks)
+    refusals.increment(flaw_name(bad.flaws[0]))
     return 0
   }
 
   expect is_usable(marks)
 
-  result = score(scheme, observations) catch BadObservations(_) {
+  result = score(scheme, observations) catch BadObservations(bad) {
     expect not is_scorable(marks, observations)
+    refusals.increment(problem_name(bad.problems[0]))
     return 0
   }
 
@@ -223,12 +261,16 @@ fn compare_with_model(edit rng: random.Rng) -> Int {
 }
 
 test "the library agrees with the model" (seed: u64) {
-  var rng = random.new(seed)
-  _ = compare_with_model(edit rng)
+  var rng = random.new(seed), refusals = Map<Text, Int>()
+  _ = compare_with_model(edit rng, edit refusals)
 }
 
-test "a long run agrees too, and often reaches follow-through" {
-  var rng = random.new(1), followed_through = 0
-  for _ in 0..40_000 { followed_through += compare_with_model(edit rng) }
+test "a long run agrees too, and often reaches follow-through and each refusal" {
+  var rng = random.new(1), followed_through = 0, refusals = Map<Text, Int>()
+  for _ in 0..40_000 {
+    followed_through += compare_with_model(edit rng, edit refusals)
+  }
+
   expect followed_through >= 100
+  expect refusals.size == 12 and refusals.all((_, count) => count >= 50)
 }
