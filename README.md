@@ -74,26 +74,57 @@ Each failure holds a list of cases, which you can match on or print.
 
 ## What's proved
 
-For every scheme that's accepted, and every score that the library returns:
+The proofs start from marks and observations as values, and end at the cells of the sheet.
 
-- The scheme holds just the marks that the examiner gave. Each was observed, and no observation was
-  ignored.
+**Schemes**
+
+- A scheme is accepted exactly when it has marks, their ids differ, the ids that they name exist,
+  its points add up to an `Int`, and it keeps the rules in "Writing a scheme". It then holds just the
+  marks that the examiner gave. Which flaws a refusal lists is only tested.
+- No accepted scheme is circular, and in none does a chain of needs lead from a mark to a result
+  that it may follow.
+
+**Observations**
+
+- A student is scored exactly when the observations keep the rules in "Writing observations". None
+  is ignored. A refusal lists at least one problem, and each one that it lists is real.
+- A scored student's follow-through, traced back by any route, ends at a result that was observed as
+  `wrong`.
+
+**Marks**
+
 - A mark is given exactly when all that it needs was given, and its work is correct or follows
   through. For an accuracy mark, the scheme has to allow each wrong value that it follows.
-- Losing a mark loses every mark that needs it, down a chain of any length. A verdict blames exactly
-  those of the mark's own needs that were withheld.
+- Losing a mark loses every mark that needs it, down a chain of any length.
 - The total is the points of the marks that were given. It falls short of full marks by the points
   of those that were withheld, once each, and is never negative.
-- Permitted follow-through is given exactly when its own method and dependent marks are.
+- Permitted follow-through is given exactly when its own method and dependent marks are, and losing
+  a result that it follows can't cost it those. If two students' work is equally good at every step
+  but those results, both get the mark or neither does. A method can still be lost by way of some
+  other result, which is an open question in NOTES.md.
 - Wrong or omitted work earns nothing, and an answer that's correct throughout gets every mark.
 
-**Checked on every call:** the order of marking, which comes from a graph library, is checked each
-time that a scheme is made. From that check it's proved that no accepted scheme is circular.
+**Reasons and the sheet**
 
-**Only tested,** against a plain model on random input: that good schemes and observations are
-accepted, and that the other bad ones are refused, such as follow-through that a chain of needs
-would cost, or that starts from no wrong value. Reading text, the rest of each reason, the printed
-sheet and the command are tested by examples.
+- A verdict says what was observed: correct, wrong, omitted or followed through. It names all the
+  wrong values that were followed, or else just those that the scheme doesn't allow. It blames
+  exactly those of the mark's own needs that were withheld.
+- A score keeps the scheme that it was marked under. Its sheet has a row for each mark, in the
+  examiner's order, with the points that the mark added to the total and the reason from its own
+  verdict, and then that total. A reason begins with "given" or "withheld", whichever is true.
+
+No input can cause a missing key, a bad index or an overflow in this project's code.
+
+**Checked on every call:** orders and circles come from a graph library, which makes no claim about
+them. src/ordering.stet checks each answer, for a scheme or a student, and panics if it's wrong. All
+that's said above about circles rests on that check, and covers the calls that don't panic. That the
+library's answers pass is only tested. Its search of what a loss reaches is trusted to keep its own
+claims.
+
+**Only tested:** the rest of each reason's words, how a cell's numbers are written, and that the
+order of lines never changes a score, against a plain model on random input. That model checks the
+proved rules again. Reading text is tested on generated entries and by examples. The words of a
+refusal, the sheet's layout and the command are tested by examples.
 
 There's no limit on size, and two million marks took 8 seconds and 1.8 GB. Checking a scheme can be
 quadratic, if each result in a long chain of needs is also followed: 20,000 such marks took 6
