@@ -71,6 +71,8 @@ pub proof fn follow_through_survives(
       == every id in mark.needs { scheme.marks[id].kind is :accuracy or marked.is_given(id) }
   }
 
+  // Work that follows names at least one source, so the mark allows some follow-through.
+  prove seen.work is :follows(named) and mark.follows.has(named.key_at(0))
   prove not mark.follows.is_empty()
   prove needs_no_result(mark, scheme.marks)
   prove deserves(mark, seen.work)

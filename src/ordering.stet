@@ -64,7 +64,6 @@ fn check_order(order: [Text], links: Links) -> Bool {
 
     is_ready = links.get(id) is some(earlier)
       and earlier.all(other => placed.has(other) or not links.has(other))
-    prove is_in_place(order, at, links) == (is_ready and not placed.has(id))
     if not (is_ready and placed.add(id)) { return false }
   }
 
@@ -98,9 +97,5 @@ proof fn none_is_placed(order: [Text], links: Links, ids: [Text], count: Int) {
   require is_order(order, links), is_circle(ids, links), 0 <= count <= order.size
   claim every id in ids { not order[..count].has(id) }
 
-  if count > 0 {
-    none_is_placed(order, links, ids, count - 1)
-    prove is_in_place(order, count - 1, links)
-    prove every at, id in ids { ids.has(after(ids, at)) and id != order[count - 1] }
-  }
+  if count > 0 { none_is_placed(order, links, ids, count - 1) }
 }

@@ -171,7 +171,6 @@ pub fn Scheme.new(marks: [Mark]) -> Scheme fails BadScheme {
   prove every mark in marks { needs_suit_kind(mark, by_id) }
   refuse_any(marks.flat_map(mark => follow_through_flaws(mark, by_id)))
   prove every mark in marks { follows_suit_kind(mark, by_id) }
-  prove every _, mark in by_id { marks.has(mark) }
   refuse_any(defeated_follow_through(by_id))
   Scheme { marks: Frozen.of(by_id), order: Frozen.of(order), available: total_points(marks) }
 }

@@ -114,21 +114,10 @@ pub fn score(scheme: Scheme, observations: [Observation]) -> Score fails BadObse
 
 // This can't overflow, since the scheme's points add up to an Int.
 fn total_earned(scheme: Scheme, verdicts: Map<Text, Verdict>) -> Int {
-  spec marks = scheme.marks.values()
-
-  claim result == marks.sum(mark => points_earned(verdicts, mark))
+  claim result == scheme.marks.values().sum(mark => points_earned(verdicts, mark))
 
   var total = 0
-  spec var done = 0
-  for _, mark in scheme.marks {
-    invariant done == marks.size - _rest.size()
-    invariant total == marks[..done].sum(each => points_earned(verdicts, each))
-    invariant 0 <= total <= marks[..done].sum(each => each.points)
-
-    total += points_earned(verdicts, mark)
-    spec done += 1
-  }
-
+  for _, mark in scheme.marks { total += points_earned(verdicts, mark) }
   total
 }
 

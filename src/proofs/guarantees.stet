@@ -17,16 +17,10 @@ proof fn rests_on_end(scheme: Scheme, chain: [Text]) {
   if chain.size > 1 {
     rests_on_end(scheme, chain[1..])
     rests_on_through(scheme, chain[0], chain[1], chain[chain.size - 1])
-  } else {
-    rests_on_itself(scheme, chain[0])
   }
 }
 
-proof fn rests_on_itself(scheme: Scheme, id: Text) {
-  claim rests_on(scheme.marks, id, id)
-
-  prove rests_on_within(scheme.marks, id, id, Length { links: 0 }.links)
-}
+proof fn rests_on_itself(scheme: Scheme, id: Text) { claim rests_on(scheme.marks, id, id) }
 
 proof fn rests_on_through(scheme: Scheme, id: Text, need: Text, goal: Text) {
   require scheme.marks.has(id), scheme.marks[id].needs.has(need)
@@ -103,7 +97,6 @@ proof fn sound_means_no_problem(scheme: Scheme, observations: [Observation]) {
       prove not has_problem(scheme, observations, :circular(ids))
     }
 
-    prove every id: Text { is_observed(observations, id) == scheme.marks.has(id) }
     prove every one in observations {
       every other in observations { one.mark != other.mark or one.work == other.work }
     } by {
@@ -118,7 +111,6 @@ proof fn sound_means_no_problem(scheme: Scheme, observations: [Observation]) {
       if seen.work is :follows(used) {
         prove every source in used { has_wrong_value(scheme, observations, source) } by {
           prove not has_problem(scheme, observations, :source_is_not_a_result(seen.mark, source))
-          prove not has_problem(scheme, observations, :source_is_not_wrong(seen.mark, source))
         }
       }
     }

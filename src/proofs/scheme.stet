@@ -73,7 +73,4 @@ proof fn search_finds_no_more(marks: Map<Text, Mark>, source: Text, found: [Text
   claim every id in found[..count] { rests_on(marks, id, source) }
 
   if count > 0 { search_finds_no_more(marks, source, found, count - 1) }
-  prove every at in 0..count {
-    rests_on_within(marks, found[at], source, Length { links: count }.links)
-  }
 }
