@@ -70,7 +70,9 @@ program to start from.
 | `notation.read_marks(text)`, `notation.read_observations(text)` | the lists that those two take | `BadNotation` |
 | `report.mark_sheet(score)`, `report.reason(kind, verdict)` | text for people | |
 
-Each failure holds a list of cases, which you can match on or print.
+Each failure holds a list of cases, which you can match on or print. A `Score` can only come from
+`score`. Its `is_given(id)` and `points(id)` answer for one mark, and `points` panics if the scheme
+has no such mark.
 
 ## What's proved
 
@@ -113,7 +115,7 @@ The proofs start from marks and observations as values, and end at the cells of 
   examiner's order, with the points that the mark added to the total and the reason from its own
   verdict, and then that total. A reason begins with "given" or "withheld", whichever is true.
 
-No input can cause a missing key, a bad index or an overflow in this project's code.
+No scheme or observations can cause a missing key, a bad index or an overflow in this project's code.
 
 **Checked on every call:** orders and circles come from a graph library, which makes no claim about
 them. src/ordering.stet checks each answer, for a scheme or a student, and panics if it's wrong. All
@@ -126,6 +128,6 @@ order of lines never changes a score, against a plain model on random input. Tha
 proved rules again. Reading text is tested on generated entries and by examples. The words of a
 refusal, the sheet's layout and the command are tested by examples.
 
-There's no limit on size, and two million marks took 8 seconds and 1.8 GB. Checking a scheme can be
+There's no limit on size, and two million marks took 8 seconds and 1.9 GB. Checking a scheme can be
 quadratic, if each result in a long chain of needs is also followed: 20,000 such marks took 6
 seconds.
