@@ -1,0 +1,41 @@
+#!/bin/sh
+# Adds the library to a new project, as its users would, and calls it from there.
+set -eu
+library=$(cd "$(dirname "$0")/.." && pwd)
+
+stet new app tool empty > /dev/null
+cd app
+stet add "$library" school/marks
+
+cat > src/main.stet <<'END'
+import school/marks { BadNotation, BadObservations, BadScheme, Scheme }
+
+fn outcome(scheme: Str, student: Str) -> Text {
+  score = marks.score(Scheme.new(marks.read_marks(scheme)), marks.read_observations(student))
+    catch e {
+      return match e {
+        BadNotation(bad) => "{bad.lines[0]}"
+        BadScheme(bad) => "{bad.flaws[0]}"
+        BadObservations(bad) => "{bad.problems[0]}"
+      }
+    }
+
+  "{marks.mark_sheet(score).lines()[1]} ({marks.reason(:method, score.verdicts["M1"])})"
+}
+
+fn main() {
+  Console.print(outcome("M1 method 2", "M1 correct"))
+  Console.print(outcome("M1 bonus 2", ""))
+  Console.print(outcome("D1 dependent 1 needs D1", ""))
+  Console.print(outcome("M1 method 2", "M1 correct\nM1 wrong"))
+}
+END
+
+stet build src/main.stet --dev -o caller
+./caller > out
+diff - out <<'END'
+Total    2/2 (given: valid method)
+line 1: expected method, accuracy or dependent, but found bonus
+circular dependency: D1 -> D1
+M1 has observations that contradict each other
+END
