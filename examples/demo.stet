@@ -1,9 +1,5 @@
 // Uses the library without the command, or any files.
-import /src/notation
-import /src/observations { Observation }
-import /src/report
-import /src/scheme { Mark, Scheme }
-import /src/scoring
+import marks { Mark, Observation, Scheme }
 
 fn main() {
   scheme = Scheme.new([
@@ -13,10 +9,10 @@ fn main() {
   ])
 
   // Observations, like marks, can be built as values or read from text.
-  var seen = notation.read_observations("M1 correct\nA1 wrong")
+  var seen = marks.read_observations("M1 correct\nA1 wrong")
   seen.push(Observation { mark: "A2", work: :follows(Set.of(["A1"])) })
 
-  score = scoring.score(scheme, seen)
+  score = marks.score(scheme, seen)
   Console.print("{score.earned} out of {scheme.available}")
-  Console.print("A2 is {report.reason(:accuracy, score.verdicts["A2"])}")
+  Console.print("A2 is {marks.reason(:accuracy, score.verdicts["A2"])}")
 }

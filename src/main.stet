@@ -8,13 +8,9 @@ must only panic explicitly
 
 import cli
 import io
+import marks { BadNotation, BadObservations, BadScheme, Scheme }
 import printf
 import system
-import ./notation { BadNotation }
-import ./observations { BadObservations }
-import ./report
-import ./scheme { BadScheme, Scheme }
-import ./scoring
 
 // Turns an exam marker's observations into marks, under the examiner's scheme.
 type Command =
@@ -45,8 +41,8 @@ fn run(command: Command) -> u8 fails io.Error {
   scheme = load_scheme(scheme_file) catch refusal { return complain(scheme_file, refusal) }
   match command {
     :check(_) => {
-      marks = scheme.marks.size.with_noun("mark", "marks")
-      io.write_stdout("ok: {marks}, worth {scheme.available.with_noun("point", "points")}\n")
+      count = scheme.marks.size.with_noun("mark", "marks")
+      io.write_stdout("ok: {count}, worth {scheme.available.with_noun("point", "points")}\n")
       0
     }
     :score(_, students) => score_all(scheme, students)
@@ -70,7 +66,7 @@ fn score_all(scheme: Scheme, students: [cli.File]) -> u8 fails io.Error {
 }
 
 fn load_scheme(file: cli.File) -> Scheme fails Refusal {
-  Scheme.new(notation.read_marks(read(file))) catch e {
+  Scheme.new(marks.read_marks(read(file))) catch e {
     fail match e {
       Refusal(refusal) => refusal
       BadNotation(bad) => refused(bad.lines)
@@ -80,7 +76,7 @@ fn load_scheme(file: cli.File) -> Scheme fails Refusal {
 }
 
 fn mark_student(scheme: Scheme, file: cli.File) -> Text fails Refusal {
-  score = scoring.score(scheme, notation.read_observations(read(file))) catch e {
+  score = marks.score(scheme, marks.read_observations(read(file))) catch e {
     fail match e {
       Refusal(refusal) => refusal
       BadNotation(bad) => refused(bad.lines)
@@ -88,7 +84,7 @@ fn mark_student(scheme: Scheme, file: cli.File) -> Text fails Refusal {
     }
   }
 
-  report.mark_sheet(score)
+  marks.mark_sheet(score)
 }
 
 fn read(file: cli.File) -> Text fails Refusal {
