@@ -60,15 +60,17 @@ observed as `wrong` or `follows`, or if steps follow each other in a circle.
 
 ## The library
 
-Only src/main.stet reads or prints anything. [examples/demo.stet](examples/demo.stet) is a short
-program to start from.
+In your own project, run `stet add DIR SCOPE/marks`, where DIR is this folder and SCOPE is a name
+that you choose, and then write `import SCOPE/marks`. It reads and prints nothing itself.
+[marks.stet](marks.stet) lists its types and calls, and [examples/demo.stet](examples/demo.stet) is
+a short program to start from.
 
 | Call | Returns | Or fails with |
 |-|-|-|
-| `scheme.Scheme.new(marks)` | a checked `Scheme`, for any number of students | `BadScheme` |
-| `scoring.score(scheme, observations)` | a `Score`: its scheme, the total, and each mark's `Verdict` | `BadObservations` |
-| `notation.read_marks(text)`, `notation.read_observations(text)` | the lists that those two take | `BadNotation` |
-| `report.mark_sheet(score)`, `report.reason(kind, verdict)` | text for people | |
+| `marks.Scheme.new(list)` | a checked `Scheme`, for any number of students | `BadScheme` |
+| `marks.score(scheme, observations)` | a `Score`: its scheme, the total, and each mark's `Verdict` | `BadObservations` |
+| `marks.read_marks(text)`, `marks.read_observations(text)` | the lists that those two take | `BadNotation` |
+| `marks.mark_sheet(score)`, `marks.reason(kind, verdict)` | text for people | |
 
 Each failure holds a list of cases, which you can match on or print. A `Score` can only come from
 `score`. Its `is_given(id)` and `points(id)` answer for one mark, and `points` panics if the scheme

@@ -3,7 +3,6 @@
 //
 // The command that drives the library. Only this module reads files or prints.
 
-// This covers the library too, so no scheme or student can cause a missing key or an overflow.
 must only panic explicitly
 
 import cli
