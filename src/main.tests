@@ -89,6 +89,15 @@ test "a student with bad observations gets no score, and the others still do" wi
   })
 }
 
+test "a remark doesn't hide the line after a word processor's line break" with scenarios {
+  with_tool(() => {
+    write_file("short", "M1 method 1\nA1 accuracy 2 needs M1\n")
+    write_file("cy", "M1 correct\nA1 correct: at first sight\u{2028}A1 wrong: wrote 14\n")
+    stderr = complaints("cy", ["A1 has observations that contradict each other"])
+    expect run_command("score short cy") == CommandResult { exit_code: 1, stderr }
+  })
+}
+
 test "a file that can't be read outranks one that's refused" with scenarios {
   with_tool(() => {
     write_file("cy", "M1 good")
