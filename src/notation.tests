@@ -1,3 +1,4 @@
+import unicode
 import ./helpers { accuracy, dependent, following, method, saw }
 
 fn mistakes_in_scheme(text: Str) -> List<Mistake> {
@@ -30,7 +31,7 @@ test "observations with every kind of work" {
 }
 
 test "any line ending will do, and so will a byte-order mark" {
-  end = each("\n", "\r\n", "\r")
+  end = each(line_endings)
   expect read_marks("\u{feff}M1 method 1:{end}M2 method 1{end}") == [method("M1"), method("M2")]
   expect read_marks("{end}{end}M1") fails BadNotation { lines: [BadLine { number: 3, .. }] }
 }
@@ -86,10 +87,34 @@ table remark_text(remark: Remark) -> Str {
   :with_notation => "needs M1, follows 3:4 # wrong"
 }
 
-fn written(words: [Text], gap: Gap, remark: Remark) -> Text {
-  ending = if remark is :nothing { "" } else { ": {remark_text(remark)}" }
-  "{words.join(gap_text(gap))}{ending}\n"
+// How one line is laid out. The number picks one of the endings.
+data Layout { ending: u8, has_comment_above: Bool }
+
+fn written(words: [Text], gap: Gap, remark: Remark, layout: Layout) -> Text {
+  end = line_endings[Int(layout.ending) % line_endings.size]
+  comment = if layout.has_comment_above { "# M1 correct{end}" } else { "" }
+  tail = if remark is :nothing { "" } else { ": {remark_text(remark)}" }
+  "{comment}{words.join(gap_text(gap))}{tail}{end}"
 }
+
+// These come from Unicode's own tables, so that they can't share a gap with the reader's list.
+fn white_space() -> List<Char> {
+  ranges = unicode.property_ranges("White_Space") else panic("Unicode has this property")
+  var chars = List<Char>()
+  for range in ranges.chunks(2) {
+    for code in range[0]..=range[1] {
+      chars.push(Char.of(u32(code)) else panic("white space is never a surrogate"))
+    }
+  }
+
+  chars
+}
+
+// All other white space moves to a new line.
+fn stays_on_line(c: Char) -> Bool { c == '\t' or unicode.category(c) is :space_separator }
+
+const line_endings: List<Text> =
+  white_space().filter(c => not stays_on_line(c)).map(c => "{c}") + ["\r\n"]
 
 data MarkLine {
   name: Name,
@@ -99,6 +124,7 @@ data MarkLine {
   follows: List<Name>,
   follows_first: Bool,
   remark: Remark,
+  layout: Layout,
 }
 
 test "any scheme reads back as it was written" (lines: List<MarkLine>, gap: Gap) {
@@ -109,7 +135,7 @@ test "any scheme reads back as it was written" (lines: List<MarkLine>, gap: Gap)
     follows = clause("follows", line.follows)
     clauses = if line.follows_first { follows + needs } else { needs + follows }
     head: List<Text> = [id, line.kind.name, "{line.points}"]
-    text.add(written(head + clauses, gap, line.remark))
+    text.add(written(head + clauses, gap, line.remark, line.layout))
     marks.push(Mark {
       id,
       kind: line.kind,
@@ -126,11 +152,11 @@ test "any scheme reads back as it was written" (lines: List<MarkLine>, gap: Gap)
 type Note = correct | wrong | omitted | follows(Name, List<Name>)
 
 test "any observations read back as they were written" (
-  lines: List<(Name, Note, Remark)>,
+  lines: List<(Name, Note, Remark, Layout)>,
   gap: Gap,
 ) {
   var text = "", observations = List<Observation>()
-  for (name, note, remark) in lines {
+  for (name, note, remark, layout) in lines {
     (words, work): (List<Text>, Work) = match note {
       :correct => (["correct"], :correct)
       :wrong => (["wrong"], :wrong)
@@ -138,7 +164,7 @@ test "any observations read back as they were written" (
       :follows(first, rest) => (clause("follows", [first] + rest), :follows(id_set([first] + rest)))
     }
 
-    text.add(written([copy name.text] + words, gap, remark))
+    text.add(written([copy name.text] + words, gap, remark, layout))
     observations.push(saw(name.text, work))
   }
 
