@@ -35,3 +35,4 @@ The brief leaves these open. Each says what the program does until the owner dec
 - An observation that's repeated with the same meaning counts once, and so does a repeated name in
   a list.
 - Ids are compared exactly, so `m1` isn't `M1`.
+- Any of Unicode's line breaks ends a line, including a word processor's soft break and a form feed.

@@ -5,6 +5,7 @@
 //
 // Blank lines, and those that begin with #, are skipped. This module only checks how things are
 // written. `Scheme.new` and `score` check what they mean.
+import unicode
 import ./observations { Observation, Work }
 import ./scheme { Kind, Mark, Points }
 
@@ -51,11 +52,10 @@ fn read_entries<Entry: Owned>(
   text: Str,
   read_entry: fn([Text], Str) -> Entry fails Mistake,
 ) -> List<Entry> {
-  // A lone CR has to end a line too, or a description would swallow the entries after it.
-  plain = text.trim_prefix("\u{feff}").replace("\r\n", "\n").replace("\r", "\n")
+  plain = text.trim_prefix("\u{feff}").replace("\r\n", "\n")
 
   var entries = List<Entry>(), bad_lines = List<BadLine>()
-  for index, line in plain.lines() {
+  for index, line in unicode.split_where(plain, c => is_line_break(c)) {
     if line.is_blank() or line.trim_start().starts_with("#") { continue }
 
     (head, description) = line.cut(':')
@@ -70,6 +70,11 @@ fn read_entries<Entry: Owned>(
 
   if not bad_lines.is_empty() { fail BadNotation { lines: bad_lines } }
   entries
+}
+
+// Whatever can show as a new line has to be one, or a description would swallow the entry after it.
+fn is_line_break(c: Char) -> Bool {
+  c is '\n' | '\u{b}' | '\u{c}' | '\r' | '\u{85}' | '\u{2028}' | '\u{2029}'
 }
 
 fn read_mark(words: [Text], description: Str) -> Mark {
