@@ -36,6 +36,15 @@ test "any line ending will do, and so will a byte-order mark" {
   expect read_marks("{end}{end}M1") fails BadNotation { lines: [BadLine { number: 3, .. }] }
 }
 
+test "a no-break space is a space, as in text that's pasted from a document" {
+  expect read_marks("\u{a0}# method 3\nM1\u{a0}method 1:\u{a0}") == [method("M1")]
+  expect read_observations("M1\u{a0} correct") == [saw("M1", :correct)]
+}
+
+test "files that each begin with a byte-order mark can be joined" {
+  expect read_marks("\u{feff}M1 method 1\n\u{feff}M2 method 1\n") == [method("M1"), method("M2")]
+}
+
 test "each mistake in a scheme is named" {
   expect mistakes_in_scheme("M1 method\n: text") == [:not_a_mark, :not_a_mark]
   expect mistakes_in_scheme("needs method 1") == [:keyword_as_id("needs")]
