@@ -75,7 +75,7 @@ table Name | text: Str {
   accent   | "é"
 }
 
-type Gap = space | tab | comma
+type Gap = space(u8) | comma
 type Remark = nothing | plain | with_notation
 
 fn id_set(names: [Name]) -> Set<Text> { Set.of(names.map(name => copy name.text)) }
@@ -84,10 +84,11 @@ fn clause(keyword: Str, names: [Name]) -> List<Text> {
   if names.is_empty() { [] } else { [copy keyword] + names.map(name => copy name.text) }
 }
 
-table gap_text(gap: Gap) -> Str {
-  :space => " "
-  :tab   => "\t"
-  :comma => ", "
+fn gap_text(gap: Gap) -> Text {
+  match gap {
+    :space(number) => pick(spaces, number)
+    :comma => ", "
+  }
 }
 
 table remark_text(remark: Remark) -> Str {
@@ -96,15 +97,19 @@ table remark_text(remark: Remark) -> Str {
   :with_notation => "needs M1, follows 3:4 # wrong"
 }
 
-// How one line is laid out. The number picks one of the endings.
-data Layout { ending: u8, has_comment_above: Bool }
+// How one line is laid out. Each number picks a space or an ending.
+data Layout { begins_a_file: Bool, has_comment_above: Bool, margin: u8?, ending: u8 }
 
 fn written(words: [Text], gap: Gap, remark: Remark, layout: Layout) -> Text {
-  end = line_endings[Int(layout.ending) % line_endings.size]
-  comment = if layout.has_comment_above { "# M1 correct{end}" } else { "" }
-  tail = if remark is :nothing { "" } else { ": {remark_text(remark)}" }
-  "{comment}{words.join(gap_text(gap))}{tail}{end}"
+  start = if layout.begins_a_file { "\u{feff}" } else { "" }
+  margin = layout.margin.map(number => pick(spaces, number)) else ""
+  end = pick(line_endings, layout.ending)
+  comment = if layout.has_comment_above { "{margin}# M1 correct{end}" } else { "" }
+  tail = if remark is :nothing { "" } else { ":{margin}{remark_text(remark)}" }
+  "{start}{comment}{margin}{words.join(gap_text(gap))}{tail}{margin}{end}"
 }
+
+fn pick(choices: [Text], number: u8) -> Text { choices[Int(number) % choices.size] }
 
 // These come from Unicode's own tables, so that they can't share a gap with the reader's list.
 fn white_space() -> List<Char> {
@@ -121,6 +126,8 @@ fn white_space() -> List<Char> {
 
 // All other white space moves to a new line.
 fn stays_on_line(c: Char) -> Bool { c == '\t' or unicode.category(c) is :space_separator }
+
+const spaces: List<Text> = white_space().filter(c => stays_on_line(c)).map(c => "{c}")
 
 const line_endings: List<Text> =
   white_space().filter(c => not stays_on_line(c)).map(c => "{c}") + ["\r\n"]
