@@ -36,3 +36,4 @@ The brief leaves these open. Each says what the program does until the owner dec
   a list.
 - Ids are compared exactly, so `m1` isn't `M1`.
 - Any of Unicode's line breaks ends a line, including a word processor's soft break and a form feed.
+- Any of Unicode's spaces separates words, and a byte-order mark at the start of a line is ignored.

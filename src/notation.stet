@@ -52,15 +52,15 @@ fn read_entries<Entry: Owned>(
   text: Str,
   read_entry: fn([Text], Str) -> Entry fails Mistake,
 ) -> List<Entry> {
-  plain = text.trim_prefix("\u{feff}").replace("\r\n", "\n")
-
   var entries = List<Entry>(), bad_lines = List<BadLine>()
-  for index, line in unicode.split_where(plain, c => is_line_break(c)) {
-    if line.is_blank() or line.trim_start().starts_with("#") { continue }
+  for index, raw in unicode.split_where(text.replace("\r\n", "\n"), c => is_line_break(c)) {
+    // Where files were joined, a byte-order mark can begin any line.
+    line = unicode.trim(raw.trim_prefix("\u{feff}"))
+    if line.is_blank() or line.starts_with("#") { continue }
 
     (head, description) = line.cut(':')
-    words = head.replace(",", " ").words().map(word => copy word)
-    entry = read_entry(words, (description else "").trim()) catch mistake {
+    words = unicode.words(head.replace(",", " ")).map(word => copy word)
+    entry = read_entry(words, unicode.trim(description else "")) catch mistake {
       bad_lines.push(BadLine { number: index + 1, mistake })
       continue
     }
