@@ -17,12 +17,13 @@ and dependent marks, and keeps follow-through credit. `stet build` builds the co
 
 `score` takes a file for each student, and a bad one doesn't hold up the rest. The exit code is 1 if
 a scheme or a student's observations were refused, 2 for a bad command line or an unreadable file,
-and 3 if output was lost. If several apply, it's the highest.
+and 3 if a sheet or the answer to `check` couldn't be written. If several apply, it's the highest.
 
 ## Writing a scheme
 
 Each line is a mark: `ID KIND POINTS [needs ID...] [follows ID...] [: description]`. An id is any
-word but `needs` and `follows`, and commas count as spaces. Lines that begin with `#` are comments.
+word but `needs` and `follows`, and commas count as spaces. Lines that begin with `#` are comments,
+so an id can't begin with `#`, and it can't hold a colon.
 
     M1 method    1                     : Uses Pythagoras
     A1 accuracy  1 needs M1            : Hypotenuse is 13
@@ -73,12 +74,13 @@ a short program to start from.
 | `marks.mark_sheet(score)`, `marks.reason(kind, verdict)` | text for people | |
 
 Each failure holds a list of cases, which you can match on or print. A `Score` can only come from
-`score`. Its `is_given(id)` and `points(id)` answer for one mark, and `points` panics if the scheme
-has no such mark.
+`score`. Its `is_given(id)` and `points(id)` answer for one mark. If the scheme has no such mark,
+`is_given` is false and `points` panics.
 
 ## What's proved
 
-The proofs start from marks and observations as values, and end at the cells of the sheet.
+The proofs start from marks and observations as values, and end at the cells of the sheet. They're
+about the code in src/. That marks.stet passes each call on unchanged is only tested.
 
 **Schemes**
 
