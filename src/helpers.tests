@@ -13,6 +13,10 @@ pub fn accuracy(id: Str, needs: Str, follows: Str = "") -> Mark {
 
 pub fn dependent(id: Str, needs: Str) -> Mark { Mark { id, kind: :dependent, needs: ids(needs) } }
 
+pub fn independent(id: Str, follows: Str = "") -> Mark {
+  Mark { id, kind: :independent, follows: ids(follows) }
+}
+
 pub fn following(sources: Str) -> Work { :follows(ids(sources)) }
 
 pub fn saw(mark: Str, take work: Work) -> Observation { Observation { mark, work } }

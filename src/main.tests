@@ -64,7 +64,7 @@ test "every bad line of a scheme is reported" with scenarios {
   with_tool(() => {
     write_file("bad", "M1 methd 1\nM2 method 1\nA1 accuracy needs M2\n")
     stderr = complaints("bad", [
-      "line 1: expected method, accuracy or dependent, but found methd",
+      "line 1: expected method, accuracy, dependent or independent, but found methd",
       "line 3: expected points from 1 to 9223372036854775807, but found needs",
     ])
 
@@ -131,6 +131,7 @@ test "each fault in a scheme is explained, with its ids in the right places" wit
     ("M2 method 9223372036854775806", "the points add up to more than 9223372036854775807"),
     ("A2 accuracy 1 needs M9", "A2 names M9, which isn't in the scheme"),
     ("M2 method 1 needs M1", "M2 needs other marks, so make it a dependent mark"),
+    ("B2 independent 1 needs M1", "B2 is an independent mark, so it can't need other marks"),
     ("D2 dependent 1", "D2 is a dependent mark, so it must need another mark"),
     (
       "A2 accuracy 1 needs A1",

@@ -14,7 +14,9 @@ fn find_mark(marks: [Mark], id: Str) -> read Mark {
 
 fn is_known(marks: [Mark], id: Str) -> Bool { marks.any(mark => mark.id == id) }
 
-fn is_result(marks: [Mark], id: Str) -> Bool { find_mark(marks, id).kind is :accuracy }
+fn is_for_result(mark: Mark) -> Bool { mark.kind is :accuracy | :independent }
+
+fn is_result(marks: [Mark], id: Str) -> Bool { is_for_result(find_mark(marks, id)) }
 
 // Whether one or more links lead from `start` to `goal`.
 fn leads_to(links: [(Text, Text)], start: Str, goal: Str) -> Bool {
@@ -42,6 +44,7 @@ fn is_usable(marks: [Mark]) -> Bool {
       match mark.kind {
         :method => mark.needs.is_empty() and mark.follows.is_empty()
         :dependent => mark.needs.size > 0 and mark.follows.is_empty()
+        :independent => mark.needs.is_empty()
         :accuracy => methods > 0 and (mark.follows.is_empty() or methods == mark.needs.size)
       }
     })
@@ -80,7 +83,7 @@ fn earns(marks: [Mark], observations: [Observation], id: Str) -> Bool {
 
 // The words beside a mark on the sheet.
 fn explanation(marks: [Mark], observations: [Observation], mark: Mark) -> Text {
-  for_result = mark.kind is :accuracy
+  for_result = is_for_result(mark)
   work = work_at(observations, mark.id) else panic("only a scorable student has a sheet")
   merit: Text = match work {
     :correct => if for_result { "right result" } else { "valid method" }
@@ -141,7 +144,7 @@ fn random_marks(edit rng: random.Rng) -> List<Mark> {
     kind = if at == 0 {
       Kind.method
     } else {
-      [Kind.method, :dependent, :accuracy, :accuracy][rng.below(4)]
+      [Kind.method, :dependent, :accuracy, :accuracy, :independent][rng.below(5)]
     }
 
     marks.push(Mark { id: "S{at}", kind, points: 1 + rng.below(5) })
@@ -149,13 +152,15 @@ fn random_marks(edit rng: random.Rng) -> List<Mark> {
 
   for at in 0..marks.size {
     kind = marks[at].kind
-    has_follow_through = kind is :accuracy and rng.below(3) > 0
+    has_follow_through = is_for_result(marks[at]) and rng.below(3) > 0
     needs = pick_ids(edit rng, marks, (other, mark) => {
-      other < at and kind is not :method and not (has_follow_through and mark.kind is :accuracy)
+      other < at
+        and kind is :dependent | :accuracy
+        and not (has_follow_through and is_for_result(mark))
     })
 
     follows = pick_ids(edit rng, marks, (other, mark) => {
-      other < at and has_follow_through and mark.kind is :accuracy
+      other < at and has_follow_through and is_for_result(mark)
     })
 
     marks[at].needs = needs
@@ -178,13 +183,13 @@ fn random_observations(edit rng: random.Rng, marks: [Mark]) -> List<Observation>
 
     for _ in 0..count {
       sources = pick_ids(edit rng, marks, (_, source) => {
-        source.kind is :accuracy and work_at(observations, source.id) is some(:wrong | :follows(_))
+        is_for_result(source) and work_at(observations, source.id) is some(:wrong | :follows(_))
       })
 
       work: Work = match rng.below(8) {
         0 => :omitted
         1 => :wrong
-        2..=3 if mark.kind is :accuracy => :wrong
+        2..=3 if is_for_result(mark) => :wrong
         else => if sources.is_empty() { :correct } else { :follows(sources) }
       }
 
@@ -223,7 +228,7 @@ fn problem_name(problem: Problem) -> Str {
   }
 }
 
-// Returns the number of accuracy marks that were given by follow-through, and counts refusals.
+// Returns the number of results that were given by follow-through, and counts refusals.
 fn compare_with_model(edit rng: random.Rng, edit refusals: Map<Text, Int>) -> Int {
   var marks = random_marks(edit rng), observations = random_observations(edit rng, marks)
   rng.shuffle(edit marks)
@@ -257,7 +262,7 @@ fn compare_with_model(edit rng: random.Rng, edit refusals: Map<Text, Int>) -> In
   given = marks.filter(mark => earns(marks, observations, mark.id))
   expect result.earned == given.sum(mark => mark.points)
   expect scheme.available == marks.sum(mark => mark.points)
-  given.count(mark => mark.kind is :accuracy and work_at(observations, mark.id) != :correct)
+  given.count(mark => is_for_result(mark) and work_at(observations, mark.id) != :correct)
 }
 
 test "the library agrees with the model" (seed: u64) {

@@ -23,7 +23,7 @@ pub Mistake is Shown {
     match self {
       :not_a_mark => "expected an id, a kind and points, as in: M1 method 1"
       :keyword_as_id(word) => "a mark can't be called {word}"
-      :unknown_kind(word) => "expected method, accuracy or dependent, but found {word}"
+      :unknown_kind(word) => "expected method, accuracy, dependent or independent, but found {word}"
       :bad_points(word) => "expected points from 1 to {Int.max_value()}, but found {word}"
       :not_a_clause(word) => "expected needs, follows or a colon, but found {word}"
       :empty_clause(keyword) => "expected at least one mark after {keyword}"

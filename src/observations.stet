@@ -62,7 +62,7 @@ pub spec fn is_observed(observations: [Observation], id: Text) -> Bool {
 }
 
 pub spec fn is_result(scheme: Scheme, id: Text) -> Bool {
-  scheme.marks.has(id) and scheme.marks[id].kind is :accuracy
+  scheme.marks.has(id) and scheme.marks[id].kind is :accuracy | :independent
 }
 
 pub spec fn follows(observations: [Observation], id: Text, source: Text) -> Bool {
@@ -173,7 +173,7 @@ fn source_problems(scheme: Scheme, work: Map<Text, Work>) -> List<Problem> {
     for source in sources {
       invariant every problem in problems { is_source_problem(scheme, work, problem) }
 
-      if not is_accuracy_mark(scheme, source) {
+      if not is_result_mark(scheme, source) {
         problems.push(:source_is_not_a_result(id, source))
       } else if work[source] is :correct | :omitted {
         problems.push(:source_is_not_wrong(id, source))
@@ -197,12 +197,12 @@ fn followed_results(scheme: Scheme, work: Map<Text, Work>) -> ordering.Links {
     invariant every done, ids in links { are_followed(ids, scheme, work, done) }
 
     :follows(sources) = step else continue
-    links[id] = sources.keys().filter(source => is_accuracy_mark(scheme, source))
+    links[id] = sources.keys().filter(source => is_result_mark(scheme, source))
   }
 
   links
 }
 
-fn is_accuracy_mark(scheme: Scheme, id: Str) -> Bool {
-  scheme.marks.get(id)?.kind is some(:accuracy)
+fn is_result_mark(scheme: Scheme, id: Str) -> Bool {
+  scheme.marks.get(id) is some(mark) and mark.kind.is_result()
 }

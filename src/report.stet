@@ -48,7 +48,7 @@ pub fn reason(kind: Kind, verdict: Verdict) -> Text {
 }
 
 fn describe(kind: Kind, merit: Merit) -> Text {
-  is_result = kind is :accuracy
+  is_result = kind.is_result()
   match merit {
     :correct => if is_result { "right result" } else { "valid method" }
     :wrong => if is_result { "wrong result" } else { "invalid method" }

@@ -8,7 +8,7 @@ fn reason_for(kind: Kind, merit: Merit, unmet: Str = "") -> Text {
 
 test "the reasons for giving a mark" {
   expect reason_for(each(:method, :dependent), :correct) == "given: valid method"
-  expect reason_for(:accuracy, :correct) == "given: right result"
+  expect reason_for(each(:accuracy, :independent), :correct) == "given: right result"
   expect reason_for(:accuracy, :followed_through(ids("A1 A2")))
     == "given: follows through correctly from A1 and A2"
   expect reason_for(:dependent, :followed_through(ids("A1")))
@@ -17,7 +17,7 @@ test "the reasons for giving a mark" {
 
 test "the reasons for withholding a mark" {
   expect reason_for(each(:method, :dependent), :wrong) == "withheld: invalid method"
-  expect reason_for(:accuracy, :wrong) == "withheld: wrong result"
+  expect reason_for(each(:accuracy, :independent), :wrong) == "withheld: wrong result"
   expect reason_for(:method, :omitted) == "withheld: not attempted"
   expect reason_for(:accuracy, :not_allowed(ids("A1")))
     == "withheld: the scheme doesn't allow follow-through from A1"

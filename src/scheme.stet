@@ -6,9 +6,17 @@ import ./ordering { after }
 part proofs/scheme
 
 pub type Kind =
-  | method     // a valid approach
-  | accuracy   // a right result from that approach
-  | dependent  // a valid approach that only counts after certain other marks
+  | method       // a valid approach
+  | accuracy     // a right result from that approach
+  | dependent    // a valid approach that only counts after certain other marks
+  | independent  // a right result, with no approach asked for
+
+// Whether a mark of this kind is for a result, and not for a method.
+pub fn Kind.is_result(self) -> Bool {
+  claim result == (self is not :method | :dependent)
+
+  self is :accuracy | :independent
+}
 
 pub type Points = Int where it >= 1
 
@@ -33,6 +41,7 @@ pub type Flaw =
   | method_with_needs(Text)
   | dependent_without_needs(Text)
   | accuracy_without_method(Text)
+  | independent_with_needs(Text)
   | circular(List<Text>)  // Each mark depends on the next, and the last on the first.
   | method_with_follow_through(Text)
   | follows_a_method(mark: Text, source: Text)
@@ -50,6 +59,7 @@ pub Flaw is Shown {
       :dependent_without_needs(id) => "{id} is a dependent mark, so it must need another mark"
       :accuracy_without_method(id) =>
         "{id} is an accuracy mark, so it must need a method or dependent mark"
+      :independent_with_needs(id) => "{id} is an independent mark, so it can't need other marks"
       :circular(ids) => "circular dependency: {(ids + ids.first_items(1)).join(" -> ")}"
       :method_with_follow_through(id) =>
         "{id} is a mark for a method, which a wrong value never costs, so it can't have follows"
@@ -105,21 +115,21 @@ pub spec fn is_circle(ids: [Text], marks: Map<Text, Mark>) -> Bool {
 
 pub spec fn needs_suit_kind(mark: Mark, marks: Map<Text, Mark>) -> Bool {
   match mark.kind {
-    :method => mark.needs.size == 0
+    :method | :independent => mark.needs.size == 0
     :dependent => mark.needs.size > 0
-    :accuracy => any id in mark.needs { marks.has(id) and marks[id].kind is not :accuracy }
+    :accuracy => any id in mark.needs { marks.has(id) and not marks[id].kind.is_result() }
   }
 }
 
 pub spec fn follows_suit_kind(mark: Mark, marks: Map<Text, Mark>) -> Bool {
   mark.follows.size == 0
-    or (mark.kind is :accuracy
+    or (mark.kind.is_result()
       and needs_no_result(mark, marks)
-      and every id in mark.follows { marks.has(id) and marks[id].kind is :accuracy })
+      and every id in mark.follows { marks.has(id) and marks[id].kind.is_result() })
 }
 
 pub spec fn needs_no_result(mark: Mark, marks: Map<Text, Mark>) -> Bool {
-  every need in mark.needs { marks.has(need) and marks[need].kind is not :accuracy }
+  every need in mark.needs { marks.has(need) and not marks[need].kind.is_result() }
 }
 
 pub spec fn no_follower_rests_on_its_source(marks: Map<Text, Mark>) -> Bool {
@@ -256,8 +266,9 @@ fn kind_flaw(mark: Mark, marks: Map<Text, Mark>) -> Flaw? {
 
   match mark.kind {
     :method if not mark.needs.is_empty() => :method_with_needs(mark.id)
+    :independent if not mark.needs.is_empty() => :independent_with_needs(mark.id)
     :dependent if mark.needs.is_empty() => :dependent_without_needs(mark.id)
-    :accuracy if mark.needs.all(id => marks[id].kind is :accuracy) =>
+    :accuracy if mark.needs.all(id => marks[id].kind.is_result()) =>
       :accuracy_without_method(mark.id)
     else => none
   }
@@ -268,16 +279,16 @@ fn follow_through_flaws(mark: Mark, marks: Map<Text, Mark>) -> List<Flaw> {
   claim result.is_empty() == follows_suit_kind(mark, marks)
 
   if mark.follows.is_empty() { return [] }
-  if mark.kind is not :accuracy { return [:method_with_follow_through(mark.id)] }
+  if not mark.kind.is_result() { return [:method_with_follow_through(mark.id)] }
 
   var flaws = List<Flaw>()
   for source in mark.follows {
-    if marks[source].kind is not :accuracy { flaws.push(:follows_a_method(mark.id, source)) }
+    if not marks[source].kind.is_result() { flaws.push(:follows_a_method(mark.id, source)) }
   }
 
   // A result that it needed could be spoiled by the very slip that it's meant to survive.
   for need in mark.needs {
-    if marks[need].kind is :accuracy { flaws.push(:follow_through_needs_a_result(mark.id, need)) }
+    if marks[need].kind.is_result() { flaws.push(:follow_through_needs_a_result(mark.id, need)) }
   }
 
   flaws

@@ -1,4 +1,4 @@
-import ./helpers { accuracy, dependent, ids, method }
+import ./helpers { accuracy, dependent, ids, independent, method }
 
 fn flaws_of(marks: [Mark]) -> List<Flaw> {
   _ = Scheme.new(marks) catch e { return e.flaws }
@@ -110,4 +110,20 @@ test "each follower that needs its source is named, and no other" {
     accuracy("A4", "D1 D2", follows: "A2"),
     accuracy("A5", "D2", follows: "A1"),
   ]) == [:follow_through_needs_its_source("A4", "A2"), :follow_through_needs_its_source("A3", "A1")]
+}
+
+test "an independent mark needs nothing, and can follow and be followed" {
+  expect flaws_of([independent("B1")]) == []
+  expect after_first_part([independent("B2", follows: "A1"), accuracy("A3", "M1", follows: "B2")])
+    == []
+  expect after_first_part([Mark { ..independent("B2"), needs: ids("M1") }])
+    == [:independent_with_needs("B2")]
+}
+
+test "an independent mark is a result in every other rule" {
+  expect after_first_part([independent("B1"), accuracy("A2", "B1")])
+    == [:accuracy_without_method("A2")]
+  expect after_first_part([independent("B1", follows: "M1")]) == [:follows_a_method("B1", "M1")]
+  expect after_first_part([independent("B1"), accuracy("A2", "M1 B1", follows: "A1")])
+    == [:follow_through_needs_a_result("A2", "B1")]
 }

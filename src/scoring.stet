@@ -125,7 +125,7 @@ fn total_earned(scheme: Scheme, verdicts: Map<Text, Verdict>) -> Int {
 pub spec fn deserves(mark: Mark, work: Work) -> Bool {
   work is :correct
     or (work is :follows(sources)
-      and (mark.kind is not :accuracy or every id in sources { mark.follows.has(id) }))
+      and (mark.kind is :method | :dependent or every id in sources { mark.follows.has(id) }))
 }
 
 // When each merit is the true one. `merit_of` is checked against this, so they mustn't share code.
@@ -190,7 +190,7 @@ fn merit_of(mark: Mark, work: Work) -> Merit {
     :correct => :correct
     :wrong => :wrong
     :omitted => :omitted
-    :follows(sources) if mark.kind is :accuracy and not mark.follows.has_all(sources) =>
+    :follows(sources) if mark.kind.is_result() and not mark.follows.has_all(sources) =>
       :not_allowed(sources.difference(mark.follows))
     :follows(sources) => :followed_through(sources)
   }

@@ -1,4 +1,4 @@
-import ./helpers { accuracy, dependent, following, ids, method, saw }
+import ./helpers { accuracy, dependent, following, ids, independent, method, saw }
 
 // Scores a student whose work is correct at every step but those in `slips`.
 fn score_with(marks: [Mark], slips: [Observation]) -> Score {
@@ -94,7 +94,6 @@ test "a mark that's given by follow-through meets another's need" {
   expect score_with(three_parts() + [dependent("D4", "A2")], slips).is_given("D4")
 }
 
-// The next two pin an open question in NOTES.md.
 test "a method can need the first slip behind the result that's followed" {
   marks = three_parts() + [dependent("D4", "A1"), accuracy("A4", "D4", follows: "A2")]
   result =
@@ -108,4 +107,12 @@ test "a method can need another result that the slip spoiled" {
   result =
     score_with(marks, [saw("A1", :wrong), saw("A4", following("A1")), saw("A5", following("A1"))])
   expect result.verdicts["A5"] == Verdict { merit: :followed_through(ids("A1")), unmet: ids("D5") }
+}
+
+test "an independent mark follows through only where the scheme allows it" {
+  marks = [independent("B1"), independent("B2", follows: "B1"), independent("B3")]
+  result =
+    score_with(marks, [saw("B1", :wrong), saw("B2", following("B1")), saw("B3", following("B1"))])
+  expect result.is_given("B2") and result.earned == 1
+  expect result.verdicts["B3"].merit == :not_allowed(ids("B1"))
 }

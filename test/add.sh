@@ -35,7 +35,7 @@ stet build src/main.stet --dev -o caller
 ./caller > out
 diff - out <<'END'
 Total    2/2 (given: valid method)
-line 1: expected method, accuracy or dependent, but found bonus
+line 1: expected method, accuracy, dependent or independent, but found bonus
 circular dependency: D1 -> D1
 M1 has observations that contradict each other
 END
