@@ -11,12 +11,14 @@ import ./src/observations as observed
 import ./src/report
 import ./src/scheme as schemes
 import ./src/scoring
+import ./src/ways
 
 // What the examiner supplies. `Scheme.new` checks it.
 pub type Scheme = schemes.Scheme
 pub type Mark = schemes.Mark
 pub type Kind = schemes.Kind
 pub type Points = schemes.Points
+pub type Way = ways.Way
 pub type BadScheme = schemes.BadScheme
 pub type Flaw = schemes.Flaw
 

@@ -2,6 +2,7 @@
 // M2".
 import ./observations { Observation, Work }
 import ./scheme { Mark }
+import ./ways { Way }
 
 pub fn ids(words: Str) -> Set<Text> { Set.of(words.words().map(word => copy word)) }
 
@@ -15,6 +16,20 @@ pub fn dependent(id: Str, needs: Str) -> Mark { Mark { id, kind: :dependent, nee
 
 pub fn independent(id: Str, follows: Str = "") -> Mark {
   Mark { id, kind: :independent, follows: ids(follows) }
+}
+
+pub fn in_way(part: Str, name: Str, marks: [Mark]) -> List<Mark> {
+  marks.map(mark => Mark { ..mark, way: Way { part, name } })
+}
+
+// A quadratic's roots can be found in two ways, and are then used.
+pub fn roots() -> List<Mark> {
+  factorise = [method("M1"), Mark { ..accuracy("A1", "M1", follows: "B1"), points: 2 }]
+  complete = [method("N1"), dependent("N2", "N1"), accuracy("C1", "N2", follows: "B1")]
+  [independent("B1")]
+    + in_way("roots", "factorise", factorise)
+    + in_way("roots", "complete", complete)
+    + [dependent("D3", "M1 N2"), accuracy("A3", "D3", follows: "A1 C1")]
 }
 
 pub fn following(sources: Str) -> Work { :follows(ids(sources)) }

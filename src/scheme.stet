@@ -2,6 +2,7 @@
 // one that can't be marked fairly.
 import graph
 import ./ordering { after }
+import ./ways { Parts, Route, Way, are_parts_of, is_on, is_route, ways_are_fair }
 
 part proofs/scheme
 
@@ -25,13 +26,14 @@ pub data Mark {
   id: Text,
   kind: Kind,
   points: Points = 1,
-  needs: Set<Text> = Set(),    // This mark is withheld unless all of these are given.
+  needs: Set<Text> = Set(),    // All of these must be earned, or in a part, all in one way.
   follows: Set<Text> = Set(),  // A wrong value from these marks may be followed through.
+  way: Way? = none,            // This is none if the step is common to every answer.
   description: Text = "",
 }
 
 // The marks that come before this one in the working.
-fn Mark.earlier(self) -> Set<Text> { @needs.union(@follows) }
+internal fn Mark.earlier(self) -> Set<Text> { @needs.union(@follows) }
 
 pub type Flaw =
   | no_marks
@@ -47,6 +49,10 @@ pub type Flaw =
   | follows_a_method(mark: Text, source: Text)
   | follow_through_needs_a_result(mark: Text, need: Text)
   | follow_through_needs_its_source(mark: Text, source: Text)
+  | only_one_way(Way)
+  | unequal_ways(way: Way, points: Int, other: Way, other_points: Int)
+  | crosses_ways(mark: Text, named: Text, part: Text)
+  | way_left_out(mark: Text, way: Way)
 
 pub Flaw is Shown {
   fn text(self) -> Text {
@@ -68,6 +74,13 @@ pub Flaw is Shown {
         "{id} allows follow-through, so it can need only method and dependent marks, and not {need}"
       :follow_through_needs_its_source(id, source) =>
         "{id} follows {source}, but also needs it through other marks, so that slip would cost it"
+      :only_one_way(way) => "part {way.part} has only one way, {way.name}"
+      :unequal_ways(way, points, other, other_points) =>
+        "the ways of part {way.part} differ in points: "
+          + "{way.name} has {points}, but {other.name} has {other_points}"
+      :crosses_ways(id, named, part) => "{id} names {named}, which is in another way of part {part}"
+      :way_left_out(id, way) =>
+        "{id} needs marks in part {way.part}, but none in its way {way.name}"
     }
   }
 }
@@ -78,11 +91,19 @@ pub data BadScheme { flaws: List<Flaw> }
 pub type Scheme {
   pub readonly marks: Frozen<Map<Text, Mark>>,  // by id, in the examiner's order
   pub readonly order: Frozen<List<Text>>,       // the ids, each after those that it depends on
+  pub readonly parts: Frozen<Parts>,            // those that can be answered in several ways
   pub readonly available: Int,                  // the points for full marks
 }
   claim is_marking_order(@order, @marks)
   claim every id, mark in @marks { mark.id == id }
-  claim @available == @marks.values().sum(mark => mark.points)
+  claim are_parts_of(@parts, @marks)
+  claim ways_are_fair(@marks)
+  claim @marks.values().sum(mark => mark.points) <= Int.max_value()
+  claim every route: Route {
+    if is_route(route, @marks) {
+      @available == @marks.values().sum(mark => if is_on(route, mark) { mark.points } else { 0 })
+    }
+  }
   claim every _, mark in @marks { mark.follows.is_empty() or needs_no_result(mark, @marks) }
   claim no_follower_rests_on_its_source(@marks)
 
@@ -95,6 +116,7 @@ pub spec fn is_usable(marks: Map<Text, Mark>) -> Bool {
       needs_suit_kind(mark, marks) and follows_suit_kind(mark, marks)
     })
     and no_follower_rests_on_its_source(marks)
+    and ways_are_fair(marks)
     and marks.values().sum(mark => mark.points) <= Int.max_value()
 }
 
@@ -182,7 +204,26 @@ pub fn Scheme.new(marks: [Mark]) -> Scheme fails BadScheme {
   refuse_any(marks.flat_map(mark => follow_through_flaws(mark, by_id)))
   prove every mark in marks { follows_suit_kind(mark, by_id) }
   refuse_any(defeated_follow_through(by_id))
-  Scheme { marks: Frozen.of(by_id), order: Frozen.of(order), available: total_points(marks) }
+  refuse_overflow(marks)
+  parts = fair_parts(by_id)
+  available = ways.full_marks(by_id, parts)
+  Scheme { marks: Frozen.of(by_id), order: Frozen.of(order), parts: Frozen.of(parts), available }
+}
+
+// Gathers each part's ways, unless they break a rule.
+fn fair_parts(marks: Map<Text, Mark>) -> Parts {
+  points = ways.points_by_way(marks, _ => true)
+  parts = points.keys().group_by(way => way.part)
+
+  var flaws = List<Flaw>()
+  for _, rivals in parts { flaws.append(ways.part_flaws(rivals, points)) }
+  for _, mark in marks {
+    flaws.append(ways.crossings(mark, marks))
+    flaws.append(ways.ways_left_out(mark, marks, parts))
+  }
+
+  refuse_any(flaws)
+  parts
 }
 
 fn refuse_any(take flaws: List<Flaw>) {
@@ -371,14 +412,12 @@ fn lost_with(source: Text, marks: Map<Text, Mark>, needed_by: Map<Text, List<Tex
   lost
 }
 
-fn total_points(marks: [Mark]) -> Int {
+// This covers all the ways together, so no sum of any of the marks can overflow.
+fn refuse_overflow(marks: [Mark]) {
   claim succeeds == (marks.sum(mark => mark.points) <= Int.max_value())
-  claim if succeeds { result == marks.sum(mark => mark.points) }
 
   var total = 0
   for mark in marks {
     total = total.checked_add(mark.points) else fail BadScheme { flaws: [:too_many_points] }
   }
-
-  total
 }

@@ -1,0 +1,172 @@
+// The different ways of answering a part of a question, and the checks that make them fair
+// alternatives to each other.
+import ./scheme { Flaw, Mark, knows_names }
+
+// Marks with the same part and name form one way of answering that part.
+pub data Way { part: Text, name: Text }
+
+// The ways of each part, by the part's name.
+pub type Parts = Map<Text, List<Way>>
+
+// One way for each part, by the part's name.
+pub type Route = Map<Text, Way>
+
+pub spec fn is_way(way: Way, marks: Map<Text, Mark>) -> Bool {
+  any _, mark in marks { mark.way == way }
+}
+
+pub spec fn is_in_part(mark: Mark, part: Text) -> Bool {
+  mark.way is some(way) and way.part == part
+}
+
+pub spec fn are_parts_of(parts: Parts, marks: Map<Text, Mark>) -> Bool {
+  (every _, mark in marks {
+    if mark.way is some(way) { parts.has(way.part) and parts[way.part].has(way) }
+  })
+    and every part, ways in parts {
+      ways.size > 0 and every way in ways { way.part == part and is_way(way, marks) }
+    }
+}
+
+pub spec fn is_route(route: Route, marks: Map<Text, Mark>) -> Bool {
+  (every _, mark in marks {
+    if mark.way is some(way) { route.has(way.part) }
+  }) and every part, way in route { way.part == part and is_way(way, marks) }
+}
+
+// A mark that's in no part is on every route.
+pub fn is_on(route: Route, mark: Mark) -> Bool {
+  way = mark.way else return true
+  route.get(way.part) == way
+}
+
+pub spec fn worth(way: Way, marks: Map<Text, Mark>) -> Int {
+  marks.values().sum(mark => if mark.way == way { mark.points } else { 0 })
+}
+
+// The rules for ways, as README.md gives them.
+pub spec fn ways_are_fair(marks: Map<Text, Mark>) -> Bool {
+  every_way_has_a_rival(marks) and rivals_are_worth_the_same(marks) and every _, mark in marks {
+    keeps_to_its_way(mark, marks) and needs_every_way(mark, marks)
+  }
+}
+
+// Whether these are different ways of the same part.
+pub spec fn are_rivals(one: Way?, other: Way?) -> Bool {
+  one is some(first) and other is some(second) and first.part == second.part and first != second
+}
+
+pub spec fn every_way_has_a_rival(marks: Map<Text, Mark>) -> Bool {
+  every _, mark in marks {
+    mark.way is none or any _, other in marks { are_rivals(mark.way, other.way) }
+  }
+}
+
+pub spec fn rivals_are_worth_the_same(marks: Map<Text, Mark>) -> Bool {
+  every one: Way {
+    every other: Way {
+      if is_way(one, marks) and is_way(other, marks) and one.part == other.part {
+        worth(one, marks) == worth(other, marks)
+      }
+    }
+  }
+}
+
+pub spec fn keeps_to_its_way(mark: Mark, marks: Map<Text, Mark>) -> Bool {
+  every id, other in marks {
+    if mark.needs.has(id) or mark.follows.has(id) { not are_rivals(mark.way, other.way) }
+  }
+}
+
+pub spec fn needs_way(mark: Mark, way: Way, marks: Map<Text, Mark>) -> Bool {
+  any need in mark.needs { marks.has(need) and marks[need].way == way }
+}
+
+// If the mark needs one way of a part that it isn't in, it needs them all.
+pub spec fn needs_every_way(mark: Mark, marks: Map<Text, Mark>) -> Bool {
+  every need in mark.needs {
+    if marks.has(need) and marks[need].way is some(needed) and not is_in_part(mark, needed.part) {
+      every way: Way {
+        if is_way(way, marks) and way.part == needed.part { needs_way(mark, way, marks) }
+      }
+    }
+  }
+}
+
+// For every way, the points of those of its marks that pass the test.
+pub fn points_by_way(marks: Map<Text, Mark>, passes: pure fn(Mark) -> Bool) -> Map<Way, Int> {
+  var totals = Map<Way, Int>()
+  for _, mark in marks {
+    way = mark.way else continue
+    totals.get_or_insert(way, 0) += if passes(mark) { mark.points } else { 0 }
+  }
+
+  totals
+}
+
+// The ways that these marks are in.
+pub fn ways_of(ids: Set<Text>, marks: Map<Text, Mark>) -> Set<Way> {
+  proved require every id in ids { marks.has(id) }
+
+  var ways = Set<Way>()
+  for id in ids {
+    if marks[id].way is some(way) { ways.add(way) }
+  }
+
+  ways
+}
+
+// Checks that a part offers a choice, and that no way is worth more than another.
+pub fn part_flaws(ways: [Way], points: Map<Way, Int>) -> List<Flaw> {
+  proved require ways.size > 0, every way in ways { points.has(way) }
+
+  first = ways[0]
+  if ways.all(way => way == first) { return [:only_one_way(first)] }
+
+  ways
+    .filter(way => points[way] != points[first])
+    .map(way => Flaw.unequal_ways(first, points[first], way, points[way]))
+}
+
+pub fn crossings(mark: Mark, marks: Map<Text, Mark>) -> List<Flaw> {
+  proved require knows_names(mark, marks)
+  claim result.is_empty() == keeps_to_its_way(mark, marks)
+
+  own = mark.way else return []
+  mark.earlier()
+    .filter(id => marks[id].way is some(way) and way.part == own.part and way != own)
+    .map(id => Flaw.crosses_ways(mark.id, id, own.part))
+}
+
+// A student who took a way that the mark needs nothing of could neither meet its needs nor fail
+// them. Only a part's first such way is named, or there could be a flaw for every mark and way.
+pub fn ways_left_out(mark: Mark, marks: Map<Text, Mark>, parts: Parts) -> List<Flaw> {
+  proved require knows_names(mark, marks), are_parts_of(parts, marks)
+  claim result.is_empty() == needs_every_way(mark, marks)
+
+  if parts.is_empty() { return [] }  // This saves looking up each need.
+
+  needed = ways_of(mark.needs, marks)
+  var flaws = List<Flaw>()
+  for part in Set.of(needed.map(way => way.part)) {
+    if mark.way is some(own) and own.part == part { continue }
+    if parts[part].first_where(way => not needed.has(way)) is some(left_out) {
+      flaws.push(:way_left_out(mark.id, left_out))
+    }
+  }
+
+  flaws
+}
+
+// Any route will do, since a part's ways are all worth the same.
+pub fn full_marks(marks: Map<Text, Mark>, parts: Parts) -> Int {
+  var route = Route()
+  for part, ways in parts { route[part] = ways[0] }
+
+  var total = 0
+  for _, mark in marks {
+    total += if is_on(route, mark) { mark.points } else { 0 }
+  }
+
+  total
+}
