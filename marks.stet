@@ -53,7 +53,7 @@ pub fn read_observations(text: Str) -> List<Observation> fails BadNotation {
   notation.read_observations(text)
 }
 
-// A line for each mark, in the examiner's order, and then the total.
+// A line for each mark but those of untried ways, in the examiner's order, and then the total.
 pub fn mark_sheet(score: Score) -> Text { report.mark_sheet(score) }
 
 // Says whether a mark of this kind was given, and why.

@@ -35,3 +35,6 @@ pub fn roots() -> List<Mark> {
 pub fn following(sources: Str) -> Work { :follows(ids(sources)) }
 
 pub fn saw(mark: Str, take work: Work) -> Observation { Observation { mark, work } }
+
+// The same work at each of these steps.
+pub fn saw_all(words: Str, work: Work) -> List<Observation> { ids(words).map(id => saw(id, work)) }

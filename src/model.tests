@@ -221,8 +221,10 @@ fn problem_name(problem: Problem) -> Str {
   match problem {
     :unknown_mark(_) => "unknown step"
     :missing(_) => "missing step"
+    :missing_part(_) => "missing part"
     :conflicting(_) => "conflict"
     :source_is_not_a_result(_, _) => "source isn't a result"
+    :source_is_untried(_, _) => "source is untried"
     :source_is_not_wrong(_, _) => "source isn't wrong"
     :circular(_) => "circular working"
   }

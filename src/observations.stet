@@ -1,6 +1,7 @@
 // What a marker saw one student do, and the checks that it's complete and consistent.
 import ./ordering { after }
 import ./scheme { Scheme }
+import ./ways { Way, is_in_part }
 
 part proofs/observations
 
@@ -18,8 +19,10 @@ pub data Observation { mark: Text, work: Work }
 pub type Problem =
   | unknown_mark(Text)
   | missing(Text)
+  | missing_part(Text)  // None of its ways was tried.
   | conflicting(Text)
   | source_is_not_a_result(mark: Text, source: Text)
+  | source_is_untried(mark: Text, source: Text)
   | source_is_not_wrong(mark: Text, source: Text)
   | circular(List<Text>)  // Each step follows the next, and the last follows the first.
 
@@ -28,9 +31,12 @@ pub Problem is Shown {
     match self {
       :unknown_mark(id) => "{id} is observed, but isn't in the scheme"
       :missing(id) => "{id} has no observation (if it wasn't attempted, note it as omitted)"
+      :missing_part(part) =>
+        "part {part} has no observation (if it wasn't attempted, note one way's steps as omitted)"
       :conflicting(id) => "{id} has observations that contradict each other"
       :source_is_not_a_result(id, source) =>
         "{id} follows {source}, which isn't one of the scheme's accuracy marks"
+      :source_is_untried(id, source) => "{id} follows {source}, which is in a way that wasn't tried"
       :source_is_not_wrong(id, source) =>
         "{id} follows {source}, but no wrong value was observed there"
       :circular(ids) =>
@@ -45,12 +51,16 @@ pub data BadObservations { problems: List<Problem> }
 pub spec fn has_problem(scheme: Scheme, observations: [Observation], problem: Problem) -> Bool {
   match problem {
     :unknown_mark(id) => is_observed(observations, id) and not scheme.marks.has(id)
-    :missing(id) => scheme.marks.has(id) and not is_observed(observations, id)
+    :missing(id) => is_tried(scheme, observations, id) and not is_observed(observations, id)
+    :missing_part(part) => scheme.parts.has(part) and not is_answered(scheme, observations, part)
     :conflicting(id) => any one in observations {
       one.mark == id and any other in observations { other.mark == id and other.work != one.work }
     }
     :source_is_not_a_result(id, source) =>
       follows(observations, id, source) and not is_result(scheme, source)
+    :source_is_untried(id, source) => follows(observations, id, source)
+      and scheme.marks.has(source)
+      and not is_tried(scheme, observations, source)
     :source_is_not_wrong(id, source) => follows(observations, id, source)
       and any seen in observations { seen.mark == source and seen.work is :correct | :omitted }
     :circular(ids) => is_circle(observations, ids)
@@ -59,6 +69,20 @@ pub spec fn has_problem(scheme: Scheme, observations: [Observation], problem: Pr
 
 pub spec fn is_observed(observations: [Observation], id: Text) -> Bool {
   any seen in observations { seen.mark == id }
+}
+
+// Whether this step is common to every answer, or is in a way that has an observation.
+pub spec fn is_tried(scheme: Scheme, observations: [Observation], id: Text) -> Bool {
+  scheme.marks.has(id)
+    and (scheme.marks[id].way is none or any seen in observations {
+      scheme.marks.has(seen.mark) and scheme.marks[seen.mark].way == scheme.marks[id].way
+    })
+}
+
+pub spec fn is_answered(scheme: Scheme, observations: [Observation], part: Text) -> Bool {
+  any seen in observations {
+    scheme.marks.has(seen.mark) and is_in_part(scheme.marks[seen.mark], part)
+  }
 }
 
 pub spec fn is_result(scheme: Scheme, id: Text) -> Bool {
@@ -76,12 +100,15 @@ pub spec fn is_circle(observations: [Observation], ids: [Text]) -> Bool {
   ids.size > 0 and every at, id in ids { follows(observations, id, after(ids, at)) }
 }
 
-// Returns the work at each step of the scheme. A gap isn't taken for omitted work, since the marker
-// may just have overlooked the step.
+// Returns the work at each step, but for those of untried ways. A gap isn't taken for omitted work,
+// since the marker may just have overlooked the step.
 pub fn work_by_mark(scheme: Scheme, observations: [Observation]) -> Map<Text, Work>
     fails BadObservations {
   claim if succeeds {
-    every id, _ in scheme.marks { result.has(id) and observations.any(seen => seen.mark == id) }
+    every id: Text {
+      result.has(id) == is_tried(scheme, observations, id)
+        and result.has(id) == is_observed(observations, id)
+    }
   }
 
   claim if succeeds {
@@ -114,7 +141,8 @@ pub fn work_by_mark(scheme: Scheme, observations: [Observation]) -> Map<Text, Wo
   work
 }
 
-// Fails unless each of the scheme's steps, and no other, was observed with just one meaning.
+// Fails unless some way of each part was tried, and just the common steps and those of tried ways
+// were observed, each with one meaning.
 fn collect_work(scheme: Scheme, observations: [Observation]) -> Map<Text, Work>
     fails BadObservations {
   claim if succeeds { is_work_of(result, scheme, observations) }
@@ -147,19 +175,35 @@ fn collect_work(scheme: Scheme, observations: [Observation]) -> Map<Text, Work>
     }
   }
 
-  for id, _ in scheme.marks {
+  tried = tried_ways(scheme, work)
+  for id, mark in scheme.marks {
     invariant every problem in problems { has_problem(scheme, observations, problem) }
 
+    if mark.way is some(way) and not tried.has(way) { continue }
     if not work.has(id) { problems.add(:missing(id)) }
+  }
+
+  for part, rivals in scheme.parts {
+    invariant every problem in problems { has_problem(scheme, observations, problem) }
+
+    if not rivals.any(way => tried.has(way)) { problems.add(:missing_part(part)) }
   }
 
   if not problems.is_empty() { fail BadObservations { problems: problems.into_list() } }
   work
 }
 
+fn tried_ways(scheme: Scheme, work: Map<Text, Work>) -> Set<Way> {
+  var tried = Set<Way>()
+  for id, mark in scheme.marks {
+    if mark.way is some(way) and work.has(id) { tried.add(way) }
+  }
+
+  tried
+}
+
 // Work can only follow through from a result whose value is wrong.
 fn source_problems(scheme: Scheme, work: Map<Text, Work>) -> List<Problem> {
-  proved require every id, _ in scheme.marks { work.has(id) }
   claim every problem in result { is_source_problem(scheme, work, problem) }
   claim if result.is_empty() {
     every _, step in work { has_good_sources(scheme, work, step) }
@@ -175,6 +219,8 @@ fn source_problems(scheme: Scheme, work: Map<Text, Work>) -> List<Problem> {
 
       if not is_result_mark(scheme, source) {
         problems.push(:source_is_not_a_result(id, source))
+      } else if not work.has(source) {
+        problems.push(:source_is_untried(id, source))
       } else if work[source] is :correct | :omitted {
         problems.push(:source_is_not_wrong(id, source))
       }

@@ -1,12 +1,16 @@
-import ./helpers { accuracy, following, method, saw }
+import ./helpers { accuracy, following, method, roots, saw, saw_all }
 
 fn two_parts() -> Scheme {
   Scheme.new([method("M1"), accuracy("A1", "M1"), method("M2"), accuracy("A2", "M2")])
 }
 
-fn problems_of(observations: [Observation]) -> List<Problem> {
-  _ = work_by_mark(two_parts(), observations) catch BadObservations(e) { return e.problems }
+fn problems_under(scheme: Scheme, observations: [Observation]) -> List<Problem> {
+  _ = work_by_mark(scheme, observations) catch BadObservations(e) { return e.problems }
   []
+}
+
+fn problems_of(observations: [Observation]) -> List<Problem> {
+  problems_under(two_parts(), observations)
 }
 
 test "observations may come in any order, and may be repeated" {
@@ -70,4 +74,18 @@ test "a circle is reported beside a bad source, but not through one" {
     saw("M2", :correct),
     saw("A2", :correct),
   ]) == [:source_is_not_a_result("A1", "M1")]
+}
+
+test "a part needs a tried way, and even an omitted step tries one" {
+  scheme = Scheme.new(roots())
+  common = saw_all("B1 D3 A3", :correct)
+  expect problems_under(scheme, common) == [:missing_part("roots")]
+  expect problems_under(scheme, common + saw_all("M1 A1", :omitted)) == []
+  expect problems_under(scheme, common + saw_all("M1 A1 N1", :omitted))
+    == [:missing("N2"), :missing("C1")]
+}
+
+test "work can't follow a step of an untried way" {
+  seen = saw_all("B1 M1 A1 D3", :correct) + [saw("A3", following("C1"))]
+  expect problems_under(Scheme.new(roots()), seen) == [:source_is_untried("A3", "C1")]
 }

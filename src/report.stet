@@ -3,13 +3,13 @@ import unicode
 import ./scheme { Kind, Scheme }
 import ./scoring { Merit, Score, Verdict }
 
-// A line for each mark, in the examiner's order, and then the total.
+// A line for each mark but those of untried ways, in the examiner's order, and then the total.
 pub fn mark_sheet(score: Score) -> Text {
   unicode.format_table(sheet_rows(score), [:left, :left, :right])
 }
 
 fn sheet_rows(score: Score) -> List<List<Text>> {
-  spec marks = score.scheme.marks.values()
+  spec marks = score.scheme.marks.values().filter(mark => score.is_tried(mark.id))
 
   // Each row shows just what its mark added to the total, beside the reason from its own verdict.
   claim result.size == marks.size + 1
@@ -25,6 +25,8 @@ fn sheet_rows(score: Score) -> List<List<Text>> {
 
   var rows = List<List<Text>>()
   for id, mark in score.scheme.marks {
+    if not score.is_tried(id) { continue }
+
     points = fraction(score.points(id), mark.points)
     rows.push([id, mark.description, points, reason(mark.kind, score.verdicts[id])])
   }
@@ -37,9 +39,12 @@ fn fraction(points: Int, available: Int) -> Text { "{points}/{available}" }
 
 // Says whether a mark was given, and why. If it was lost in two ways, both are named.
 pub fn reason(kind: Kind, verdict: Verdict) -> Text {
-  claim result.starts_with(if verdict.is_given() { "given: " } else { "withheld: " })
+  claim if verdict.is_given() { result.starts_with("given: ") }
+  claim if verdict.is_withheld() { result.starts_with("withheld: ") }
+  claim if verdict.merit is :untried { result.starts_with("untried: ") }
 
   work = describe(kind, verdict.merit)
+  if verdict.merit is :untried { return "untried: {work}" }
   if verdict.is_given() { return "given: {work}" }
   if verdict.unmet.is_empty() { return "withheld: {work}" }
 
@@ -53,6 +58,7 @@ fn describe(kind: Kind, merit: Merit) -> Text {
     :correct => if is_result { "right result" } else { "valid method" }
     :wrong => if is_result { "wrong result" } else { "invalid method" }
     :omitted => "not attempted"
+    :untried => "another way was taken"
     :followed_through(sources) if is_result => "follows through correctly from {list(sources)}"
     :followed_through(sources) => "valid method, despite the wrong value from {list(sources)}"
     :not_allowed(sources) => "the scheme doesn't allow follow-through from {list(sources)}"

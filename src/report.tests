@@ -1,4 +1,4 @@
-import ./helpers { accuracy, ids, method, saw }
+import ./helpers { accuracy, ids, method, roots, saw, saw_all }
 import ./scheme { Mark }
 import ./scoring { score }
 
@@ -53,4 +53,10 @@ test "a score keeps its own scheme, though another has the same ids" {
 
   expect mark_sheet(second).lines()
     == ["M1       3/3  given: valid method", "A1       4/4  given: right result", "Total    7/7"]
+}
+
+test "a sheet leaves out untried ways, though a caller can ask for their reasons" {
+  result = score(Scheme.new(roots()), saw_all("B1 M1 A1 D3 A3", :correct))
+  expect sheet_rows(result).map(row => row[0]) == ["B1", "M1", "A1", "D3", "A3", "Total"]
+  expect reason(:method, result.verdicts["N1"]) == "untried: another way was taken"
 }

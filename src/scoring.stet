@@ -1,5 +1,7 @@
 // Turns one student's observations into marks, each with its reason.
-import ./observations { BadObservations, Observation, Problem, Work, has_problem, work_by_mark }
+import ./observations {
+  BadObservations, Observation, Problem, Work, has_problem, is_observed, is_tried, work_by_mark,
+}
 import ./scheme { Mark, Scheme }
 
 // What a step's work is worth, leaving aside the marks that it needs.
@@ -10,6 +12,7 @@ pub type Merit =
   | not_allowed(Set<Text>)
   | wrong
   | omitted
+  | untried  // The step is in a way that has no observations.
 
 // Why a mark was given or withheld.
 pub data Verdict {
@@ -21,6 +24,8 @@ pub fn Verdict.is_given(self) -> Bool {
   (@merit is :correct | :followed_through(_)) and @unmet.is_empty()
 }
 
+pub fn Verdict.is_withheld(self) -> Bool { @merit is not :untried and not @is_given() }
+
 // Only `score` can make one, so its verdicts and its total always belong to its scheme.
 pub type Score {
   pub readonly scheme: Scheme,
@@ -31,6 +36,9 @@ pub type Score {
   claim @earned == @scheme.marks.values().sum(mark => points_earned(@verdicts, mark))
 
 pub fn Score.is_given(self, id: Str) -> Bool { is_given(@verdicts, id) }
+
+// Whether the mark is common to every answer, or is in a way that was tried.
+pub fn Score.is_tried(self, id: Str) -> Bool { is_tried_mark(@verdicts, id) }
 
 // What the mark with this id added to the total.
 pub fn Score.points(self, id: Str) -> Int {
@@ -48,6 +56,10 @@ fn is_given(verdicts: Map<Text, Verdict>, id: Str) -> Bool {
   verdicts.get(id) is some(verdict) and verdict.is_given()
 }
 
+fn is_tried_mark(verdicts: Map<Text, Verdict>, id: Str) -> Bool {
+  verdicts.get(id) is some(verdict) and verdict.merit is not :untried
+}
+
 pub fn score(scheme: Scheme, observations: [Observation]) -> Score fails BadObservations {
   // A student is refused exactly when the observations have a problem, and none is made up.
   claim if succeeds {
@@ -60,10 +72,12 @@ pub fn score(scheme: Scheme, observations: [Observation]) -> Score fails BadObse
 
   claim if succeeds { identical(result.scheme, scheme) }
 
-  // Every mark is decided from an observation of its step.
+  // Every mark is decided from an observation of its step, unless its way wasn't tried.
   claim if succeeds {
     every id, _ in scheme.marks {
-      result.verdicts.has(id) and observations.any(seen => seen.mark == id)
+      result.verdicts.has(id)
+        and is_observed(observations, id) == is_tried(scheme, observations, id)
+        and is_observed(observations, id) == (result.verdicts[id].merit is not :untried)
     }
   }
 
@@ -134,6 +148,7 @@ pub spec fn is_merit_of(merit: Merit, mark: Mark, work: Work) -> Bool {
     :correct => work is :correct
     :wrong => work is :wrong
     :omitted => work is :omitted
+    :untried => false
     :followed_through(named) =>
       work is :follows(sources) and deserves(mark, work) and named == sources
     :not_allowed(named) => work is :follows(sources)
@@ -147,7 +162,6 @@ pub spec fn is_merit_of(merit: Merit, mark: Mark, work: Work) -> Bool {
 // Each mark is judged once, after those that it needs, so a loss reaches the end of every chain in
 // one pass.
 fn judge_all(scheme: Scheme, work: Map<Text, Work>) -> Map<Text, Verdict> {
-  proved require every id, _ in scheme.marks { work.has(id) }
   claim every id, mark in scheme.marks {
     result.has(id) and is_true_of(result[id], mark, work[id], result)
   }
@@ -159,9 +173,14 @@ fn judge_all(scheme: Scheme, work: Map<Text, Work>) -> Map<Text, Verdict> {
       scheme.marks.has(done) and is_true_of(verdict, scheme.marks[done], work[done], verdicts)
     }
 
+    step = work.get(id) else {
+      verdicts[id] = Verdict { merit: :untried, unmet: Set() }
+      continue
+    }
+
     mark = scheme.marks[id]
-    unmet = mark.needs.filter(need => not verdicts[need].is_given())
-    verdicts[id] = Verdict { merit: merit_of(mark, work[id]), unmet }
+    unmet = mark.needs.filter(need => verdicts[need].is_withheld())
+    verdicts[id] = Verdict { merit: merit_of(mark, step), unmet }
   }
 
   verdicts

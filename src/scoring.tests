@@ -1,4 +1,4 @@
-import ./helpers { accuracy, dependent, following, ids, independent, method, saw }
+import ./helpers { accuracy, dependent, following, ids, independent, method, roots, saw, saw_all }
 
 // Scores a student whose work is correct at every step but those in `slips`.
 fn score_with(marks: [Mark], slips: [Observation]) -> Score {
@@ -115,4 +115,12 @@ test "an independent mark follows through only where the scheme allows it" {
     score_with(marks, [saw("B1", :wrong), saw("B2", following("B1")), saw("B3", following("B1"))])
   expect result.is_given("B2") and result.earned == 1
   expect result.verdicts["B3"].merit == :not_allowed(ids("B1"))
+}
+
+test "either way alone gets full marks, and the other's marks are untried" {
+  (taken, other) = each(("M1 A1", "N2"), ("N1 N2 C1", "M1"))
+  result = score(Scheme.new(roots()), saw_all("B1 {taken} D3 A3", :correct))
+  expect result.earned == 6
+  expect result.verdicts[other] == Verdict { merit: :untried, unmet: ids("") }
+  expect not result.is_tried(other) and not result.is_given(other) and result.points(other) == 0
 }
