@@ -32,6 +32,11 @@ pub fn roots() -> List<Mark> {
     + [dependent("D3", "M1 N2"), accuracy("A3", "D3", follows: "A1 C1")]
 }
 
+// Part a has the ways x and y, of two methods each.
+pub fn two_by_two() -> List<Mark> {
+  in_way("a", "x", [method("P1"), method("P2")]) + in_way("a", "y", [method("Q1"), method("Q2")])
+}
+
 pub fn following(sources: Str) -> Work { :follows(ids(sources)) }
 
 pub fn saw(mark: Str, take work: Work) -> Observation { Observation { mark, work } }

@@ -49,7 +49,33 @@ pub fn reason(kind: Kind, verdict: Verdict) -> Text {
   if verdict.unmet.is_empty() { return "withheld: {work}" }
 
   were = if verdict.unmet.size == 1 { "was" } else { "were" }
-  "withheld: {work}; it needs {list(verdict.unmet)}, which {were} withheld"
+  "withheld: {work}; it needs {list_unmet(verdict)}, which {were} withheld"
+}
+
+// Names the unmet needs in their own order, but keeps a part's alternatives together, as in
+// "M0 and (P1 and P2 or Q1)".
+fn list_unmet(verdict: Verdict) -> Text {
+  var parts = Map<Text, Map<Text, Set<Text>>>()  // the ids, by part and then by way
+  for id, way in verdict.unmet_ways {
+    parts.get_or_insert(way.part, Map()).get_or_insert(way.name, Set()).add(id)
+  }
+
+  is_one_part = parts.size == 1 and verdict.unmet_ways.size == verdict.unmet.size
+  var terms = List<Text>(), listed = Set<Text>()
+  for id in verdict.unmet {
+    if verdict.unmet_ways.get(id) is some(way)
+        and parts.get(way.part) is some(ways)
+        and ways.size > 1 {
+      if not listed.add(way.part) { continue }
+
+      choice = ways.map((_, ids) => list(ids)).join(" or ")
+      terms.push(if is_one_part { choice } else { "({choice})" })
+    } else {
+      terms.push(id)
+    }
+  }
+
+  terms.join(" and ")
 }
 
 fn describe(kind: Kind, merit: Merit) -> Text {

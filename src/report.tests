@@ -1,4 +1,4 @@
-import ./helpers { accuracy, ids, method, roots, saw, saw_all }
+import ./helpers { accuracy, dependent, ids, in_way, method, roots, saw, saw_all, two_by_two }
 import ./scheme { Mark }
 import ./scoring { score }
 
@@ -59,4 +59,27 @@ test "a sheet leaves out untried ways, though a caller can ask for their reasons
   result = score(Scheme.new(roots()), saw_all("B1 M1 A1 D3 A3", :correct))
   expect sheet_rows(result).map(row => row[0]) == ["B1", "M1", "A1", "D3", "A3", "Total"]
   expect reason(:method, result.verdicts["N1"]) == "untried: another way was taken"
+}
+
+// The reason for a mark with these needs, where the steps in neither list are untried.
+fn reason_with_needs(needs: Str, correct: Str, wrong: Str) -> Text {
+  second_part = in_way("b", "x", [method("R")]) + in_way("b", "y", [method("S")])
+  scheme = Scheme.new(two_by_two() + second_part + [method("M0"), dependent("D", needs)])
+  result = score(scheme, saw_all("D {correct}", :correct) + saw_all(wrong, :wrong))
+  reason(:dependent, result.verdicts["D"])
+}
+
+test "a reason has or between ways, and blames no part whose needs were met" {
+  (needs, correct, wrong, blamed) = each(
+    ("P1 P2 Q1 Q2", "M0 R P1 Q2", "P2 Q1", "P2 or Q1, which were"),
+    ("P1 Q1 P2", "M0 R Q2", "P1 P2 Q1", "P1 and P2 or Q1, which were"),
+    ("P1 Q1", "M0 R P2", "P1", "P1, which was"),
+    ("P1 M0 P2 Q1", "R", "M0 P1 P2", "P1 and M0 and P2, which were"),
+    ("M0 Q1 P1", "R P2 Q2", "M0 P1 Q1", "M0 and (Q1 or P1), which were"),
+    ("P1 R Q1 S", "M0 P2 Q2", "P1 Q1 R S", "(P1 or Q1) and (R or S), which were"),
+    ("P1 R Q1 S", "M0 P1 P2 Q2", "Q1 R S", "R or S, which were"),
+  )
+
+  expect reason_with_needs(needs, correct, wrong)
+    == "withheld: valid method; it needs {blamed} withheld"
 }

@@ -3,6 +3,7 @@ import ./observations {
   BadObservations, Observation, Problem, Work, has_problem, is_observed, is_tried, work_by_mark,
 }
 import ./scheme { Mark, Scheme }
+import ./ways { Way, ways_of }
 
 // What a step's work is worth, leaving aside the marks that it needs.
 pub type Merit =
@@ -17,7 +18,10 @@ pub type Merit =
 // Why a mark was given or withheld.
 pub data Verdict {
   merit: Merit,
-  unmet: Set<Text>,  // the marks that this one needs, and that were withheld
+  // The marks that this one needs and that were withheld, but none in a part where its needs were
+  // met.
+  unmet: Set<Text>,
+  unmet_ways: Map<Text, Way> = Map(),  // the way of each of those that has one
 }
 
 pub fn Verdict.is_given(self) -> Bool {
@@ -179,11 +183,36 @@ fn judge_all(scheme: Scheme, work: Map<Text, Work>) -> Map<Text, Verdict> {
     }
 
     mark = scheme.marks[id]
-    unmet = mark.needs.filter(need => verdicts[need].is_withheld())
-    verdicts[id] = Verdict { merit: merit_of(mark, step), unmet }
+    unmet = unmet_needs(mark, scheme.marks, verdicts)
+    unmet_ways = ways_by_id(unmet, scheme.marks)
+    verdicts[id] = Verdict { merit: merit_of(mark, step), unmet, unmet_ways }
   }
 
   verdicts
+}
+
+// A withheld need is excused if some tried way of its part has none.
+fn unmet_needs(mark: Mark, marks: Map<Text, Mark>, verdicts: Map<Text, Verdict>) -> Set<Text> {
+  proved require every need in mark.needs { marks.has(need) and verdicts.has(need) }
+
+  withheld = mark.needs.filter(need => verdicts[need].is_withheld())
+  spoiled = ways_of(withheld, marks)
+  if spoiled.is_empty() { return withheld }
+
+  tried = ways_of(mark.needs.filter(need => is_tried_mark(verdicts, need)), marks)
+  met_parts = Set.of(tried.difference(spoiled).map(way => way.part))
+  withheld.filter(need => not (marks[need].way is some(way) and met_parts.has(way.part)))
+}
+
+fn ways_by_id(ids: Set<Text>, marks: Map<Text, Mark>) -> Map<Text, Way> {
+  proved require every id in ids { marks.has(id) }
+
+  var by_id = Map<Text, Way>()
+  for id in ids {
+    if marks[id].way is some(way) { by_id[id] = way }
+  }
+
+  by_id
 }
 
 // The verdict has the work's merit, and blames all the needs that were withheld and nothing else.

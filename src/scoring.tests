@@ -1,4 +1,6 @@
-import ./helpers { accuracy, dependent, following, ids, independent, method, roots, saw, saw_all }
+import ./helpers {
+  accuracy, dependent, following, ids, in_way, independent, method, roots, saw, saw_all, two_by_two,
+}
 
 // Scores a student whose work is correct at every step but those in `slips`.
 fn score_with(marks: [Mark], slips: [Observation]) -> Score {
@@ -123,4 +125,17 @@ test "either way alone gets full marks, and the other's marks are untried" {
   expect result.earned == 6
   expect result.verdicts[other] == Verdict { merit: :untried, unmet: ids("") }
   expect not result.is_tried(other) and not result.is_given(other) and result.points(other) == 0
+}
+
+test "needs in a part are met by any one way, and never pieced together" {
+  needer = dependent("D", "P1 P2 Q1 Q2")
+  outside = each([needer], in_way("b", "x", [needer]) + in_way("b", "y", [method("E")]))
+  marks = two_by_two() + outside
+  expect score_with(marks, saw_all(each("P1", "Q2", "Q1 Q2"), :wrong)).verdicts["D"].unmet
+    == ids("")
+  expect score_with(marks, saw_all("P2 Q1", :wrong)).verdicts["D"].unmet == ids("P2 Q1")
+}
+
+test "one way doesn't meet a need inside another" {
+  expect score_with(roots(), [saw("M1", :wrong)]).verdicts["A1"].unmet == ids("M1")
 }
