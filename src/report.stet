@@ -2,6 +2,7 @@
 import unicode
 import ./scheme { Kind, Scheme }
 import ./scoring { Merit, Score, Verdict }
+import ./ways { is_on }
 
 // A line for each mark but those of untried ways, in the examiner's order, and then the total.
 pub fn mark_sheet(score: Score) -> Text {
@@ -17,7 +18,11 @@ fn sheet_rows(score: Score) -> List<List<Text>> {
     result[at].size == 4
       and result[at][0] == mark.id
       and result[at][2]
-        == fraction(if score.is_given(mark.id) { mark.points } else { 0 }, mark.points)
+        == if is_on(score.counted, mark) {
+          fraction(if score.is_given(mark.id) { mark.points } else { 0 }, mark.points)
+        } else {
+          "-"
+        }
       and result[at][3] == reason(mark.kind, score.verdicts[mark.id])
   }
 
@@ -27,7 +32,12 @@ fn sheet_rows(score: Score) -> List<List<Text>> {
   for id, mark in score.scheme.marks {
     if not score.is_tried(id) { continue }
 
-    points = fraction(score.points(id), mark.points)
+    points: Text = if is_on(score.counted, mark) {
+      fraction(score.points(id), mark.points)
+    } else {
+      "-"
+    }
+
     rows.push([id, mark.description, points, reason(mark.kind, score.verdicts[id])])
   }
 
@@ -40,12 +50,17 @@ fn fraction(points: Int, available: Int) -> Text { "{points}/{available}" }
 // Says whether a mark was given, and why. If it was lost in two ways, both are named.
 pub fn reason(kind: Kind, verdict: Verdict) -> Text {
   claim if verdict.is_given() { result.starts_with("given: ") }
+  claim if verdict.is_set_aside() { result.starts_with("set aside: ") }
   claim if verdict.is_withheld() { result.starts_with("withheld: ") }
   claim if verdict.merit is :untried { result.starts_with("untried: ") }
 
   work = describe(kind, verdict.merit)
   if verdict.merit is :untried { return "untried: {work}" }
-  if verdict.is_given() { return "given: {work}" }
+  if verdict.is_earned() {
+    other = verdict.counts_instead else return "given: {work}"
+    return "set aside: {work}; {other} counts instead"
+  }
+
   if verdict.unmet.is_empty() { return "withheld: {work}" }
 
   were = if verdict.unmet.size == 1 { "was" } else { "were" }

@@ -83,3 +83,14 @@ test "a reason has or between ways, and blames no part whose needs were met" {
   expect reason_with_needs(needs, correct, wrong)
     == "withheld: valid method; it needs {blamed} withheld"
 }
+
+test "every row of a way that doesn't count shows a dash" {
+  result = score(Scheme.new(two_by_two()), saw_all("P1 Q1 Q2", :correct) + [saw("P2", :wrong)])
+  expect mark_sheet(result).lines() == [
+    "P1         -  set aside: valid method; y counts instead",
+    "P2         -  withheld: invalid method",
+    "Q1       1/1  given: valid method",
+    "Q2       1/1  given: valid method",
+    "Total    2/2",
+  ]
+}

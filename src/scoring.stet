@@ -3,7 +3,7 @@ import ./observations {
   BadObservations, Observation, Problem, Work, has_problem, is_observed, is_tried, work_by_mark,
 }
 import ./scheme { Mark, Scheme }
-import ./ways { Way, ways_of }
+import ./ways { Route, Way, points_by_way, ways_of }
 
 // What a step's work is worth, leaving aside the marks that it needs.
 pub type Merit =
@@ -15,31 +15,48 @@ pub type Merit =
   | omitted
   | untried  // The step is in a way that has no observations.
 
-// Why a mark was given or withheld.
+// Why a mark was given, set aside or withheld, or that its way was untried.
 pub data Verdict {
   merit: Merit,
   // The marks that this one needs and that were withheld, but none in a part where its needs were
   // met.
   unmet: Set<Text>,
   unmet_ways: Map<Text, Way> = Map(),  // the way of each of those that has one
+  counts_instead: Text? = none,        // the name of the way that counts, if the mark is in another
 }
 
-pub fn Verdict.is_given(self) -> Bool {
+pub fn Verdict.is_earned(self) -> Bool {
   (@merit is :correct | :followed_through(_)) and @unmet.is_empty()
 }
 
-pub fn Verdict.is_withheld(self) -> Bool { @merit is not :untried and not @is_given() }
+pub fn Verdict.is_given(self) -> Bool { @is_earned() and @counts_instead is none }
+
+pub fn Verdict.is_set_aside(self) -> Bool { @is_earned() and @counts_instead is not none }
+
+pub fn Verdict.is_withheld(self) -> Bool { @merit is not :untried and not @is_earned() }
 
 // Only `score` can make one, so its verdicts and its total always belong to its scheme.
 pub type Score {
   pub readonly scheme: Scheme,
   pub readonly verdicts: Map<Text, Verdict>,  // by id
-  pub readonly earned: Int,
+  pub readonly counted: Route,                // the way that counts for each part
+  pub readonly earned: Int,                   // the points of the marks that were given
 }
   claim every id, _ in @scheme.marks { @verdicts.has(id) }
   claim @earned == @scheme.marks.values().sum(mark => points_earned(@verdicts, mark))
 
 pub fn Score.is_given(self, id: Str) -> Bool { is_given(@verdicts, id) }
+
+// Whether the mark was given or set aside.
+pub fn Score.is_earned(self, id: Str) -> Bool { is_earned(@verdicts, id) }
+
+// Whether the mark was earned in a way that doesn't count.
+pub fn Score.is_set_aside(self, id: Str) -> Bool {
+  @verdicts.get(id) is some(verdict) and verdict.is_set_aside()
+}
+
+// The name of the way that counts, or none if the scheme has no such part.
+pub fn Score.counted_way(self, part: Str) -> Text? { @counted.get(part)?.name }
 
 // Whether the mark is common to every answer, or is in a way that was tried.
 pub fn Score.is_tried(self, id: Str) -> Bool { is_tried_mark(@verdicts, id) }
@@ -58,6 +75,10 @@ fn points_earned(verdicts: Map<Text, Verdict>, mark: Mark) -> Int {
 
 fn is_given(verdicts: Map<Text, Verdict>, id: Str) -> Bool {
   verdicts.get(id) is some(verdict) and verdict.is_given()
+}
+
+fn is_earned(verdicts: Map<Text, Verdict>, id: Str) -> Bool {
+  verdicts.get(id) is some(verdict) and verdict.is_earned()
 }
 
 fn is_tried_mark(verdicts: Map<Text, Verdict>, id: Str) -> Bool {
@@ -119,7 +140,9 @@ pub fn score(scheme: Scheme, observations: [Observation]) -> Score fails BadObse
   }
 
   work = work_by_mark(scheme, observations)
-  verdicts = judge_all(scheme, work)
+  var verdicts = judge_all(scheme, work)
+  counted = best_ways(scheme, verdicts)
+  set_aside(edit verdicts, scheme, counted)
   prove every id, mark in scheme.marks {
     is_given(verdicts, id)
       == (deserves(mark, work[id]) and every need in mark.needs { is_given(verdicts, need) })
@@ -127,7 +150,38 @@ pub fn score(scheme: Scheme, observations: [Observation]) -> Score fails BadObse
     true_verdict_decides(verdicts, id, mark, work[id])
   }
 
-  Score { scheme, earned: total_earned(scheme, verdicts), verdicts }
+  Score { scheme, earned: total_earned(scheme, verdicts), verdicts, counted }
+}
+
+// Chooses each part's tried way with the most points. Needs don't depend on the choice, so it can
+// wait until every mark is judged, even where two parts need each other's marks.
+fn best_ways(scheme: Scheme, verdicts: Map<Text, Verdict>) -> Route {
+  points = points_by_way(scheme.marks, mark => is_earned(verdicts, mark.id))
+  var best = Route()
+  for id, mark in scheme.marks {
+    way = mark.way else continue
+    if not is_tried_mark(verdicts, id) { continue }
+    if best.get(way.part) is some(leader) and not beats(way, leader, points) { continue }
+
+    best[way.part] = way
+  }
+
+  best
+}
+
+// Text compares by its UTF-8 bytes, which are in the order of its code points.
+fn beats(way: Way, other: Way, points: Map<Way, Int>) -> Bool {
+  proved require points.has(way), points.has(other)
+
+  if points[way] == points[other] { way.name < other.name } else { points[way] > points[other] }
+}
+
+fn set_aside(edit verdicts: Map<Text, Verdict>, scheme: Scheme, counted: Route) {
+  for id, mark in scheme.marks {
+    if mark.way is some(way) and counted[way.part] != way {
+      verdicts[id].counts_instead = counted[way.part].name
+    }
+  }
 }
 
 // This can't overflow, since the scheme's points add up to an Int.
