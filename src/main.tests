@@ -4,6 +4,8 @@ import server/scenarios { CommandResult, run_command, start_command, write_file 
 const triangle: [u8] = embed "../examples/triangle.scheme"
 const ann: [u8] = embed "../examples/ann.txt"
 const bo: [u8] = embed "../examples/bo.txt"
+const quadratic: [u8] = embed "../examples/quadratic.scheme"
+const di: [u8] = embed "../examples/di.txt"
 
 const ann_sheet = """
   ann
@@ -28,7 +30,7 @@ const bo_sheet = """
   """
 
 fn with_tool(scene: fn()) {
-  files = [("triangle", triangle), ("ann", ann), ("bo", bo)]
+  files = [("triangle", triangle), ("ann", ann), ("bo", bo), ("quadratic", quadratic), ("di", di)]
   scenarios.run(main, autostart: false, files: files, scene)
 }
 
@@ -152,8 +154,14 @@ test "each fault in a scheme is explained, with its ids in the right places" wit
     ),
     ("M2 method", "line 3: expected an id, a kind and points, as in: M1 method 1"),
     ("needs method 1", "line 3: a mark can't be called needs"),
-    ("M2 method 1 Adds", "line 3: expected needs, follows or a colon, but found Adds"),
+    ("M2 method 1 Adds", "line 3: expected needs, follows, way or a colon, but found Adds"),
     ("A2 accuracy 1 needs", "line 3: expected at least one mark after needs"),
+    ("way method 1", "line 3: a mark can't be called way"),
+    (
+      "M2 method 1 way roots",
+      "line 3: expected just a part and a name after way, and neither can be way, needs or follows",
+    ),
+    ("M2 method 1 way a x way b y", "line 3: a mark can have only one way clause"),
   )
 
   with_tool(() => {
@@ -184,5 +192,24 @@ test "follow-through from no real slip is explained, and gets no sheet" with sce
     ])
 
     expect run_command("score triangle cy") == CommandResult { exit_code: 1, stderr }
+  })
+}
+
+test "a student who tried two ways gets a sheet with both" with scenarios {
+  sheet = """
+    di
+    B1     x² + 2x - 15 = 0      1/1  given: right result
+    M1     Factorises              -  set aside: valid method; complete counts instead
+    A1     x = 3                   -  withheld: wrong result
+    N1     Completes the square  1/1  given: valid method
+    N2     Takes the root        1/1  given: valid method
+    C1     x = 3                 1/1  given: right result
+    D3     Adds four sides       1/1  given: valid method
+    A3     Perimeter is 16       1/1  given: follows through correctly from A1
+    Total                        6/6
+    """
+
+  with_tool(() => {
+    expect run_command("score quadratic di") == CommandResult { stdout: "{sheet}\n" }
   })
 }

@@ -1,6 +1,7 @@
 // Reads schemes and observations from text, with one entry on each line:
 //
 //     A2 accuracy 1 needs M2 follows A1: The area is 30
+//     M3 method 1 way roots factorise
 //     A2 follows A1: used 14 for the length
 //
 // Blank lines, and those that begin with #, are skipped. This module only checks how things are
@@ -8,6 +9,7 @@
 import unicode
 import ./observations { Observation, Work }
 import ./scheme { Kind, Mark, Points }
+import ./ways { Way }
 
 pub type Mistake =
   | not_a_mark
@@ -16,6 +18,8 @@ pub type Mistake =
   | bad_points(Text)
   | not_a_clause(Text)
   | empty_clause(Text)
+  | not_a_way
+  | second_way
   | not_an_observation
 
 pub Mistake is Shown {
@@ -25,8 +29,11 @@ pub Mistake is Shown {
       :keyword_as_id(word) => "a mark can't be called {word}"
       :unknown_kind(word) => "expected method, accuracy, dependent or independent, but found {word}"
       :bad_points(word) => "expected points from 1 to {Int.max_value()}, but found {word}"
-      :not_a_clause(word) => "expected needs, follows or a colon, but found {word}"
+      :not_a_clause(word) => "expected needs, follows, way or a colon, but found {word}"
       :empty_clause(keyword) => "expected at least one mark after {keyword}"
+      :not_a_way =>
+        "expected just a part and a name after way, and neither can be way, needs or follows"
+      :second_way => "a mark can have only one way clause"
       :not_an_observation => "expected an id, and then correct, wrong, omitted, or follows and ids"
     }
   }
@@ -88,16 +95,23 @@ fn read_mark(words: [Text], description: Str) -> Mark {
   while rest.first() is some(keyword) {
     if not is_keyword(keyword) { fail Mistake.not_a_clause(keyword) }
 
-    ids = rest[1..].first_items(rest[1..].find_where(word => is_keyword(word)) else rest.size)
-    if ids.is_empty() { fail Mistake.empty_clause(keyword) }
-    if keyword == "needs" { mark.needs.extend(ids) } else { mark.follows.extend(ids) }
-    rest = rest[1 + ids.size..]
+    names = rest[1..].first_items(rest[1..].find_where(word => is_keyword(word)) else rest.size)
+    if keyword == "way" {
+      [part, name] = names else fail Mistake.not_a_way
+      if mark.way is not none { fail Mistake.second_way }
+      mark.way = Way { part, name }
+    } else {
+      if names.is_empty() { fail Mistake.empty_clause(keyword) }
+      if keyword == "needs" { mark.needs.extend(names) } else { mark.follows.extend(names) }
+    }
+
+    rest = rest[1 + names.size..]
   }
 
   mark
 }
 
-fn is_keyword(word: Str) -> Bool { word is "needs" | "follows" }
+fn is_keyword(word: Str) -> Bool { word is "needs" | "follows" | "way" }
 
 fn read_points(word: Str) -> Points? { Points.of(try word.to_int()) }
 

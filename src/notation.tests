@@ -57,6 +57,12 @@ test "each mistake in a scheme is named" {
   expect mistakes_in_scheme("M1 method {points}") == [:bad_points(points)]
 }
 
+test "a mark has at most one way, with a part and a name that aren't keywords" {
+  words = each("", "a", "a x y", "a needs M0", "needs x", "a follows", "way x", "a way")
+  expect mistakes_in_scheme("M1 method 1 way {words}") == [:not_a_way]
+  expect mistakes_in_scheme("M1 method 1 way a x way a x") == [:second_way]
+}
+
 test "an observation that isn't understood is never skipped" {
   line = each("M1", "M1 right", "M1 correct wrong", "A2 follows", "M1: correct")
   expect read_observations("M0 correct\n{line}") fails BadNotation {
@@ -139,6 +145,8 @@ data MarkLine {
   needs: List<Name>,
   follows: List<Name>,
   follows_first: Bool,
+  way: (Name, Name)?,
+  way_position: u8,
   remark: Remark,
   layout: Layout,
 }
@@ -149,15 +157,28 @@ test "any scheme reads back as it was written" (lines: List<MarkLine>, gap: Gap)
     id = copy line.name.text
     needs = clause("needs", line.needs)
     follows = clause("follows", line.follows)
-    clauses = if line.follows_first { follows + needs } else { needs + follows }
+    var clauses: List<List<Text>> = if line.follows_first {
+      [follows, needs]
+    } else {
+      [needs, follows]
+    }
+
+    if line.way is some((part_name, way_name)) {
+      clauses.insert(Int(line.way_position) % 3, clause("way", [part_name, way_name]))
+    }
+
     head: List<Text> = [id, line.kind.name, "{line.points}"]
-    text.add(written(head + clauses, gap, line.remark, line.layout))
+    text.add(written(head + clauses.flat_map(words => words), gap, line.remark, line.layout))
     marks.push(Mark {
       id,
       kind: line.kind,
       points: line.points,
       needs: id_set(line.needs),
       follows: id_set(line.follows),
+      way: line.way.map(((part_name, way_name)) => Way {
+        part: part_name.text,
+        name: way_name.text,
+      }),
       description: remark_text(line.remark),
     })
   }
