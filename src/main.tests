@@ -213,3 +213,194 @@ test "a student who tried two ways gets a sheet with both" with scenarios {
     expect run_command("score quadratic di") == CommandResult { stdout: "{sheet}\n" }
   })
 }
+
+// The owner's cases for a question with several ways
+
+const roots = """
+  B1 independent 1
+  M1 method      1 way roots factorise
+  A1 accuracy    2 way roots factorise needs M1 follows B1
+  N1 method      1 way roots complete
+  N2 dependent   1 needs N1 way roots complete
+  C1 accuracy    1 needs N2 way roots complete follows B1
+  D3 dependent   1 needs M1 N2
+  A3 accuracy    1 needs D3 follows A1 C1
+  """
+
+const factoriser = "B1 correct, M1 correct, A1 correct, D3 correct, A3 correct"
+const follower = "B1 wrong, N1 follows B1, N2 correct, C1 follows B1, D3 correct, A3 follows C1"
+
+fn check_text(scheme: Str) -> CommandResult {
+  write_file("scheme", scheme)
+  run_command("check scheme")
+}
+
+// A comma separates the student's lines.
+fn score_text(scheme: Str, student: Str) -> CommandResult {
+  write_file("scheme", scheme)
+  write_file("student", student.replace(", ", "\n"))
+  run_command("score scheme student")
+}
+
+// The sheet's rows, with one space between words.
+fn rows(scheme: Str, student: Str) -> List<Text> {
+  result = score_text(scheme, student)
+  expect result.exit_code == 0 and result.stderr == ""
+  result.stdout.lines()[1..].map(line => line.words().list().join(" "))
+}
+
+test "either way gets full marks, with no rows for the other" with scenarios {
+  with_tool(() => {
+    expect check_text(roots) == CommandResult { stdout: "ok: 8 marks, worth 6 points\n" }
+
+    steps = each("B1 M1 A1 D3 A3", "B1 N1 N2 C1 D3 A3")
+    sheet = rows(roots, steps.words().map(id => "{id} correct").join(", "))
+    expect sheet.map(row => row.cut(' ').0).join(" ") == "{steps} Total"
+    expect sheet.last() == "Total 6/6"
+  })
+}
+
+test "a wrong bare result is followed through a way" with scenarios {
+  with_tool(() => {
+    expect rows(roots, follower) == [
+      "B1 0/1 withheld: wrong result",
+      "N1 1/1 given: valid method, despite the wrong value from B1",
+      "N2 1/1 given: valid method",
+      "C1 1/1 given: follows through correctly from B1",
+      "D3 1/1 given: valid method",
+      "A3 1/1 given: follows through correctly from C1",
+      "Total 5/6",
+    ]
+
+    expect rows(roots.replace("follows A1 C1", "follows A1"), follower).last_items(2)
+      == ["A3 0/1 withheld: the scheme doesn't allow follow-through from C1", "Total 4/6"]
+  })
+}
+
+test "the better of two attempts counts, and the other can be followed" with scenarios {
+  student = "B1 correct, M1 correct, A1 correct, N1 correct, N2 correct, C1 wrong, D3 correct"
+  with_tool(() => {
+    expect rows(roots, "{student}, A3 follows C1") == [
+      "B1 1/1 given: right result",
+      "M1 1/1 given: valid method",
+      "A1 2/2 given: right result",
+      "N1 - set aside: valid method; factorise counts instead",
+      "N2 - set aside: valid method; factorise counts instead",
+      "C1 - withheld: wrong result",
+      "D3 1/1 given: valid method",
+      "A3 1/1 given: follows through correctly from C1",
+      "Total 6/6",
+    ]
+  })
+}
+
+test "a tie goes by name, whatever the order of the lines" with scenarios {
+  student =
+    "B1 correct, M1 correct, A1 wrong, N1 correct, N2 wrong, C1 omitted, D3 correct, A3 follows A1"
+  sheet: List<Text> = [
+    "B1 1/1 given: right result",
+    "M1 - set aside: valid method; complete counts instead",
+    "A1 - withheld: wrong result",
+    "N1 1/1 given: valid method",
+    "N2 0/1 withheld: invalid method",
+    "C1 0/1 withheld: not attempted; it needs N2, which was withheld",
+    "D3 1/1 given: valid method",
+    "A3 1/1 given: follows through correctly from A1",
+  ]
+
+  with_tool(() => {
+    expect rows(roots, student) == sheet + ["Total 4/6"]
+    expect rows(roots.lines().reversed().join("\n"), student) == sheet.reversed() + ["Total 4/6"]
+  })
+}
+
+test "when neither way works, both are blamed" with scenarios {
+  student =
+    "B1 correct, M1 wrong, A1 wrong, N1 wrong, N2 correct, C1 wrong, D3 correct, A3 follows C1"
+  with_tool(() => {
+    expect rows(roots, student) == [
+      "B1 1/1 given: right result",
+      "M1 - withheld: invalid method",
+      "A1 - withheld: wrong result; it needs M1, which was withheld",
+      "N1 0/1 withheld: invalid method",
+      "N2 0/1 withheld: valid method; it needs N1, which was withheld",
+      "C1 0/1 withheld: wrong result; it needs N2, which was withheld",
+      "D3 0/1 withheld: valid method; it needs M1 or N2, which were withheld",
+      "A3 0/1 withheld: follows through correctly from C1; it needs D3, which was withheld",
+      "Total 1/6",
+    ]
+  })
+}
+
+test "needs can't be pieced together from two ways" with scenarios {
+  scheme = """
+    P1 method 1 way a x
+    P2 method 1 way a x
+    Q1 method 1 way a y
+    Q2 method 1 way a y
+    D dependent 1 needs P1 P2 Q1 Q2
+    """
+
+  with_tool(() => {
+    expect rows(scheme, "P1 correct, Q2 correct, D correct, P2 wrong, Q1 wrong") == [
+      "P1 1/1 given: valid method",
+      "P2 0/1 withheld: invalid method",
+      "Q1 - withheld: invalid method",
+      "Q2 - set aside: valid method; x counts instead",
+      "D 0/1 withheld: valid method; it needs P2 or Q1, which were withheld",
+      "Total 1/3",
+    ]
+  })
+}
+
+test "a student needs a whole way of each part, even if it's all omitted" with scenarios {
+  hint = "has no observation (if it wasn't attempted, note it as omitted)"
+  (student, messages): (Text, List<Text>) = each(
+    (
+      "B1 correct, D3 correct, A3 correct",
+      ["part roots has no observation (if it wasn't attempted, note one way's steps as omitted)"],
+    ),
+    ("{factoriser}, N1 correct", ["N2 {hint}", "C1 {hint}"]),
+    (
+      factoriser.replace("A3 correct", "A3 follows C1"),
+      ["A3 follows C1, which is in a way that wasn't tried"],
+    ),
+  )
+
+  with_tool(() => {
+    stderr = complaints("student", messages.map(message => message[..]))
+    expect score_text(roots, student) == CommandResult { exit_code: 1, stderr }
+
+    sheet = rows(roots, "B1 correct, M1 omitted, A1 omitted, D3 omitted, A3 omitted")
+    expect sheet[1] == "M1 0/1 withheld: not attempted" and sheet.last() == "Total 1/6"
+  })
+}
+
+test "each change that spoils a scheme's ways is explained" with scenarios {
+  (from, to, message) = each(
+    (
+      "accuracy    2",
+      "accuracy 1",
+      "the ways of part roots differ in points: factorise has 2, but complete has 3",
+    ),
+    ("needs M1 N2", "needs M1", "D3 needs marks in part roots, but none in its way complete"),
+    ("needs N1", "needs N1 M1", "N2 names M1, which is in another way of part roots"),
+    ("independent 1", "independent 1 way setup direct", "part setup has only one way, direct"),
+    (
+      "1 way roots factorise",
+      "1 way roots",
+      "line 2: expected just a part and a name after way, and neither can be way, needs or follows",
+    ),
+    (
+      "A1 C1",
+      "A1 C1\nB2 independent 1 needs D3",
+      "B2 is an independent mark, so it can't need other marks",
+    ),
+    ("needs N1", "needs N1 D3", "circular dependency: N2 -> D3 -> N2"),
+  )
+
+  with_tool(() => {
+    expect check_text(roots.replace(from, to))
+      == CommandResult { exit_code: 1, stderr: complaints("scheme", [message]) }
+  })
+}

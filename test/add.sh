@@ -8,7 +8,7 @@ cd app
 stet add "$library" school/marks
 
 cat > src/main.stet <<'END'
-import school/marks { BadNotation, BadObservations, BadScheme, Scheme }
+import school/marks { BadNotation, BadObservations, BadScheme, Mark, Scheme, Way }
 
 fn outcome(scheme: Str, student: Str) -> Text {
   score = marks.score(Scheme.new(marks.read_marks(scheme)), marks.read_observations(student))
@@ -23,11 +23,23 @@ fn outcome(scheme: Str, student: Str) -> Text {
   "{marks.mark_sheet(score).lines()[1]} ({marks.reason(:method, score.verdicts["M1"])})"
 }
 
+fn two_ways() -> Text {
+  scheme = Scheme.new([
+    Mark { id: "M1", kind: :method, way: Way { part: "roots", name: "solve" } },
+    Mark { id: "B1", kind: :independent, way: Way { part: "roots", name: "guess" } },
+  ])
+
+  score = marks.score(scheme, marks.read_observations("M1 correct\nB1 correct"))
+  counted = score.counted_way("roots") else "nothing"
+  "{counted} {score.is_set_aside("M1")} {score.is_given("M1")} {score.points("M1")}"
+}
+
 fn main() {
   Console.print(outcome("M1 method 2", "M1 correct"))
   Console.print(outcome("M1 bonus 2", ""))
   Console.print(outcome("D1 dependent 1 needs D1", ""))
   Console.print(outcome("M1 method 2", "M1 correct\nM1 wrong"))
+  Console.print(two_ways())
 }
 END
 
@@ -38,4 +50,5 @@ Total    2/2 (given: valid method)
 line 1: expected method, accuracy, dependent or independent, but found bonus
 circular dependency: D1 -> D1
 M1 has observations that contradict each other
+guess true false 0
 END
