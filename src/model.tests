@@ -5,6 +5,7 @@ import ./observations { BadObservations, Observation, Problem, Work }
 import ./scheme { Flaw, Kind, Mark, Scheme }
 import ./report
 import ./scoring { score }
+import ./ways { Way }
 
 // The model
 
@@ -32,12 +33,62 @@ fn leads_to(links: [(Text, Text)], start: Str, goal: Str) -> Bool {
 
 fn has_circle(links: [(Text, Text)]) -> Bool { links.any(((id, _)) => leads_to(links, id, id)) }
 
+fn way_of(marks: [Mark], id: Str) -> Way? {
+  if is_known(marks, id) { find_mark(marks, id).way } else { none }
+}
+
+fn part_of(marks: [Mark], id: Str) -> Text? { way_of(marks, id).map(way => way.part) }
+
+fn all_ways(marks: [Mark]) -> List<Way> { Set.of(marks.filter_map(mark => mark.way)).keys() }
+
+fn ways_in(marks: [Mark], part: Str) -> List<Way> {
+  all_ways(marks).filter(way => way.part == part)
+}
+
+fn worth(marks: [Mark], way: Way?) -> Int {
+  marks.filter(mark => mark.way == way).sum(mark => mark.points)
+}
+
+fn needs_in(marks: [Mark], mark: Mark, way: Way) -> List<Text> {
+  mark.needs.keys().filter(id => way_of(marks, id) == way)
+}
+
+fn crosses(marks: [Mark], mark: Mark, id: Str) -> Bool {
+  part_of(marks, id) == part_of(marks, mark.id) and way_of(marks, id) != mark.way
+}
+
+// The part that this need is in, if the mark is outside it.
+fn other_part(marks: [Mark], mark: Mark, need: Str) -> Text? {
+  if part_of(marks, need) == part_of(marks, mark.id) { none } else { part_of(marks, need) }
+}
+
+fn is_lopsided(marks: [Mark], mark: Mark, need: Str) -> Bool {
+  other_part(marks, mark, need) is some(part)
+    and ways_in(marks, part).any(way => needs_in(marks, mark, way).is_empty())
+}
+
+fn has_fair_ways(marks: [Mark]) -> Bool {
+  all_ways(marks).all(way => {
+    rivals = ways_in(marks, way.part)
+    rivals.size > 1 and rivals.all(rival => worth(marks, rival) == worth(marks, way))
+  })
+    and marks.all(mark => {
+      not mark.needs.any(id => crosses(marks, mark, id) or is_lopsided(marks, mark, id))
+        and not mark.follows.any(id => crosses(marks, mark, id))
+    })
+}
+
+fn full_marks(marks: [Mark]) -> Int {
+  worth(marks, none) + Map.of(all_ways(marks), way => (way.part, worth(marks, way))).values().sum()
+}
+
 fn is_usable(marks: [Mark]) -> Bool {
   needs = marks.flat_map(mark => mark.needs.map(id => (mark.id, id)))
   follows = marks.flat_map(mark => mark.follows.map(id => (mark.id, id)))
   marks.all(mark => marks.count(other => other.id == mark.id) == 1)
     and (needs + follows).all(((_, id)) => is_known(marks, id))
     and not has_circle(needs + follows)
+    and has_fair_ways(marks)
     and follows.all(((id, source)) => is_result(marks, source) and not leads_to(needs, id, source))
     and marks.all(mark => {
       methods = mark.needs.count(id => not is_result(marks, id))
@@ -54,13 +105,24 @@ fn work_at(observations: [Observation], id: Str) -> Work? {
   observations.first_where(seen => seen.mark == id)?.work
 }
 
+fn is_tried(marks: [Mark], observations: [Observation], way: Way?) -> Bool {
+  way is none or marks.any(mark => mark.way == way and work_at(observations, mark.id) is not none)
+}
+
+fn tried_in(marks: [Mark], observations: [Observation], part: Str) -> List<Way> {
+  ways_in(marks, part).filter(way => is_tried(marks, observations, way))
+}
+
 fn is_scorable(marks: [Mark], observations: [Observation]) -> Bool {
   var follows = List<(Text, Text)>()
   for seen in observations {
     if seen.work is :follows(sources) { follows.append(sources.map(id => (seen.mark, id))) }
   }
 
-  marks.all(mark => work_at(observations, mark.id) is not none)
+  marks.all(
+    mark => (work_at(observations, mark.id) is not none) == is_tried(marks, observations, mark.way)
+  )
+    and all_ways(marks).all(way => tried_in(marks, observations, way.part).size > 0)
     and observations.all(seen => work_at(observations, seen.mark) == seen.work)
     and observations.all(seen => is_known(marks, seen.mark))
     and follows.all(((_, id)) => is_known(marks, id))
@@ -78,7 +140,59 @@ fn earns(marks: [Mark], observations: [Observation], id: Str) -> Bool {
     else => false
   }
 
-  is_good and mark.needs.all(need => earns(marks, observations, need))
+  is_good and mark.needs.all(need => is_met(marks, observations, mark, need))
+}
+
+fn is_met(marks: [Mark], observations: [Observation], mark: Mark, need: Str) -> Bool {
+  part = other_part(marks, mark, need) else return earns(marks, observations, need)
+  tried_in(marks, observations, part).any(way => {
+    needs_in(marks, mark, way).all(id => earns(marks, observations, id))
+  })
+}
+
+fn blamed(marks: [Mark], observations: [Observation], mark: Mark) -> List<Text> {
+  if not is_tried(marks, observations, mark.way) { return [] }
+
+  mark.needs.keys().filter(id => {
+    is_tried(marks, observations, way_of(marks, id))
+      and not earns(marks, observations, id)
+      and not is_met(marks, observations, mark, id)
+  })
+}
+
+fn best_way(marks: [Mark], observations: [Observation], part: Str) -> Text {
+  earned = marks.filter(mark => earns(marks, observations, mark.id))
+  by_name = tried_in(marks, observations, part).sorted_by(way => way.name.char_list())
+  by_name.sorted_by(way => -worth(earned, way))[0].name
+}
+
+// The name of the way that counts, unless the mark counts itself.
+fn displaced_by(marks: [Mark], observations: [Observation], mark: Mark) -> Text? {
+  way = try mark.way
+  best = best_way(marks, observations, way.part)
+  if best == way.name { none } else { best }
+}
+
+fn gets(marks: [Mark], observations: [Observation], mark: Mark) -> Bool {
+  earns(marks, observations, mark.id) and displaced_by(marks, observations, mark) is none
+}
+
+// Each id stands for itself, or for all of its part's alternatives.
+fn blame_text(marks: [Mark], lost: [Text]) -> Text {
+  terms: List<Text> = lost.map(id => {
+    in_part = lost.filter(other => part_of(marks, other) == part_of(marks, id))
+    by_way = in_part.group_by(other => way_of(marks, other)).values()
+    choice = by_way.map(ids => ids.join(" and ")).join(" or ")
+    if by_way.size == 1 {
+      copy id
+    } else if in_part.size == lost.size {
+      choice
+    } else {
+      "({choice})"
+    }
+  })
+
+  Set.of(terms).keys().join(" and ")
 }
 
 // The words beside a mark on the sheet.
@@ -102,11 +216,15 @@ fn explanation(marks: [Mark], observations: [Observation], mark: Mark) -> Text {
     }
   }
 
-  lost = mark.needs.keys().filter(id => not earns(marks, observations, id))
+  if earns(marks, observations, mark.id) and displaced_by(marks, observations, mark) is some(best) {
+    return "set aside: {merit}; {best} counts instead"
+  }
+
+  lost = blamed(marks, observations, mark)
   match lost {
     [] => if earns(marks, observations, mark.id) { "given: {merit}" } else { "withheld: {merit}" }
     [id] => "withheld: {merit}; it needs {id}, which was withheld"
-    else => "withheld: {merit}; it needs {lost.join(" and ")}, which were withheld"
+    else => "withheld: {merit}; it needs {blame_text(marks, lost)}, which were withheld"
   }
 }
 
@@ -114,12 +232,20 @@ fn explanation(marks: [Mark], observations: [Observation], mark: Mark) -> Text {
 fn sheet(marks: [Mark], observations: [Observation]) -> List<Text> {
   var lines = List<Text>(), total = 0
   for mark in marks {
-    points = if earns(marks, observations, mark.id) { mark.points } else { 0 }
+    if not is_tried(marks, observations, mark.way) { continue }
+
+    points = if gets(marks, observations, mark) { mark.points } else { 0 }
     total += points
-    lines.push("{mark.id} {points}/{mark.points} {explanation(marks, observations, mark)}")
+    cell: Text = if displaced_by(marks, observations, mark) is none {
+      "{points}/{mark.points}"
+    } else {
+      "-"
+    }
+
+    lines.push("{mark.id} {cell} {explanation(marks, observations, mark)}")
   }
 
-  lines + ["Total {total}/{marks.sum(mark => mark.points)}"]
+  lines + ["Total {total}/{full_marks(marks)}"]
 }
 
 // The generators
@@ -138,9 +264,9 @@ fn pick_ids(edit rng: random.Rng, marks: [Mark], suits: fn(Int, Mark) -> Bool) -
   ids
 }
 
-fn random_marks(edit rng: random.Rng) -> List<Mark> {
+fn random_marks(edit rng: random.Rng, count: Int) -> List<Mark> {
   var marks = List<Mark>()
-  for at in 0..1 + rng.below(7) {
+  for at in 0..count {
     kind = if at == 0 {
       Kind.method
     } else {
@@ -171,10 +297,59 @@ fn random_marks(edit rng: random.Rng) -> List<Mark> {
   marks
 }
 
-// Most steps are observed once, and a few are left out or observed twice.
+// Scatters marks among the ways of two parts, and then mends most of the flaws that this makes.
+fn random_marks_in_ways(edit rng: random.Rng, count: Int) -> List<Mark> {
+  var marks = random_marks(edit rng, count)
+  parts = 1 + rng.below(2)
+  names = 2 + rng.below(2)
+  for at in 0..count {
+    if rng.below(count + 2) < at { continue }
+    marks[at].way = Way {
+      part: ["a", "b"][rng.below(parts)],
+      name: ["x", "Y", "é"][rng.below(names)],
+    }
+  }
+
+  for at in 0..count {
+    if marks[at].way is some(way) and ways_in(marks, way.part).size == 1 and rng.below(20) > 0 {
+      marks[at].way = none
+    }
+  }
+
+  for at in 0..count {
+    if rng.below(50) > 0 { marks[at] = mended(marks, marks[at]) }
+  }
+
+  marks
+}
+
+fn mended(marks: [Mark], mark: Mark) -> Mark {
+  needs = mark.needs.filter(id => not crosses(marks, mark, id) and not is_lopsided(marks, mark, id))
+  follows = mark.follows.filter(id => not crosses(marks, mark, id))
+  bare_kind: Kind = if is_for_result(mark) { :independent } else { :method }
+  var points = mark.points
+  if mark.way is some(way) {
+    most = ways_in(marks, way.part).map(rival => worth(marks, rival)).max()
+      else panic("it has its own way")
+    points += most - worth(marks, way)
+  }
+
+  Mark {
+    ..mark,
+    needs,
+    follows,
+    points,
+    kind: if needs.is_empty() { bare_kind } else { mark.kind },
+  }
+}
+
+// Most steps of tried ways are observed once, and a few are left out or observed twice.
 fn random_observations(edit rng: random.Rng, marks: [Mark]) -> List<Observation> {
+  untried = all_ways(marks).filter(_ => rng.below(4) == 0)
   var observations = List<Observation>()
   for mark in marks {
+    if mark.way is some(way) and untried.has(way) { continue }
+
     count = match rng.below(40) {
       0 => 0
       1 => 2
@@ -213,6 +388,10 @@ fn flaw_name(flaw: Flaw) -> Str {
     :circular(_) => "circular scheme"
     :follow_through_needs_a_result(_, _) => "follower needs a result"
     :follow_through_needs_its_source(_, _) => "follower needs its source"
+    :only_one_way(_) => "one way"
+    :unequal_ways(_, _, _, _) => "unequal ways"
+    :crosses_ways(_, _, _) => "crosses ways"
+    :way_left_out(_, _) => "way left out"
     else => "other flaw"
   }
 }
@@ -230,16 +409,27 @@ fn problem_name(problem: Problem) -> Str {
   }
 }
 
-// Returns the number of results that were given by follow-through, and counts refusals.
-fn compare_with_model(edit rng: random.Rng, edit refusals: Map<Text, Int>) -> Int {
-  var marks = random_marks(edit rng), observations = random_observations(edit rng, marks)
+// Returns the sheet's lines, if there's a sheet, and counts refusals.
+fn compare_with_model(
+  edit rng: random.Rng,
+  edit refusals: Map<Text, Int>,
+  has_ways: Bool,
+) -> List<Text> {
+  count = 1 + rng.below(7)
+  var marks = if has_ways {
+    random_marks_in_ways(edit rng, count + 3)
+  } else {
+    random_marks(edit rng, count)
+  }
+
+  var observations = random_observations(edit rng, marks)
   rng.shuffle(edit marks)
   rng.shuffle(edit observations)
 
   scheme = Scheme.new(marks) catch bad {
     expect not is_usable(marks)
     refusals.increment(flaw_name(bad.flaws[0]))
-    return 0
+    return []
   }
 
   expect is_usable(marks)
@@ -247,37 +437,56 @@ fn compare_with_model(edit rng: random.Rng, edit refusals: Map<Text, Int>) -> In
   result = score(scheme, observations) catch BadObservations(bad) {
     expect not is_scorable(marks, observations)
     refusals.increment(problem_name(bad.problems[0]))
-    return 0
+    return []
   }
 
   expect is_scorable(marks, observations)
 
   for mark in marks {
-    expect result.is_given(mark.id) == earns(marks, observations, mark.id)
-    expect result.verdicts[mark.id].unmet
-      == mark.needs.filter(id => not earns(marks, observations, id))
+    expect result.is_given(mark.id) == gets(marks, observations, mark)
+    expect result.is_earned(mark.id) == earns(marks, observations, mark.id)
+    expect result.is_set_aside(mark.id)
+      == (result.is_earned(mark.id) and not result.is_given(mark.id))
+    expect result.verdicts[mark.id].unmet == Set.of(blamed(marks, observations, mark))
+    if mark.way is some(way) {
+      expect result.counted_way(way.part) == best_way(marks, observations, way.part)
+    }
   }
 
-  expect report.mark_sheet(result).lines().map(line => line.words().list().join(" "))
-    == sheet(marks, observations)
+  lines = report.mark_sheet(result).lines().map(line => line.words().list().join(" "))
+  expect lines == sheet(marks, observations)
 
-  given = marks.filter(mark => earns(marks, observations, mark.id))
+  given = marks.filter(mark => gets(marks, observations, mark))
   expect result.earned == given.sum(mark => mark.points)
-  expect scheme.available == marks.sum(mark => mark.points)
-  given.count(mark => is_for_result(mark) and work_at(observations, mark.id) != :correct)
+  expect scheme.available == full_marks(marks)
+  lines
 }
 
 test "the library agrees with the model" (seed: u64) {
   var rng = random.new(seed), refusals = Map<Text, Int>()
-  _ = compare_with_model(edit rng, edit refusals)
+  for has_ways in [false, true] { _ = compare_with_model(edit rng, edit refusals, has_ways) }
 }
 
 test "a long run agrees too, and often reaches follow-through and each refusal" {
   var rng = random.new(1), followed_through = 0, refusals = Map<Text, Int>()
   for _ in 0..40_000 {
-    followed_through += compare_with_model(edit rng, edit refusals)
+    lines = compare_with_model(edit rng, edit refusals, has_ways: false)
+    followed_through += lines.count(line => line.contains("given: follows through"))
   }
 
   expect followed_through >= 100
   expect refusals.size == 12 and refusals.all((_, count) => count >= 50)
+}
+
+test "so does a long run with ways, which often reaches each kind of reason" {
+  var rng = random.new(1), lines = List<Text>(), refusals = Map<Text, Int>()
+  for _ in 0..20_000 {
+    lines.append(compare_with_model(edit rng, edit refusals, has_ways: true))
+  }
+
+  for words in ["given: follows through", "set aside: follows through", "- withheld", " or ", "("] {
+    expect lines.count(line => line.contains(words)) >= 10
+  }
+
+  expect refusals.size == 18 and refusals.all((_, count) => count >= 10)
 }
