@@ -46,3 +46,32 @@ code=0
 test "$code" = 1
 test ! -s out
 grep -q 'steps follow each other in a circle' err
+
+# A chain of parts, whose ways each need both ways of the part before. Only y ever works.
+awk -v n=$parts 'BEGIN {
+  for (i = 1; i <= n; i++) {
+    kind = i > 1 ? "dependent 1 needs X" i - 1 " Y" i - 1 : "method 1"
+    print "X" i, kind, "way p" i, "x"
+    print "Y" i, kind, "way p" i, "y"
+  }
+}' > scheme
+awk '{ print $1, ($NF == "x" ? "wrong" : "correct") }' scheme > student
+expect_total "$parts/$parts"
+
+# One part with many ways, all of them needed by one mark, and all of them botched.
+awk -v n=$parts 'BEGIN {
+  for (i = 1; i <= n; i++) print "M" i, "method 1 way p w" i
+  printf "D dependent 1 needs"
+  for (i = 1; i <= n; i++) printf " M%d", i
+  print ""
+}' > scheme
+awk '{ print $1, "wrong" }' scheme > student
+expect_total "0/2"
+grep -q 'it needs M1 or M2 or M3' out
+
+# As many marks that each need just one of those ways get one complaint each.
+awk -v n=$parts 'BEGIN { for (i = 1; i <= n; i++) print "D" i, "dependent 1 needs M" i }' >> scheme
+code=0
+"$PROGRAM" check scheme > out 2> err || code=$?
+test "$code" = 1
+test "$(grep -c 'but none in its way' err)" = $parts
