@@ -1,10 +1,15 @@
 // The harms that a student must never suffer, and the credit that they must never get, stated
 // apart from the rule that `score` follows. Nothing here runs.
 import ./observations {
-  Observation, Problem, follows, has_problem, is_circle, is_observed, is_result,
+  Observation, Problem, Work, follows, has_problem, is_answered, is_circle, is_observed, is_result,
+  is_tried,
 }
-import ./scheme { Length, Scheme, needs_no_result, rests_on, rests_on_within }
-import ./scoring { deserves, score }
+import ./scheme { Length, Mark, Scheme, needs_no_result, rests_on, rests_on_within }
+import ./scoring {
+  Score, Verdict, are_best_ways, deserves, earned_in, is_earned, is_met, more_marks_meet_more_needs,
+  needs_are_met, score,
+}
+import ./ways { Route, Way, are_rivals, is_on, is_route, no_more_in_all, points_on }
 
 part proofs/guarantees
 
@@ -31,18 +36,38 @@ pub proof fn no_scheme_is_circular(scheme: Scheme, chain: [Text]) {
   ends_earlier(scheme, chain)
 }
 
+// Whether the mark needs nothing that was observed in another way of this need's part. That's
+// always so if the need is in no part, or in the mark's own way.
+pub spec fn has_no_alternative(
+  scheme: Scheme,
+  observations: [Observation],
+  id: Text,
+  need: Text,
+) -> Bool {
+  scheme.marks.has(id) and scheme.marks.has(need) and every other in scheme.marks[id].needs {
+    if scheme.marks.has(other) and are_rivals(scheme.marks[other].way, scheme.marks[need].way) {
+      not is_observed(observations, other)
+    }
+  }
+}
+
 pub proof fn a_loss_reaches_every_dependent(
   scheme: Scheme,
   observations: [Observation],
   chain: [Text],
 ) {
   require chain.size >= 1, is_chain_of_needs(scheme, chain)
+  require every at in 1..chain.size {
+    has_no_alternative(scheme, observations, chain[at - 1], chain[at])
+  }
+
   claim if score(scheme, observations) returns marked {
-    if not marked.is_given(chain[chain.size - 1]) { not marked.is_given(chain[0]) }
+    if not marked.is_earned(chain[chain.size - 1]) { not marked.is_earned(chain[0]) }
   }
 
   if chain.size > 1 {
     a_loss_reaches_every_dependent(scheme, observations, chain[1..])
+    a_loss_carries(scheme, observations, chain[0], chain[1])
   }
 }
 
@@ -50,8 +75,15 @@ pub proof fn each_loss_costs_once(scheme: Scheme, observations: [Observation]) {
   claim if score(scheme, observations) returns marked {
     0 <= marked.earned
       and scheme.available - marked.earned
-        == scheme.marks.values().sum(mark => if marked.is_given(mark.id) { 0 } else { mark.points })
+        == scheme.marks.values()
+          .sum(mark => if is_on(marked.counted, mark) and not marked.is_given(mark.id) {
+            mark.points
+          } else {
+            0
+          })
   }
+
+  if score(scheme, observations) returns marked { adds_up(marked) }
 }
 
 // Nothing here asks how the earlier steps went, or whether their marks were given.
@@ -67,8 +99,9 @@ pub proof fn follow_through_survives(
   require seen.work is :follows(sources) and every id in sources { mark.follows.has(id) }
 
   claim if score(scheme, observations) returns marked {
-    marked.is_given(seen.mark)
-      == every id in mark.needs { scheme.marks[id].kind is :accuracy or marked.is_given(id) }
+    marked.is_earned(seen.mark) == every id in mark.needs {
+      scheme.marks[id].kind.is_result() or is_met(id, mark, scheme.marks, marked.verdicts)
+    }
   }
 
   // Work that follows names at least one source, so the mark allows some follow-through.
@@ -77,7 +110,7 @@ pub proof fn follow_through_survives(
   prove needs_no_result(mark, scheme.marks)
   prove deserves(mark, seen.work)
   prove if score(scheme, observations) returns marked {
-    marked.is_given(seen.mark) == every id in mark.needs { marked.is_given(id) }
+    marked.is_earned(seen.mark) == needs_are_met(mark, scheme.marks, marked.verdicts)
   }
 }
 
@@ -89,24 +122,26 @@ pub proof fn no_follower_needs_its_source(scheme: Scheme, chain: [Text]) {
   rests_on_end(scheme, chain)
 }
 
-// Whether two students' work is equally good at every step, leaving aside those in `slips`.
+// Whether two students tried the same ways, and their work is equally good at every step, leaving
+// aside those in `slips`.
 pub spec fn are_alike_but_for(
   slips: Set<Text>,
   scheme: Scheme,
   first: [Observation],
   second: [Observation],
 ) -> Bool {
-  every one in first {
-    every other in second {
-      if one.mark == other.mark and scheme.marks.has(one.mark) and not slips.has(one.mark) {
-        deserves(scheme.marks[one.mark], one.work) == deserves(scheme.marks[one.mark], other.work)
+  (every id, _ in scheme.marks { is_tried(scheme, first, id) == is_tried(scheme, second, id) })
+    and every one in first {
+      every other in second {
+        if one.mark == other.mark and scheme.marks.has(one.mark) and not slips.has(one.mark) {
+          deserves(scheme.marks[one.mark], one.work) == deserves(scheme.marks[one.mark], other.work)
+        }
       }
     }
-  }
 }
 
 // One student may have the right value at each result that a mark follows, while the other slips
-// there and follows it through. Either both get the mark, or neither does.
+// there and follows it through. Either both earn the mark, or neither does.
 pub proof fn a_slip_never_costs_its_follower(
   scheme: Scheme,
   id: Text,
@@ -115,7 +150,7 @@ pub proof fn a_slip_never_costs_its_follower(
 ) {
   require scheme.marks.has(id), are_alike_but_for(scheme.marks[id].follows, scheme, first, second)
   claim if score(scheme, first) returns one {
-    if score(scheme, second) returns other { one.is_given(id) == other.is_given(id) }
+    if score(scheme, second) returns other { one.is_earned(id) == other.is_earned(id) }
   }
 
   alike_so_far(scheme.marks[id].follows, scheme, first, second, scheme.order.size)
@@ -127,16 +162,70 @@ pub proof fn bad_work_earns_nothing(
   seen: Observation,
 ) {
   require observations.has(seen), seen.work is :wrong | :omitted
-  claim if score(scheme, observations) returns marked { not marked.is_given(seen.mark) }
+  claim if score(scheme, observations) returns marked { not marked.is_earned(seen.mark) }
 }
 
 pub proof fn a_perfect_answer_gets_every_mark(scheme: Scheme, observations: [Observation]) {
   require every seen in observations { seen.work is :correct }
   claim if score(scheme, observations) returns marked {
-    every id, _ in scheme.marks { marked.is_given(id) }
+    marked.earned == scheme.available
+      and every id, mark in scheme.marks { marked.is_given(id) == is_on(marked.counted, mark) }
   }
 
   perfect_so_far(scheme, observations, scheme.order.size)
+  counted_ways_were_tried(scheme, observations)
+  if score(scheme, observations) returns marked {
+    prove every id, mark in scheme.marks { marked.is_given(id) == is_on(marked.counted, mark) }
+    nothing_lost(marked)
+  }
+}
+
+// Marks are never given in two ways of a part, and no other choice of ways would have scored more.
+pub proof fn just_the_best_way_is_credited(
+  scheme: Scheme,
+  observations: [Observation],
+  route: Route,
+) {
+  claim if score(scheme, observations) returns marked {
+    every id, mark in scheme.marks {
+      every other_id, other in scheme.marks {
+        if marked.is_given(id) and marked.is_given(other_id) { not are_rivals(mark.way, other.way) }
+      }
+    }
+  }
+
+  claim if is_route(route, scheme.marks) and score(scheme, observations) returns marked {
+    points_on(route, scheme.marks.values(), mark => marked.is_earned(mark.id)) <= marked.earned
+  }
+
+  if is_route(route, scheme.marks) and score(scheme, observations) returns marked {
+    no_route_beats(route, marked, marked)
+  }
+}
+
+pub proof fn nobody_gets_more_than_full_marks(scheme: Scheme, observations: [Observation]) {
+  claim if score(scheme, observations) returns marked { marked.earned <= scheme.available }
+
+  each_loss_costs_once(scheme, observations)
+}
+
+pub proof fn another_attempt_never_costs(
+  scheme: Scheme,
+  fewer: [Observation],
+  more: [Observation],
+) {
+  require every seen in fewer { more.has(seen) }
+  claim if score(scheme, fewer) returns before {
+    if score(scheme, more) returns after { before.earned <= after.earned }
+  }
+
+  still_earned_so_far(scheme, fewer, more, scheme.order.size)
+  if score(scheme, fewer) returns before {
+    if score(scheme, more) returns after {
+      adds_up(before)
+      no_route_beats(before.counted, before, after)
+    }
+  }
 }
 
 // A student is never scored on a guess, and never refused for nothing.
@@ -147,10 +236,13 @@ pub proof fn just_sound_observations_are_scored(scheme: Scheme, observations: [O
   sound_means_no_problem(scheme, observations)
 }
 
-// Just the scheme's steps were observed, each with one meaning, and work only follows from wrong
-// values, with no circle.
+// Each part was answered. Just the common steps and those of tried ways were observed, each with
+// one meaning, and work only follows from wrong values, with no circle.
 pub spec fn are_sound(scheme: Scheme, observations: [Observation]) -> Bool {
-  (every id: Text { is_observed(observations, id) == scheme.marks.has(id) })
+  (every id: Text {
+    is_observed(observations, id) == is_tried(scheme, observations, id)
+  })
+    and (every part, _ in scheme.parts { is_answered(scheme, observations, part) })
     and (every one in observations {
       every other in observations { one.mark != other.mark or one.work == other.work }
     })

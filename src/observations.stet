@@ -1,7 +1,7 @@
 // What a marker saw one student do, and the checks that it's complete and consistent.
 import ./ordering { after }
 import ./scheme { Scheme }
-import ./ways { Way, is_in_part }
+import ./ways { Way, is_in_part, part_names }
 
 part proofs/observations
 
@@ -175,31 +175,54 @@ fn collect_work(scheme: Scheme, observations: [Observation]) -> Map<Text, Work>
     }
   }
 
-  tried = tried_ways(scheme, work)
-  for id, mark in scheme.marks {
-    invariant every problem in problems { has_problem(scheme, observations, problem) }
-
-    if mark.way is some(way) and not tried.has(way) { continue }
-    if not work.has(id) { problems.add(:missing(id)) }
-  }
-
-  for part, rivals in scheme.parts {
-    invariant every problem in problems { has_problem(scheme, observations, problem) }
-
-    if not rivals.any(way => tried.has(way)) { problems.add(:missing_part(part)) }
-  }
-
+  proof gaps_are_missing(scheme, observations, work)
+  problems.extend(gaps(scheme, work))
   if not problems.is_empty() { fail BadObservations { problems: problems.into_list() } }
   work
 }
 
-fn tried_ways(scheme: Scheme, work: Map<Text, Work>) -> Set<Way> {
-  var tried = Set<Way>()
+// The steps and the parts that should have been observed, and weren't.
+fn gaps(scheme: Scheme, work: Map<Text, Work>) -> List<Problem> {
+  claim every problem in result { is_gap(scheme, work, problem) }
+  claim if result.is_empty() { has_no_gap(scheme, work) }
+
+  tried = tried_ways(scheme, work)
+  var problems = List<Problem>()
   for id, mark in scheme.marks {
-    if mark.way is some(way) and work.has(id) { tried.add(way) }
+    invariant every problem in problems { is_gap(scheme, work, problem) }
+    invariant if problems.is_empty() {
+      every done, _ in scheme.marks { _rest.has(done) or not lacks_step(scheme, work, done) }
+    }
+
+    if mark.way is some(way) and not tried.has(way) { continue }
+    if not work.has(id) { problems.push(:missing(id)) }
   }
 
-  tried
+  answered = part_names(tried)
+  spec has_steps = problems.is_empty()
+  for part, _ in scheme.parts {
+    invariant every problem in problems { is_gap(scheme, work, problem) }
+    invariant if problems.is_empty() {
+      has_steps
+        and every done, _ in scheme.parts { _rest.has(done) or not lacks_part(scheme, work, done) }
+    }
+
+    if not answered.has(part) { problems.push(:missing_part(part)) }
+  }
+
+  problems
+}
+
+fn tried_ways(scheme: Scheme, work: Map<Text, Work>) -> Set<Way> {
+  claim every way: Way {
+    result.has(way) == any id, mark in scheme.marks { mark.way == way and work.has(id) }
+  }
+
+  Set.of(scheme.marks.filter_map((id, mark) => if mark.way is not none and work.has(id) {
+    mark.way
+  } else {
+    none
+  }))
 }
 
 // Work can only follow through from a result whose value is wrong.

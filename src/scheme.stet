@@ -2,7 +2,7 @@
 // one that can't be marked fairly.
 import graph
 import ./ordering { after }
-import ./ways { Parts, Route, Way, are_parts_of, is_on, is_route, ways_are_fair }
+import ./ways { Parts, Route, Way, are_parts_of, is_route, points_on, ways_are_fair }
 
 part proofs/scheme
 
@@ -100,9 +100,7 @@ pub type Scheme {
   claim ways_are_fair(@marks)
   claim @marks.values().sum(mark => mark.points) <= Int.max_value()
   claim every route: Route {
-    if is_route(route, @marks) {
-      @available == @marks.values().sum(mark => if is_on(route, mark) { mark.points } else { 0 })
-    }
+    if is_route(route, @marks) { @available == points_on(route, @marks.values(), _ => true) }
   }
   claim every _, mark in @marks { mark.follows.is_empty() or needs_no_result(mark, @marks) }
   claim no_follower_rests_on_its_source(@marks)
@@ -205,25 +203,10 @@ pub fn Scheme.new(marks: [Mark]) -> Scheme fails BadScheme {
   prove every mark in marks { follows_suit_kind(mark, by_id) }
   refuse_any(defeated_follow_through(by_id))
   refuse_overflow(marks)
-  parts = fair_parts(by_id)
+  parts = ways.parts_of(by_id)
+  refuse_any(ways.way_flaws(by_id, parts))
   available = ways.full_marks(by_id, parts)
   Scheme { marks: Frozen.of(by_id), order: Frozen.of(order), parts: Frozen.of(parts), available }
-}
-
-// Gathers each part's ways, unless they break a rule.
-fn fair_parts(marks: Map<Text, Mark>) -> Parts {
-  points = ways.points_by_way(marks, _ => true)
-  parts = points.keys().group_by(way => way.part)
-
-  var flaws = List<Flaw>()
-  for _, rivals in parts { flaws.append(ways.part_flaws(rivals, points)) }
-  for _, mark in marks {
-    flaws.append(ways.crossings(mark, marks))
-    flaws.append(ways.ways_left_out(mark, marks, parts))
-  }
-
-  refuse_any(flaws)
-  parts
 }
 
 fn refuse_any(take flaws: List<Flaw>) {

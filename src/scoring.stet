@@ -1,9 +1,14 @@
 // Turns one student's observations into marks, each with its reason.
 import ./observations {
-  BadObservations, Observation, Problem, Work, has_problem, is_observed, is_tried, work_by_mark,
+  BadObservations, Observation, Problem, Work, has_problem, is_answered, is_observed, is_tried,
+  work_by_mark,
 }
 import ./scheme { Mark, Scheme }
-import ./ways { Route, Way, points_by_way, ways_of }
+import ./ways {
+  Route, Way, is_in_part, is_on, is_route, needs_way, part_names, points_by_way, points_in, ways_of,
+}
+
+part proofs/scoring
 
 // What a step's work is worth, leaving aside the marks that it needs.
 pub type Merit =
@@ -44,6 +49,17 @@ pub type Score {
 }
   claim every id, _ in @scheme.marks { @verdicts.has(id) }
   claim @earned == @scheme.marks.values().sum(mark => points_earned(@verdicts, mark))
+  claim is_route(@counted, @scheme.marks)
+  claim every id, mark in @scheme.marks { names_counted_way(@verdicts[id], mark, @counted) }
+
+// The verdict names the way that counts just when the mark is in another way of its part.
+pub spec fn names_counted_way(verdict: Verdict, mark: Mark, counted: Route) -> Bool {
+  if mark.way is some(way) and not is_on(counted, mark) {
+    counted.has(way.part) and verdict.counts_instead == counted[way.part].name
+  } else {
+    verdict.counts_instead is none
+  }
+}
 
 pub fn Score.is_given(self, id: Str) -> Bool { is_given(@verdicts, id) }
 
@@ -77,7 +93,7 @@ fn is_given(verdicts: Map<Text, Verdict>, id: Str) -> Bool {
   verdicts.get(id) is some(verdict) and verdict.is_given()
 }
 
-fn is_earned(verdicts: Map<Text, Verdict>, id: Str) -> Bool {
+internal fn is_earned(verdicts: Map<Text, Verdict>, id: Str) -> Bool {
   verdicts.get(id) is some(verdict) and verdict.is_earned()
 }
 
@@ -106,15 +122,25 @@ pub fn score(scheme: Scheme, observations: [Observation]) -> Score fails BadObse
     }
   }
 
-  // A mark is given exactly when its work deserves it and all that it needs was given.
+  // A mark is earned exactly when its work deserves it and its needs are met.
   claim if succeeds {
     every seen in observations {
       scheme.marks.has(seen.mark)
-        and result.is_given(seen.mark)
+        and result.is_earned(seen.mark)
           == (deserves(scheme.marks[seen.mark], seen.work)
-            and every need in scheme.marks[seen.mark].needs { result.is_given(need) })
+            and needs_are_met(scheme.marks[seen.mark], scheme.marks, result.verdicts))
     }
   }
+
+  // An earned mark is given if its way counts, or it has none. Otherwise it's set aside.
+  claim if succeeds {
+    every id, mark in scheme.marks {
+      result.is_given(id) == (result.is_earned(id) and is_on(result.counted, mark))
+        and result.is_set_aside(id) == (result.is_earned(id) and not is_on(result.counted, mark))
+    }
+  }
+
+  claim if succeeds { are_best_ways(result.counted, scheme.marks, result.verdicts) }
 
   // Each mark counts once: it's either earned or lost.
   claim if succeeds {
@@ -129,36 +155,110 @@ pub fn score(scheme: Scheme, observations: [Observation]) -> Score fails BadObse
     }
   }
 
-  // A verdict blames exactly the needs that were withheld.
+  // A verdict blames exactly the needs that were withheld, and that no other way made up for.
   claim if succeeds {
     every id, mark in scheme.marks {
-      every other: Text {
-        result.verdicts[id].unmet.has(other)
-          == (mark.needs.has(other) and not result.is_given(other))
-      }
+      are_ways_of(result.verdicts[id].unmet_ways, result.verdicts[id].unmet, scheme.marks)
+        and every other: Text {
+          result.verdicts[id].unmet.has(other)
+            == (result.is_tried(id) and is_to_blame(other, mark, scheme.marks, result.verdicts))
+        }
     }
   }
 
   work = work_by_mark(scheme, observations)
-  var verdicts = judge_all(scheme, work)
-  counted = best_ways(scheme, verdicts)
-  set_aside(edit verdicts, scheme, counted)
+  proof sound_work_is_complete(scheme, observations, work)
+  marked = score_work(scheme, work)
   prove every id, mark in scheme.marks {
-    is_given(verdicts, id)
-      == (deserves(mark, work[id]) and every need in mark.needs { is_given(verdicts, need) })
+    marked.is_earned(id)
+      == (work.has(id)
+        and deserves(mark, work[id])
+        and needs_are_met(mark, scheme.marks, marked.verdicts))
   } by {
-    true_verdict_decides(verdicts, id, mark, work[id])
+    true_verdict_decides(id, scheme.marks, work, marked.verdicts)
   }
 
+  prove every seen in observations {
+    is_merit_of(marked.verdicts[seen.mark].merit, scheme.marks[seen.mark], seen.work)
+  } by {
+    equal_work_has_equal_merit(
+      marked.verdicts[seen.mark].merit,
+      scheme.marks[seen.mark],
+      work[seen.mark],
+      seen.work,
+    )
+  }
+
+  marked
+}
+
+fn score_work(scheme: Scheme, work: Map<Text, Work>) -> Score {
+  proved require is_complete(work, scheme.marks)
+  claim identical(result.scheme, scheme)
+  claim every id, _ in scheme.marks { is_true_of(id, scheme.marks, work, result.verdicts) }
+  claim are_best_ways(result.counted, scheme.marks, result.verdicts)
+
+  var verdicts = judge_all(scheme, work)
+  counted = best_ways(scheme.marks, verdicts)
+  spec judged = verdicts
+  set_aside(edit verdicts, scheme.marks, counted)
+  proof all_stay_true(scheme.marks, work, judged, verdicts)
+  proof stay_best(counted, scheme.marks, judged, verdicts)
   Score { scheme, earned: total_earned(scheme, verdicts), verdicts, counted }
+}
+
+// Each part's way was tried, and no other tried way earned more, or as much with an earlier name.
+pub spec fn are_best_ways(
+  counted: Route,
+  marks: Map<Text, Mark>,
+  verdicts: Map<Text, Verdict>,
+) -> Bool {
+  (every part, way in counted {
+    way.part == part and any id, mark in marks { mark.way == way and is_tried_mark(verdicts, id) }
+  })
+    and every id, mark in marks {
+      if mark.way is some(way) and is_tried_mark(verdicts, id) {
+        counted.has(way.part) and is_no_worse(counted[way.part], way, marks, verdicts)
+      }
+    }
+}
+
+pub spec fn is_no_worse(
+  way: Way,
+  other: Way,
+  marks: Map<Text, Mark>,
+  verdicts: Map<Text, Verdict>,
+) -> Bool {
+  lead = earned_in(way, marks, verdicts) - earned_in(other, marks, verdicts)
+  lead > 0 or (lead == 0 and way.name <= other.name)
+}
+
+pub spec fn earned_in(way: Way, marks: Map<Text, Mark>, verdicts: Map<Text, Verdict>) -> Int {
+  points_in(way, marks.values(), mark => is_earned(verdicts, mark.id))
 }
 
 // Chooses each part's tried way with the most points. Needs don't depend on the choice, so it can
 // wait until every mark is judged, even where two parts need each other's marks.
-fn best_ways(scheme: Scheme, verdicts: Map<Text, Verdict>) -> Route {
-  points = points_by_way(scheme.marks, mark => is_earned(verdicts, mark.id))
+fn best_ways(marks: Map<Text, Mark>, verdicts: Map<Text, Verdict>) -> Route {
+  proved require marks.values().sum(mark => mark.points) <= Int.max_value()
+  claim are_best_ways(result, marks, verdicts)
+
+  points = points_by_way(marks, mark => is_earned(verdicts, mark.id))
+  prove every way, total in points { total == earned_in(way, marks, verdicts) }
   var best = Route()
-  for id, mark in scheme.marks {
+  for id, mark in marks {
+    invariant every part, leader in best {
+      leader.part == part and points.has(leader) and any other_id, other in marks {
+        other.way == leader and is_tried_mark(verdicts, other_id)
+      }
+    }
+
+    invariant every done, other in marks {
+      if other.way is some(rival) and is_tried_mark(verdicts, done) and not _rest.has(done) {
+        best.has(rival.part) and is_no_worse(best[rival.part], rival, marks, verdicts)
+      }
+    }
+
     way = mark.way else continue
     if not is_tried_mark(verdicts, id) { continue }
     if best.get(way.part) is some(leader) and not beats(way, leader, points) { continue }
@@ -176,8 +276,25 @@ fn beats(way: Way, other: Way, points: Map<Way, Int>) -> Bool {
   if points[way] == points[other] { way.name < other.name } else { points[way] > points[other] }
 }
 
-fn set_aside(edit verdicts: Map<Text, Verdict>, scheme: Scheme, counted: Route) {
-  for id, mark in scheme.marks {
+fn set_aside(edit verdicts: Map<Text, Verdict>, marks: Map<Text, Mark>, counted: Route) {
+  proved require is_route(counted, marks)
+  proved require every id, _ in marks { verdicts.has(id) and verdicts[id].counts_instead is none }
+  claim keeps_verdicts(old verdicts, verdicts)
+  claim every id, mark in marks {
+    verdicts.has(id) and names_counted_way(verdicts[id], mark, counted)
+  }
+
+  for id, mark in marks {
+    invariant keeps_verdicts(old verdicts, verdicts)
+    invariant every other_id, other in marks {
+      verdicts.has(other_id)
+        and if _rest.has(other_id) {
+          verdicts[other_id].counts_instead is none
+        } else {
+          names_counted_way(verdicts[other_id], other, counted)
+        }
+    }
+
     if mark.way is some(way) and counted[way.part] != way {
       verdicts[id].counts_instead = counted[way.part].name
     }
@@ -217,71 +334,181 @@ pub spec fn is_merit_of(merit: Merit, mark: Mark, work: Work) -> Bool {
   }
 }
 
+pub spec fn needs_are_met(
+  mark: Mark,
+  marks: Map<Text, Mark>,
+  verdicts: Map<Text, Verdict>,
+) -> Bool {
+  every need in mark.needs { is_met(need, mark, marks, verdicts) }
+}
+
+// A need in a part is met by any one of its ways. In a mark's own part, only its own way can do so,
+// since it needs nothing of the others.
+pub spec fn is_met(
+  need: Text,
+  mark: Mark,
+  marks: Map<Text, Mark>,
+  verdicts: Map<Text, Verdict>,
+) -> Bool {
+  if marks.has(need) and marks[need].way is some(needed) {
+    any way: Way {
+      way.part == needed.part and meets_needs(way, mark, marks, verdicts)
+    }
+  } else {
+    is_earned(verdicts, need)
+  }
+}
+
+// The mark has needs in this way, and all of them were earned.
+pub spec fn meets_needs(
+  way: Way,
+  mark: Mark,
+  marks: Map<Text, Mark>,
+  verdicts: Map<Text, Verdict>,
+) -> Bool {
+  needs_way(mark, way, marks) and every need in mark.needs {
+    if marks.has(need) and marks[need].way == way { is_earned(verdicts, need) }
+  }
+}
+
+pub spec fn is_to_blame(
+  id: Text,
+  mark: Mark,
+  marks: Map<Text, Mark>,
+  verdicts: Map<Text, Verdict>,
+) -> Bool {
+  mark.needs.has(id)
+    and is_tried_mark(verdicts, id)
+    and not is_earned(verdicts, id)
+    and not is_met(id, mark, marks, verdicts)
+}
+
+// Whether `by_id` has the way of each of these marks that has one, and nothing else.
+pub spec fn are_ways_of(by_id: Map<Text, Way>, ids: Set<Text>, marks: Map<Text, Mark>) -> Bool {
+  (every id, _ in by_id { ids.has(id) })
+    and every id in ids { marks.has(id) and by_id.get(id) == marks[id].way }
+}
+
 // Each mark is judged once, after those that it needs, so a loss reaches the end of every chain in
 // one pass.
 fn judge_all(scheme: Scheme, work: Map<Text, Work>) -> Map<Text, Verdict> {
-  claim every id, mark in scheme.marks {
-    result.has(id) and is_true_of(result[id], mark, work[id], result)
+  proved require is_complete(work, scheme.marks)
+  claim every id, _ in scheme.marks {
+    result.has(id)
+      and result[id].counts_instead is none
+      and is_tried_mark(result, id) == work.has(id)
   }
 
+  claim every id, _ in result { is_true_of(id, scheme.marks, work, result) }
+
   var verdicts = Map<Text, Verdict>()
+  verdicts.reserve(scheme.order.size)
   for at, id in scheme.order {
     invariant every other: Text { verdicts.has(other) == scheme.order[..at].has(other) }
     invariant every done, verdict in verdicts {
-      scheme.marks.has(done) and is_true_of(verdict, scheme.marks[done], work[done], verdicts)
+      verdict.counts_instead is none and is_tried_mark(verdicts, done) == work.has(done)
     }
 
-    step = work.get(id) else {
-      verdicts[id] = Verdict { merit: :untried, unmet: Set() }
-      continue
-    }
+    invariant every done, _ in verdicts { is_true_of(done, scheme.marks, work, verdicts) }
 
-    mark = scheme.marks[id]
-    unmet = unmet_needs(mark, scheme.marks, verdicts)
-    unmet_ways = ways_by_id(unmet, scheme.marks)
-    verdicts[id] = Verdict { merit: merit_of(mark, step), unmet, unmet_ways }
+    judge(id, scheme.marks, work, edit verdicts)
   }
 
   verdicts
 }
 
-// A withheld need is excused if some tried way of its part has none.
+fn judge(
+  id: Text,
+  marks: Map<Text, Mark>,
+  work: Map<Text, Work>,
+  edit verdicts: Map<Text, Verdict>,
+) {
+  proved require is_complete(work, marks), marks.has(id), not verdicts.has(id)
+  proved require ways.keeps_to_its_way(marks[id], marks), ways.needs_every_way(marks[id], marks)
+  proved require every need in marks[id].needs {
+    marks.has(need) and verdicts.has(need) and is_tried_mark(verdicts, need) == work.has(need)
+  }
+
+  proved require every done, _ in verdicts { is_true_of(done, marks, work, verdicts) }
+  claim every other: Text {
+    other == id or identical(verdicts.get(other), (old verdicts).get(other))
+  }
+
+  claim verdicts.has(id)
+    and verdicts[id].counts_instead is none
+    and is_tried_mark(verdicts, id) == work.has(id)
+  claim every done, _ in verdicts { is_true_of(done, marks, work, verdicts) }
+
+  spec before = verdicts
+  if work.get(id) is some(step) {
+    mark = marks[id]
+    proof tried_marks_have_tried_needs(marks, work, id)
+    unmet = unmet_needs(mark, marks, verdicts)
+    unmet_ways = ways_by_id(unmet, marks)
+    verdicts[id] = Verdict { merit: merit_of(mark, step), unmet, unmet_ways }
+    proof stay_unmet(verdicts[id].unmet, mark, marks, before, verdicts)
+  } else {
+    verdicts[id] = Verdict { merit: :untried, unmet: Set() }
+  }
+
+  prove is_true_of(id, marks, work, verdicts)
+  proof all_stay_true(marks, work, before, verdicts)
+}
+
+// A withheld need is excused if the mark's needs in some tried way of its part were all earned.
 fn unmet_needs(mark: Mark, marks: Map<Text, Mark>, verdicts: Map<Text, Verdict>) -> Set<Text> {
   proved require every need in mark.needs { marks.has(need) and verdicts.has(need) }
+  proved require has_tried_needs(mark, marks, need => is_tried_mark(verdicts, need))
+  claim are_unmet(result, mark, marks, verdicts)
 
-  withheld = mark.needs.filter(need => verdicts[need].is_withheld())
-  spoiled = ways_of(withheld, marks)
-  if spoiled.is_empty() { return withheld }
+  proof blame_is_found(mark, marks, verdicts)
+  var unmet = mark.needs.filter(need => verdicts[need].is_withheld())
+  prove every id: Text {
+    unmet.has(id)
+      == (mark.needs.has(id) and is_tried_mark(verdicts, id) and not is_earned(verdicts, id))
+  }
 
-  tried = ways_of(mark.needs.filter(need => is_tried_mark(verdicts, need)), marks)
-  met_parts = Set.of(tried.difference(spoiled).map(way => way.part))
-  withheld.filter(need => not (marks[need].way is some(way) and met_parts.has(way.part)))
+  if unmet.any(need => marks[need].way is not none) {
+    met = met_parts(mark, marks, verdicts)
+    prove every need in mark.needs {
+      if marks[need].way is some(way) { met.has(way.part) == is_met(need, mark, marks, verdicts) }
+    }
+
+    unmet = unmet.filter(need => not (marks[need].way is some(way) and met.has(way.part)))
+  }
+
+  prove every id: Text { unmet.has(id) == is_to_blame(id, mark, marks, verdicts) }
+  prove if not unmet.is_empty() { is_to_blame(unmet.key_at(0), mark, marks, verdicts) }
+  unmet
+}
+
+// The parts that have a way which meets the mark's needs.
+fn met_parts(mark: Mark, marks: Map<Text, Mark>, verdicts: Map<Text, Verdict>) -> Set<Text> {
+  proved require every need in mark.needs { marks.has(need) }
+  claim every part: Text {
+    result.has(part)
+      == any way: Way { way.part == part and meets_needs(way, mark, marks, verdicts) }
+  }
+
+  spoiled = ways_of(mark.needs.filter(need => not is_earned(verdicts, need)), marks)
+  whole = ways_of(mark.needs, marks).difference(spoiled)
+  prove every way: Way { whole.has(way) == meets_needs(way, mark, marks, verdicts) }
+  part_names(whole)
 }
 
 fn ways_by_id(ids: Set<Text>, marks: Map<Text, Mark>) -> Map<Text, Way> {
   proved require every id in ids { marks.has(id) }
+  claim are_ways_of(result, ids, marks)
 
   var by_id = Map<Text, Way>()
   for id in ids {
+    invariant every done, _ in by_id { ids.has(done) and not _rest.has(done) }
+    invariant every done in ids { _rest.has(done) or by_id.get(done) == marks[done].way }
+
     if marks[id].way is some(way) { by_id[id] = way }
   }
 
   by_id
-}
-
-// The verdict has the work's merit, and blames all the needs that were withheld and nothing else.
-spec fn is_true_of(verdict: Verdict, mark: Mark, work: Work, verdicts: Map<Text, Verdict>) -> Bool {
-  is_merit_of(verdict.merit, mark, work)
-    and (every id in verdict.unmet { mark.needs.has(id) })
-    and every need in mark.needs {
-      verdicts.has(need) and verdict.unmet.has(need) == not verdicts[need].is_given()
-    }
-}
-
-proof fn true_verdict_decides(verdicts: Map<Text, Verdict>, id: Text, mark: Mark, work: Work) {
-  require verdicts.has(id), is_true_of(verdicts[id], mark, work, verdicts)
-  claim is_given(verdicts, id)
-    == (deserves(mark, work) and every need in mark.needs { is_given(verdicts, need) })
 }
 
 fn merit_of(mark: Mark, work: Work) -> Merit {

@@ -1,6 +1,8 @@
 // The different ways of answering a part of a question, and the checks that make them fair
 // alternatives to each other.
-import ./scheme { Flaw, Mark, knows_names }
+import ./scheme { Flaw, Mark, knows_names, names_are_known }
+
+part proofs/ways
 
 // Marks with the same part and name form one way of answering that part.
 pub data Way { part: Text, name: Text }
@@ -40,8 +42,14 @@ pub fn is_on(route: Route, mark: Mark) -> Bool {
   route.get(way.part) == way
 }
 
-pub spec fn worth(way: Way, marks: Map<Text, Mark>) -> Int {
-  marks.values().sum(mark => if mark.way == way { mark.points } else { 0 })
+// The points of a way's marks that pass the test.
+pub spec fn points_in(way: Way, marks: [Mark], passes: fn(Mark) -> Bool) -> Int {
+  marks.sum(mark => if mark.way == way and passes(mark) { mark.points } else { 0 })
+}
+
+// The points of a route's marks that pass the test.
+pub spec fn points_on(route: Route, marks: [Mark], passes: fn(Mark) -> Bool) -> Int {
+  marks.sum(mark => if is_on(route, mark) and passes(mark) { mark.points } else { 0 })
 }
 
 // The rules for ways, as README.md gives them.
@@ -66,7 +74,7 @@ pub spec fn rivals_are_worth_the_same(marks: Map<Text, Mark>) -> Bool {
   every one: Way {
     every other: Way {
       if is_way(one, marks) and is_way(other, marks) and one.part == other.part {
-        worth(one, marks) == worth(other, marks)
+        points_in(one, marks.values(), _ => true) == points_in(other, marks.values(), _ => true)
       }
     }
   }
@@ -95,8 +103,23 @@ pub spec fn needs_every_way(mark: Mark, marks: Map<Text, Mark>) -> Bool {
 
 // For every way, the points of those of its marks that pass the test.
 pub fn points_by_way(marks: Map<Text, Mark>, passes: pure fn(Mark) -> Bool) -> Map<Way, Int> {
+  proved require marks.values().sum(mark => mark.points) <= Int.max_value()
+  claim every way: Way { result.has(way) == is_way(way, marks) }
+  claim every way, total in result { total == points_in(way, marks.values(), passes) }
+
   var totals = Map<Way, Int>()
-  for _, mark in marks {
+  for at in 0..marks.size {
+    invariant every known: Way {
+      totals.has(known) == any done in marks.values()[..at] { done.way == known }
+    }
+
+    invariant every known: Way {
+      (totals.get(known) else 0) == points_in(known, marks.values()[..at], passes)
+    }
+
+    invariant every _, total in totals { total <= marks.values()[..at].sum(done => done.points) }
+
+    mark = marks.value_at(at)
     way = mark.way else continue
     totals.get_or_insert(way, 0) += if passes(mark) { mark.points } else { 0 }
   }
@@ -107,18 +130,88 @@ pub fn points_by_way(marks: Map<Text, Mark>, passes: pure fn(Mark) -> Bool) -> M
 // The ways that these marks are in.
 pub fn ways_of(ids: Set<Text>, marks: Map<Text, Mark>) -> Set<Way> {
   proved require every id in ids { marks.has(id) }
+  claim every way: Way {
+    result.has(way) == any id in ids { marks[id].way == way }
+  }
 
   var ways = Set<Way>()
   for id in ids {
+    invariant every known in ways {
+      any other in ids { marks[other].way == known }
+    }
+
+    invariant every done in ids {
+      if marks[done].way is some(known) { _rest.has(done) or ways.has(known) }
+    }
+
     if marks[id].way is some(way) { ways.add(way) }
   }
 
   ways
 }
 
-// Checks that a part offers a choice, and that no way is worth more than another.
-pub fn part_flaws(ways: [Way], points: Map<Way, Int>) -> List<Flaw> {
+pub fn part_names(ways: Set<Way>) -> Set<Text> {
+  claim every part: Text {
+    result.has(part) == any way in ways { way.part == part }
+  }
+
+  Set.of(ways.map(way => way.part))
+}
+
+pub fn parts_of(marks: Map<Text, Mark>) -> Parts {
+  claim are_parts_of(result, marks)
+
+  ways = Set.of(marks.filter_map((_, mark) => mark.way))
+  prove every way: Way { ways.has(way) == is_way(way, marks) }
+  ways.keys().group_by(way => way.part)
+}
+
+pub fn way_flaws(marks: Map<Text, Mark>, parts: Parts) -> List<Flaw> {
+  proved require names_are_known(marks), are_parts_of(parts, marks)
+  proved require marks.values().sum(mark => mark.points) <= Int.max_value()
+  claim result.is_empty() == ways_are_fair(marks)
+
+  if parts.is_empty() { return [] }  // This saves looking up every need.
+
+  var flaws = part_flaws(marks, parts)
+  spec are_parts_fair = flaws.is_empty()
+  for _, mark in marks {
+    invariant flaws.is_empty()
+      == (are_parts_fair and every id, done in marks {
+        _rest.has(id) or (keeps_to_its_way(done, marks) and needs_every_way(done, marks))
+      })
+
+    flaws.append(crossings(mark, marks))
+    flaws.append(ways_left_out(mark, marks, parts))
+  }
+
+  flaws
+}
+
+// Checks that each part offers a choice, and that no way is worth more than another.
+fn part_flaws(marks: Map<Text, Mark>, parts: Parts) -> List<Flaw> {
+  proved require are_parts_of(parts, marks),
+    marks.values().sum(mark => mark.points) <= Int.max_value()
+  claim result.is_empty() == (every_way_has_a_rival(marks) and rivals_are_worth_the_same(marks))
+
+  points = points_by_way(marks, _ => true)
+  proof fair_choices(marks, parts, points)
+
+  var flaws = List<Flaw>()
+  for _, ways in parts {
+    invariant flaws.is_empty() == every part, done in parts {
+      _rest.has(part) or (is_choice(done) and are_level(done, points))
+    }
+
+    flaws.append(choice_flaws(ways, points))
+  }
+
+  flaws
+}
+
+fn choice_flaws(ways: [Way], points: Map<Way, Int>) -> List<Flaw> {
   proved require ways.size > 0, every way in ways { points.has(way) }
+  claim result.is_empty() == (is_choice(ways) and are_level(ways, points))
 
   first = ways[0]
   if ways.all(way => way == first) { return [:only_one_way(first)] }
@@ -128,7 +221,7 @@ pub fn part_flaws(ways: [Way], points: Map<Way, Int>) -> List<Flaw> {
     .map(way => Flaw.unequal_ways(first, points[first], way, points[way]))
 }
 
-pub fn crossings(mark: Mark, marks: Map<Text, Mark>) -> List<Flaw> {
+fn crossings(mark: Mark, marks: Map<Text, Mark>) -> List<Flaw> {
   proved require knows_names(mark, marks)
   claim result.is_empty() == keeps_to_its_way(mark, marks)
 
@@ -140,15 +233,21 @@ pub fn crossings(mark: Mark, marks: Map<Text, Mark>) -> List<Flaw> {
 
 // A student who took a way that the mark needs nothing of could neither meet its needs nor fail
 // them. Only a part's first such way is named, or there could be a flaw for every mark and way.
-pub fn ways_left_out(mark: Mark, marks: Map<Text, Mark>, parts: Parts) -> List<Flaw> {
+fn ways_left_out(mark: Mark, marks: Map<Text, Mark>, parts: Parts) -> List<Flaw> {
   proved require knows_names(mark, marks), are_parts_of(parts, marks)
   claim result.is_empty() == needs_every_way(mark, marks)
 
-  if parts.is_empty() { return [] }  // This saves looking up each need.
-
   needed = ways_of(mark.needs, marks)
+  proof needs_whole_parts(mark, marks, parts, needed)
+  needed_parts = part_names(needed)
   var flaws = List<Flaw>()
-  for part in Set.of(needed.map(way => way.part)) {
+  for part in needed_parts {
+    invariant flaws.is_empty() == every done in needed {
+      _rest.has(done.part)
+        or is_in_part(mark, done.part)
+        or every way in parts[done.part] { needed.has(way) }
+    }
+
     if mark.way is some(own) and own.part == part { continue }
     if parts[part].first_where(way => not needed.has(way)) is some(left_out) {
       flaws.push(:way_left_out(mark.id, left_out))
@@ -160,8 +259,35 @@ pub fn ways_left_out(mark: Mark, marks: Map<Text, Mark>, parts: Parts) -> List<F
 
 // Any route will do, since a part's ways are all worth the same.
 pub fn full_marks(marks: Map<Text, Mark>, parts: Parts) -> Int {
+  proved require are_parts_of(parts, marks), rivals_are_worth_the_same(marks)
+  proved require marks.values().sum(mark => mark.points) <= Int.max_value()
+  claim every other: Route {
+    if is_route(other, marks) { result == points_on(other, marks.values(), _ => true) }
+  }
+
   var route = Route()
-  for part, ways in parts { route[part] = ways[0] }
+  for part, ways in parts {
+    invariant every done, way in route { way.part == done and is_way(way, marks) }
+    invariant every done, _ in parts { _rest.has(done) or route.has(done) }
+
+    route[part] = ways[0]
+  }
+
+  prove is_route(route, marks)
+  prove every other: Route {
+    if is_route(other, marks) {
+      points_on(route, marks.values(), _ => true) == points_on(other, marks.values(), _ => true)
+    }
+  } by {
+    routes_are_worth_the_same(marks, route, other)
+  }
+
+  route_points(route, marks)
+}
+
+fn route_points(route: Route, marks: Map<Text, Mark>) -> Int {
+  proved require marks.values().sum(mark => mark.points) <= Int.max_value()
+  claim result == points_on(route, marks.values(), _ => true)
 
   var total = 0
   for _, mark in marks {

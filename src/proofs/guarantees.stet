@@ -45,7 +45,7 @@ proof fn alike_so_far(
   claim if score(scheme, first) returns one {
     if score(scheme, second) returns other {
       every id in scheme.order[..count] {
-        one.is_given(id) == other.is_given(id)
+        one.is_earned(id) == other.is_earned(id)
           or any slip in slips { rests_on(scheme.marks, id, slip) }
       }
     }
@@ -62,16 +62,242 @@ proof fn alike_so_far(
     } by {
       rests_on_through(scheme, last, need, slip)
     }
+
+    if not slips.has(last) {
+      still_earned(scheme, first, second, last)
+      still_earned(scheme, second, first, last)
+    }
+  }
+}
+
+proof fn a_loss_carries(scheme: Scheme, observations: [Observation], id: Text, need: Text) {
+  require has_no_alternative(scheme, observations, id, need), scheme.marks[id].needs.has(need)
+  claim if score(scheme, observations) returns marked {
+    if marked.is_earned(id) { marked.is_earned(need) }
+  }
+
+  if score(scheme, observations) returns marked {
+    prove every other, _ in scheme.marks {
+      if marked.is_earned(other) { is_observed(observations, other) }
+    }
+
+    prove if marked.is_earned(id) {
+      is_met(need, scheme.marks[id], scheme.marks, marked.verdicts)
+    }
+  }
+}
+
+// Work that's no worse, after needs that went no worse, still earns the mark.
+proof fn still_earned(scheme: Scheme, first: [Observation], second: [Observation], id: Text) {
+  require scheme.marks.has(id), is_tried(scheme, second, id) or not is_tried(scheme, first, id)
+  require every one in first {
+    every other in second {
+      if one.mark == id and other.mark == id and deserves(scheme.marks[id], one.work) {
+        deserves(scheme.marks[id], other.work)
+      }
+    }
+  }
+
+  claim if score(scheme, first) returns one {
+    if score(scheme, second) returns other {
+      if one.is_earned(id) and every need in scheme.marks[id].needs {
+        other.is_earned(need) or not one.is_earned(need)
+      } {
+        other.is_earned(id)
+      }
+    }
+  }
+
+  if score(scheme, first) returns one {
+    if score(scheme, second) returns other {
+      if every need in scheme.marks[id].needs { other.is_earned(need) or not one.is_earned(need) } {
+        more_marks_meet_more_needs(scheme.marks[id], scheme.marks, one.verdicts, other.verdicts)
+      }
+    }
+  }
+}
+
+proof fn still_earned_so_far(
+  scheme: Scheme,
+  fewer: [Observation],
+  more: [Observation],
+  count: Int,
+) {
+  require 0 <= count <= scheme.order.size, every seen in fewer { more.has(seen) }
+  claim if score(scheme, fewer) returns before {
+    if score(scheme, more) returns after {
+      every id in scheme.order[..count] { after.is_earned(id) or not before.is_earned(id) }
+    }
+  }
+
+  if count > 0 and score(scheme, more) returns _ {
+    still_earned_so_far(scheme, fewer, more, count - 1)
+    last = scheme.order[count - 1]
+    prove not has_problem(scheme, more, :conflicting(last))
+    same_work_in_both(scheme, fewer, more, last)
+    still_earned(scheme, fewer, more, last)
+  }
+}
+
+proof fn same_work_in_both(scheme: Scheme, fewer: [Observation], more: [Observation], id: Text) {
+  require scheme.marks.has(id), every seen in fewer { more.has(seen) }
+  require not has_problem(scheme, more, :conflicting(id))
+  claim is_tried(scheme, more, id) or not is_tried(scheme, fewer, id)
+  claim every one in fewer {
+    every other in more {
+      if one.mark == id and other.mark == id and deserves(scheme.marks[id], one.work) {
+        deserves(scheme.marks[id], other.work)
+      }
+    }
+  } by {
+    if more.find(one) is some(at) {
+      equal_work_deserves_the_same(scheme.marks[id], more[at].work, one.work)
+      equal_work_deserves_the_same(scheme.marks[id], more[at].work, other.work)
+    }
+  }
+}
+
+proof fn equal_work_deserves_the_same(mark: Mark, one: Work, other: Work) {
+  require one == other
+  claim deserves(mark, one) == deserves(mark, other)
+}
+
+proof fn adds_up(marked: Score) {
+  spec marks = marked.scheme.marks.values()
+
+  claim marked.earned == points_on(marked.counted, marks, mark => marked.is_earned(mark.id))
+  claim marked.scheme.available - marked.earned
+    == marks.sum(mark => if is_on(marked.counted, mark) and not marked.is_given(mark.id) {
+      mark.points
+    } else {
+      0
+    })
+
+  prove every mark in marks {
+    marked.is_given(mark.id) == (is_on(marked.counted, mark) and marked.is_earned(mark.id))
+  }
+
+  prove marked.scheme.available == points_on(marked.counted, marks, _ => true)
+}
+
+proof fn nothing_lost(marked: Score) {
+  require every id, mark in marked.scheme.marks {
+    marked.is_given(id) == is_on(marked.counted, mark)
+  }
+
+  claim marked.earned == marked.scheme.available
+
+  adds_up(marked)
+}
+
+// An untried way earns nothing, so the counted one is at least as good as those too.
+proof fn no_way_beats(
+  way: Way,
+  marks: Map<Text, Mark>,
+  counted: Route,
+  low: Map<Text, Verdict>,
+  high: Map<Text, Verdict>,
+) {
+  require are_best_ways(counted, marks, high), counted.has(way.part)
+  require every id, mark in marks {
+    mark.id == id and (is_earned(high, id) or not is_earned(low, id))
+  }
+
+  claim earned_in(way, marks, low) <= earned_in(counted[way.part], marks, high)
+
+  prove every mark in marks.values() { is_earned(high, mark.id) or not is_earned(low, mark.id) }
+  prove earned_in(way, marks, low) <= earned_in(way, marks, high)
+
+  if marks.values().first_where(mark => mark.way == way and is_earned(high, mark.id))
+      is some(earned) {
+    prove marks.has(earned.id) and marks[earned.id].way == way
+    prove scoring.is_no_worse(counted[way.part], way, marks, high)
+  } else {
+    prove earned_in(way, marks, high) == 0
+    prove earned_in(counted[way.part], marks, high) >= 0
+  }
+}
+
+// What `low` earned on any route is at most the total of a score that earned all those marks too.
+proof fn no_route_beats(route: Route, low: Score, high: Score) {
+  spec marks = high.scheme.marks.value
+
+  require is_route(route, marks), are_best_ways(high.counted, marks, high.verdicts)
+  require every id, _ in marks { high.is_earned(id) or not low.is_earned(id) }
+
+  claim points_on(route, marks.values(), mark => low.is_earned(mark.id)) <= high.earned
+
+  prove every part, way in route {
+    if high.counted.has(part) {
+      earned_in(way, marks, low.verdicts) <= earned_in(high.counted[part], marks, high.verdicts)
+    }
+  } by {
+    no_way_beats(way, marks, high.counted, low.verdicts, high.verdicts)
+  }
+
+  no_more_in_all(
+    marks,
+    route,
+    mark => low.is_earned(mark.id),
+    high.counted,
+    mark => high.is_earned(mark.id),
+  )
+  adds_up(high)
+}
+
+proof fn counted_ways_were_tried(scheme: Scheme, observations: [Observation]) {
+  claim if score(scheme, observations) returns marked {
+    every id, mark in scheme.marks {
+      if is_on(marked.counted, mark) { is_observed(observations, id) }
+    }
+  }
+
+  if score(scheme, observations) returns marked {
+    prove every id, _ in scheme.marks {
+      marked.is_tried(id) == is_observed(observations, id)
+        and is_observed(observations, id) == is_tried(scheme, observations, id)
+    }
+
+    whole_ways_were_tried(scheme, observations, marked)
+  }
+}
+
+proof fn whole_ways_were_tried(scheme: Scheme, observations: [Observation], marked: Score) {
+  require are_best_ways(marked.counted, scheme.marks, marked.verdicts)
+  require every id, _ in scheme.marks { marked.is_tried(id) == is_observed(observations, id) }
+  claim every id, mark in scheme.marks {
+    if is_on(marked.counted, mark) { is_tried(scheme, observations, id) }
+  }
+}
+
+proof fn blameless_is_earned(scheme: Scheme, observations: [Observation], id: Text) {
+  require scheme.marks.has(id), every seen in observations { seen.work is :correct }
+  claim if score(scheme, observations) returns marked {
+    if every need in scheme.marks[id].needs {
+      marked.is_earned(need) == is_observed(observations, need)
+    } {
+      marked.is_earned(id) == is_observed(observations, id)
+    }
+  }
+
+  if score(scheme, observations) returns marked {
+    unmet = marked.verdicts[id].unmet
+    prove if not unmet.is_empty() {
+      scoring.is_to_blame(unmet.key_at(0), scheme.marks[id], scheme.marks, marked.verdicts)
+    }
   }
 }
 
 proof fn perfect_so_far(scheme: Scheme, observations: [Observation], count: Int) {
   require 0 <= count <= scheme.order.size, every seen in observations { seen.work is :correct }
   claim if score(scheme, observations) returns marked {
-    every id in scheme.order[..count] { marked.is_given(id) }
+    every id in scheme.order[..count] { marked.is_earned(id) == is_observed(observations, id) }
   }
 
-  if count > 0 { perfect_so_far(scheme, observations, count - 1) }
+  if count > 0 {
+    perfect_so_far(scheme, observations, count - 1)
+    blameless_is_earned(scheme, observations, scheme.order[count - 1])
+  }
 }
 
 proof fn sound_means_no_problem(scheme: Scheme, observations: [Observation]) {
@@ -83,12 +309,14 @@ proof fn sound_means_no_problem(scheme: Scheme, observations: [Observation]) {
     prove every id: Text {
       not has_problem(scheme, observations, :unknown_mark(id))
         and not has_problem(scheme, observations, :missing(id))
+        and not has_problem(scheme, observations, :missing_part(id))
         and not has_problem(scheme, observations, :conflicting(id))
     }
 
     prove every id: Text {
       every source: Text {
         not has_problem(scheme, observations, :source_is_not_a_result(id, source))
+          and not has_problem(scheme, observations, :source_is_untried(id, source))
           and not has_problem(scheme, observations, :source_is_not_wrong(id, source))
       }
     }

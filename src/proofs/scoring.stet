@@ -1,0 +1,231 @@
+// Lemmas for the claims in scoring.stet.
+part of scoring
+
+// Whether `work` has the common steps, and whole ways, with at least one for each part.
+spec fn is_complete(work: Map<Text, Work>, marks: Map<Text, Mark>) -> Bool {
+  every id, mark in marks {
+    if mark.way is some(way) {
+      (every other_id, other in marks {
+        if other.way == way { work.has(other_id) == work.has(id) }
+      }) and any other_id, other in marks { is_in_part(other, way.part) and work.has(other_id) }
+    } else {
+      work.has(id)
+    }
+  }
+}
+
+proof fn sound_work_is_complete(
+  scheme: Scheme,
+  observations: [Observation],
+  work: Map<Text, Work>,
+) {
+  require every id: Text {
+    work.has(id) == is_tried(scheme, observations, id)
+      and work.has(id) == is_observed(observations, id)
+  }
+
+  require every part: Text { not has_problem(scheme, observations, :missing_part(part)) }
+  claim is_complete(work, scheme.marks)
+
+  prove every part, _ in scheme.parts { is_answered(scheme, observations, part) } by {
+    prove not has_problem(scheme, observations, :missing_part(part))
+  }
+}
+
+// Each of the mark's needs was tried, or is in a part where another of them was. Those in one
+// way were all tried, or none was.
+spec fn has_tried_needs(mark: Mark, marks: Map<Text, Mark>, was_tried: fn(Text) -> Bool) -> Bool {
+  (every one in mark.needs {
+    every other in mark.needs {
+      if marks.has(one) and marks.has(other) and marks[one].way == marks[other].way {
+        was_tried(one) == was_tried(other)
+      }
+    }
+  })
+    and every need in mark.needs {
+      was_tried(need)
+        or (marks.has(need) and marks[need].way is some(way) and any other in mark.needs {
+          marks.has(other) and is_in_part(marks[other], way.part) and was_tried(other)
+        })
+    }
+}
+
+// This is why a scheme's marks keep to their own ways, and need every way of another part.
+proof fn tried_marks_have_tried_needs(marks: Map<Text, Mark>, work: Map<Text, Work>, id: Text) {
+  require is_complete(work, marks), marks.has(id), work.has(id)
+  require every need in marks[id].needs { marks.has(need) }
+  require ways.keeps_to_its_way(marks[id], marks), ways.needs_every_way(marks[id], marks)
+  claim has_tried_needs(marks[id], marks, need => work.has(need))
+
+  prove every need in marks[id].needs {
+    if marks[need].way is some(way) and is_in_part(marks[id], way.part) { work.has(need) }
+  } by {
+    prove not ways.are_rivals(marks[id].way, marks[need].way)
+  }
+
+  prove every need in marks[id].needs {
+    every _, mark in marks {
+      if marks[need].way is some(needed)
+          and not is_in_part(marks[id], needed.part)
+          and mark.way is some(way)
+          and way.part == needed.part {
+        ways.is_way(way, marks) and needs_way(marks[id], way, marks)
+      }
+    }
+  }
+}
+
+// The verdict has the work's merit, and blames just the needs that it should.
+spec fn is_true_of(
+  id: Text,
+  marks: Map<Text, Mark>,
+  work: Map<Text, Work>,
+  verdicts: Map<Text, Verdict>,
+) -> Bool {
+  marks.has(id)
+    and verdicts.has(id)
+    and (every need in marks[id].needs { verdicts.has(need) })
+    and are_ways_of(verdicts[id].unmet_ways, verdicts[id].unmet, marks)
+    and if work.has(id) {
+      is_merit_of(verdicts[id].merit, marks[id], work[id])
+        and are_unmet(verdicts[id].unmet, marks[id], marks, verdicts)
+    } else {
+      verdicts[id].merit is :untried and verdicts[id].unmet.is_empty()
+    }
+}
+
+spec fn are_unmet(
+  unmet: Set<Text>,
+  mark: Mark,
+  marks: Map<Text, Mark>,
+  verdicts: Map<Text, Verdict>,
+) -> Bool {
+  (every id: Text { unmet.has(id) == is_to_blame(id, mark, marks, verdicts) })
+    and unmet.is_empty() == needs_are_met(mark, marks, verdicts)
+}
+
+pub proof fn more_marks_meet_more_needs(
+  mark: Mark,
+  marks: Map<Text, Mark>,
+  fewer: Map<Text, Verdict>,
+  more: Map<Text, Verdict>,
+) {
+  require every need in mark.needs {
+    if is_earned(fewer, need) { is_earned(more, need) }
+  }
+
+  claim every need in mark.needs {
+    if is_met(need, mark, marks, fewer) { is_met(need, mark, marks, more) }
+  }
+
+  claim if needs_are_met(mark, marks, fewer) { needs_are_met(mark, marks, more) }
+
+  prove every way: Way {
+    if meets_needs(way, mark, marks, fewer) { meets_needs(way, mark, marks, more) }
+  }
+}
+
+// Whether `after` has all the verdicts of `before`, leaving aside which way counts.
+spec fn keeps_verdicts(before: Map<Text, Verdict>, after: Map<Text, Verdict>) -> Bool {
+  every id, verdict in before {
+    after.has(id)
+      and identical(after[id].merit, verdict.merit)
+      and identical(after[id].unmet, verdict.unmet)
+      and identical(after[id].unmet_ways, verdict.unmet_ways)
+  }
+}
+
+proof fn stays_true(
+  id: Text,
+  marks: Map<Text, Mark>,
+  work: Map<Text, Work>,
+  before: Map<Text, Verdict>,
+  after: Map<Text, Verdict>,
+) {
+  require keeps_verdicts(before, after), is_true_of(id, marks, work, before)
+  claim is_true_of(id, marks, work, after)
+
+  if work.has(id) {
+    stay_unmet(before[id].unmet, marks[id], marks, before, after)
+  }
+}
+
+proof fn stay_unmet(
+  unmet: Set<Text>,
+  mark: Mark,
+  marks: Map<Text, Mark>,
+  before: Map<Text, Verdict>,
+  after: Map<Text, Verdict>,
+) {
+  require keeps_verdicts(before, after), every need in mark.needs { before.has(need) }
+  require are_unmet(unmet, mark, marks, before)
+  claim are_unmet(unmet, mark, marks, after)
+
+  more_marks_meet_more_needs(mark, marks, before, after)
+  more_marks_meet_more_needs(mark, marks, after, before)
+}
+
+proof fn all_stay_true(
+  marks: Map<Text, Mark>,
+  work: Map<Text, Work>,
+  before: Map<Text, Verdict>,
+  after: Map<Text, Verdict>,
+) {
+  require keeps_verdicts(before, after),
+    every id, _ in before { is_true_of(id, marks, work, before) }
+  claim every id, _ in before { is_true_of(id, marks, work, after) } by {
+    stays_true(id, marks, work, before, after)
+  }
+}
+
+proof fn true_verdict_decides(
+  id: Text,
+  marks: Map<Text, Mark>,
+  work: Map<Text, Work>,
+  verdicts: Map<Text, Verdict>,
+) {
+  require is_true_of(id, marks, work, verdicts)
+  claim is_earned(verdicts, id)
+    == (work.has(id)
+      and deserves(marks[id], work[id])
+      and needs_are_met(marks[id], marks, verdicts))
+}
+
+// A need that isn't met may be untried, but then a withheld one in the same part is to blame.
+proof fn blame_is_found(mark: Mark, marks: Map<Text, Mark>, verdicts: Map<Text, Verdict>) {
+  require every need in mark.needs { marks.has(need) }
+  require has_tried_needs(mark, marks, need => is_tried_mark(verdicts, need))
+  claim needs_are_met(mark, marks, verdicts)
+    or any id in mark.needs { is_to_blame(id, mark, marks, verdicts) }
+
+  if every id in mark.needs { not is_to_blame(id, mark, marks, verdicts) } {
+    prove every need in mark.needs {
+      if is_tried_mark(verdicts, need) { is_met(need, mark, marks, verdicts) }
+    } by {
+      if marks[need].way is some(way) and not is_met(need, mark, marks, verdicts) {
+        prove meets_needs(way, mark, marks, verdicts)
+      }
+    }
+  }
+}
+
+proof fn stay_best(
+  counted: Route,
+  marks: Map<Text, Mark>,
+  before: Map<Text, Verdict>,
+  after: Map<Text, Verdict>,
+) {
+  require keeps_verdicts(before, after), are_best_ways(counted, marks, before)
+  require every id, mark in marks { mark.id == id and before.has(id) }
+  claim are_best_ways(counted, marks, after)
+
+  prove every mark in marks.values() { is_earned(before, mark.id) == is_earned(after, mark.id) }
+  prove every way: Way {
+    earned_in(way, marks, before) == earned_in(way, marks, after)
+  }
+}
+
+proof fn equal_work_has_equal_merit(merit: Merit, mark: Mark, one: Work, other: Work) {
+  require is_merit_of(merit, mark, one), one == other
+  claim is_merit_of(merit, mark, other)
+}
