@@ -106,7 +106,6 @@ pub proof fn follow_through_survives(
 
   // Work that follows names at least one source, so the mark allows some follow-through.
   prove seen.work is :follows(named) and mark.follows.has(named.key_at(0))
-  prove not mark.follows.is_empty()
   prove needs_no_result(mark, scheme.marks)
   prove deserves(mark, seen.work)
   prove if score(scheme, observations) returns marked {
@@ -206,6 +205,7 @@ pub proof fn just_the_best_way_is_credited(
 pub proof fn nobody_gets_more_than_full_marks(scheme: Scheme, observations: [Observation]) {
   claim if score(scheme, observations) returns marked { marked.earned <= scheme.available }
 
+  // The shortfall is a sum of points, so it is never negative.
   each_loss_costs_once(scheme, observations)
 }
 

@@ -1,7 +1,6 @@
 // Turns one student's observations into marks, each with its reason.
 import ./observations {
-  BadObservations, Observation, Problem, Work, has_problem, is_answered, is_observed, is_tried,
-  work_by_mark,
+  BadObservations, Observation, Problem, Work, has_problem, is_observed, is_tried, work_by_mark,
 }
 import ./scheme { Mark, Scheme }
 import ./ways {
@@ -451,7 +450,6 @@ fn judge(
     verdicts[id] = Verdict { merit: :untried, unmet: Set() }
   }
 
-  prove is_true_of(id, marks, work, verdicts)
   proof all_stay_true(marks, work, before, verdicts)
 }
 
@@ -492,7 +490,6 @@ fn met_parts(mark: Mark, marks: Map<Text, Mark>, verdicts: Map<Text, Verdict>) -
 
   spoiled = ways_of(mark.needs.filter(need => not is_earned(verdicts, need)), marks)
   whole = ways_of(mark.needs, marks).difference(spoiled)
-  prove every way: Way { whole.has(way) == meets_needs(way, mark, marks, verdicts) }
   part_names(whole)
 }
 

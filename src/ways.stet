@@ -117,8 +117,6 @@ pub fn points_by_way(marks: Map<Text, Mark>, passes: pure fn(Mark) -> Bool) -> M
       (totals.get(known) else 0) == points_in(known, marks.values()[..at], passes)
     }
 
-    invariant every _, total in totals { total <= marks.values()[..at].sum(done => done.points) }
-
     mark = marks.value_at(at)
     way = mark.way else continue
     totals.get_or_insert(way, 0) += if passes(mark) { mark.points } else { 0 }
@@ -267,7 +265,6 @@ pub fn full_marks(marks: Map<Text, Mark>, parts: Parts) -> Int {
 
   var route = Route()
   for part, ways in parts {
-    invariant every done, way in route { way.part == done and is_way(way, marks) }
     invariant every done, _ in parts { _rest.has(done) or route.has(done) }
 
     route[part] = ways[0]

@@ -152,7 +152,6 @@ proof fn same_work_in_both(scheme: Scheme, fewer: [Observation], more: [Observat
   } by {
     if more.find(one) is some(at) {
       equal_work_deserves_the_same(scheme.marks[id], more[at].work, one.work)
-      equal_work_deserves_the_same(scheme.marks[id], more[at].work, other.work)
     }
   }
 }
@@ -186,8 +185,6 @@ proof fn nothing_lost(marked: Score) {
   }
 
   claim marked.earned == marked.scheme.available
-
-  adds_up(marked)
 }
 
 // An untried way earns nothing, so the counted one is at least as good as those too.
@@ -205,17 +202,7 @@ proof fn no_way_beats(
 
   claim earned_in(way, marks, low) <= earned_in(counted[way.part], marks, high)
 
-  prove every mark in marks.values() { is_earned(high, mark.id) or not is_earned(low, mark.id) }
   prove earned_in(way, marks, low) <= earned_in(way, marks, high)
-
-  if marks.values().first_where(mark => mark.way == way and is_earned(high, mark.id))
-      is some(earned) {
-    prove marks.has(earned.id) and marks[earned.id].way == way
-    prove scoring.is_no_worse(counted[way.part], way, marks, high)
-  } else {
-    prove earned_in(way, marks, high) == 0
-    prove earned_in(counted[way.part], marks, high) >= 0
-  }
 }
 
 // What `low` earned on any route is at most the total of a score that earned all those marks too.
@@ -253,11 +240,6 @@ proof fn counted_ways_were_tried(scheme: Scheme, observations: [Observation]) {
   }
 
   if score(scheme, observations) returns marked {
-    prove every id, _ in scheme.marks {
-      marked.is_tried(id) == is_observed(observations, id)
-        and is_observed(observations, id) == is_tried(scheme, observations, id)
-    }
-
     whole_ways_were_tried(scheme, observations, marked)
   }
 }

@@ -141,8 +141,4 @@ proof fn no_circle(
   claim not is_circle(observations, ids)
 
   ordering.an_order_rules_out_circles(order, links, ids)
-  if is_circle(observations, ids) {
-    prove every at, id in ids { uses_value(work, id, after(ids, at)) }
-    prove every at, id in ids { links.has(id) and links[id].has(after(ids, at)) }
-  }
 }

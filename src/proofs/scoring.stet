@@ -26,10 +26,6 @@ proof fn sound_work_is_complete(
 
   require every part: Text { not has_problem(scheme, observations, :missing_part(part)) }
   claim is_complete(work, scheme.marks)
-
-  prove every part, _ in scheme.parts { is_answered(scheme, observations, part) } by {
-    prove not has_problem(scheme, observations, :missing_part(part))
-  }
 }
 
 // Each of the mark's needs was tried, or is in a part where another of them was. Those in one
@@ -56,23 +52,6 @@ proof fn tried_marks_have_tried_needs(marks: Map<Text, Mark>, work: Map<Text, Wo
   require every need in marks[id].needs { marks.has(need) }
   require ways.keeps_to_its_way(marks[id], marks), ways.needs_every_way(marks[id], marks)
   claim has_tried_needs(marks[id], marks, need => work.has(need))
-
-  prove every need in marks[id].needs {
-    if marks[need].way is some(way) and is_in_part(marks[id], way.part) { work.has(need) }
-  } by {
-    prove not ways.are_rivals(marks[id].way, marks[need].way)
-  }
-
-  prove every need in marks[id].needs {
-    every _, mark in marks {
-      if marks[need].way is some(needed)
-          and not is_in_part(marks[id], needed.part)
-          and mark.way is some(way)
-          and way.part == needed.part {
-        ways.is_way(way, marks) and needs_way(marks[id], way, marks)
-      }
-    }
-  }
 }
 
 // The verdict has the work's merit, and blames just the needs that it should.
@@ -119,10 +98,6 @@ pub proof fn more_marks_meet_more_needs(
   }
 
   claim if needs_are_met(mark, marks, fewer) { needs_are_met(mark, marks, more) }
-
-  prove every way: Way {
-    if meets_needs(way, mark, marks, fewer) { meets_needs(way, mark, marks, more) }
-  }
 }
 
 // Whether `after` has all the verdicts of `before`, leaving aside which way counts.
@@ -197,16 +172,6 @@ proof fn blame_is_found(mark: Mark, marks: Map<Text, Mark>, verdicts: Map<Text, 
   require has_tried_needs(mark, marks, need => is_tried_mark(verdicts, need))
   claim needs_are_met(mark, marks, verdicts)
     or any id in mark.needs { is_to_blame(id, mark, marks, verdicts) }
-
-  if every id in mark.needs { not is_to_blame(id, mark, marks, verdicts) } {
-    prove every need in mark.needs {
-      if is_tried_mark(verdicts, need) { is_met(need, mark, marks, verdicts) }
-    } by {
-      if marks[need].way is some(way) and not is_met(need, mark, marks, verdicts) {
-        prove meets_needs(way, mark, marks, verdicts)
-      }
-    }
-  }
 }
 
 proof fn stay_best(
@@ -220,9 +185,6 @@ proof fn stay_best(
   claim are_best_ways(counted, marks, after)
 
   prove every mark in marks.values() { is_earned(before, mark.id) == is_earned(after, mark.id) }
-  prove every way: Way {
-    earned_in(way, marks, before) == earned_in(way, marks, after)
-  }
 }
 
 proof fn equal_work_has_equal_merit(merit: Merit, mark: Mark, one: Work, other: Work) {

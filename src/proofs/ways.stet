@@ -86,10 +86,6 @@ pub proof fn no_more_in_all(
 
   no_more_so_far(marks.values(), low, in_low, high, in_high, low.size)
   prove every mark in marks.values() { is_within(low.keys()[..low.size], mark) }
-  prove points_within(low.keys()[..low.size], low, marks.values(), in_low)
-    == points_on(low, marks.values(), in_low)
-  prove points_within(low.keys()[..low.size], high, marks.values(), in_high)
-    == points_on(high, marks.values(), in_high)
 }
 
 proof fn routes_are_worth_the_same(marks: Map<Text, Mark>, one: Route, other: Route) {
@@ -97,7 +93,7 @@ proof fn routes_are_worth_the_same(marks: Map<Text, Mark>, one: Route, other: Ro
   claim points_on(one, marks.values(), _ => true) == points_on(other, marks.values(), _ => true)
 
   no_more_in_all(marks, one, _ => true, other, _ => true)
-  no_more_in_all(marks, other, _ => true, one, _ => true)
+  no_more_in_all(marks, other, _ => true, one, _ => true)  // Neither is worth more.
 }
 
 spec fn is_choice(ways: [Way]) -> Bool {
