@@ -71,7 +71,12 @@ pub fn Score.is_set_aside(self, id: Str) -> Bool {
 }
 
 // The name of the way that counts, or none if the scheme has no such part.
-pub fn Score.counted_way(self, part: Str) -> Text? { @counted.get(part)?.name }
+pub fn Score.counted_way(self, part: Str) -> Text? {
+  claim (result is not none) == @scheme.parts.has(part)
+  claim if result is some(name) { @counted.has(part) and name == @counted[part].name }
+
+  @counted.get(part)?.name
+}
 
 // Whether the mark is common to every answer, or is in a way that was tried.
 pub fn Score.is_tried(self, id: Str) -> Bool { is_tried_mark(@verdicts, id) }

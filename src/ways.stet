@@ -38,6 +38,9 @@ pub spec fn is_route(route: Route, marks: Map<Text, Mark>) -> Bool {
 
 // A mark that's in no part is on every route.
 pub fn is_on(route: Route, mark: Mark) -> Bool {
+  claim result
+    == (mark.way is none or any part, way in route { mark.way == way and way.part == part })
+
   way = mark.way else return true
   route.get(way.part) == way
 }
