@@ -1,7 +1,8 @@
 # marks
 
-A Stet library, with a small command, that turns an exam marker's observations into method, accuracy
-and dependent marks, and keeps follow-through credit. `stet build` builds the command as tmp/main.
+A Stet library, with a small command, that turns an exam marker's observations into method, accuracy,
+dependent and independent marks, and keeps follow-through credit. A question's parts may each be
+answered in several ways. `stet build` builds the command as tmp/main.
 
     $ tmp/main check examples/triangle.scheme
     ok: 6 marks, worth 7 points
@@ -21,9 +22,10 @@ and 3 if a sheet or the answer to `check` couldn't be written. If several apply,
 
 ## Writing a scheme
 
-Each line is a mark: `ID KIND POINTS [needs ID...] [follows ID...] [: description]`. An id is any
-word but `needs` and `follows`, and commas count as spaces. Lines that begin with `#` are comments,
-so an id can't begin with `#`, and it can't hold a colon.
+Each line is a mark: `ID KIND POINTS [needs ID...] [follows ID...] [way PART NAME] [: description]`,
+with its clauses in any order. An id, a part or a way's name is any word but `needs`, `follows` and
+`way`, and can't hold a colon. Commas count as spaces. Lines that begin with `#` are comments, so an
+id can't begin with `#`.
 
     M1 method    1                     : Uses Pythagoras
     A1 accuracy  1 needs M1            : Hypotenuse is 13
@@ -37,11 +39,14 @@ so an id can't begin with `#`, and it can't hold a colon.
 | `method` | a valid approach, even on a wrong value | nothing |
 | `dependent` | the same | one or more marks of any kind |
 | `accuracy` | a right result | a method or dependent mark, and perhaps others |
+| `independent` | a bare result, like the usual "B" | nothing |
 
-A mark is withheld unless all that it `needs` was given. `follows` lists the accuracy marks whose
-wrong values an accuracy mark may follow through. A mark with `follows` can need only method and
-dependent marks, and those mustn't need what it follows, or the slip would cost it after all. A
-scheme is refused if it breaks these rules, or if `needs` and `follows` form a circle.
+Apart from its needs, an independent mark counts as an accuracy mark in every rule on this page.
+
+A mark is withheld unless its `needs` were earned. `follows` lists the accuracy marks whose wrong
+values an accuracy mark may follow through. A mark with `follows` can need only method and dependent
+marks, and those mustn't need what it follows, or the slip would cost it after all. A scheme is
+refused if it breaks these rules, or if `needs` and `follows` form a circle.
 
 ## Writing observations
 
@@ -59,6 +64,48 @@ it. A student gets no score, and the problems are listed instead, if a step has 
 two that differ, if an id isn't in the scheme, if a step follows anything but a result that's
 observed as `wrong` or `follows`, or if steps follow each other in a circle.
 
+## Several ways to answer
+
+Marks with the same `way PART NAME` form one way of answering that part, as in
+[examples/quadratic.scheme](examples/quadratic.scheme). Full marks count each part once.
+
+    B1 independent 1
+    M1 method      1 way roots factorise
+    A1 accuracy    2 way roots factorise needs M1 follows B1
+    N1 method      1 way roots complete
+    N2 dependent   1 needs N1 way roots complete
+    C1 accuracy    1 needs N2 way roots complete follows B1
+    D3 dependent   1 needs M1 N2
+    A3 accuracy    1 needs D3 follows A1 C1
+
+The checks above cover all marks together, whatever their ways. A scheme is also refused if a part
+has only one way, if its ways differ in points, if a mark needs or follows one in another way of its
+own part, or if a mark outside a part needs marks in some of its ways but not in all.
+
+A way is *tried* if any of its steps has an observation, even `omitted`. All its steps then need
+one, while an untried way's need none. A student is refused if a part has no tried way, or if a step
+follows one of an untried way.
+
+The tried way that earns the most points counts, and a tie goes to the name that's first by code
+point. Marks earned in the other ways are *set aside*: they add no points, but they still meet needs.
+A mark outside a part has its needs there met when all those in any one tried way were earned. It may
+follow through from any tried way, as its `follows` allows.
+
+    $ tmp/main score examples/quadratic.scheme examples/di.txt
+    examples/di.txt
+    B1     x² + 2x - 15 = 0      1/1  given: right result
+    M1     Factorises              -  set aside: valid method; complete counts instead
+    A1     x = 3                   -  withheld: wrong result
+    N1     Completes the square  1/1  given: valid method
+    N2     Takes the root        1/1  given: valid method
+    C1     x = 3                 1/1  given: right result
+    D3     Adds four sides       1/1  given: valid method
+    A3     Perimeter is 16       1/1  given: follows through correctly from A1
+    Total                        6/6
+
+The sheet leaves out untried ways. If no way meets a mark's needs in a part, its reason names the
+withheld ones in each tried way, as in `it needs M1 or N2`.
+
 ## The library
 
 In your own project, run `stet add DIR SCOPE/marks`, where DIR is this folder and SCOPE is a name
@@ -74,8 +121,13 @@ a short program to start from.
 | `marks.mark_sheet(score)`, `marks.reason(kind, verdict)` | text for people | |
 
 Each failure holds a list of cases, which you can match on or print. A `Score` can only come from
-`score`. Its `is_given(id)` and `points(id)` answer for one mark. If the scheme has no such mark,
-`is_given` is false and `points` panics.
+`score`. Its `is_given(id)`, `is_set_aside(id)`, `is_earned(id)`, `is_tried(id)` and `points(id)`
+answer for one mark. One that's set aside or untried isn't given, and has 0 points. If the scheme has
+no such mark, `points` panics and the others are false.
+
+To put a `Mark` in a way, give it `way: Way { part: "roots", name: "factorise" }`. A score's
+`counted_way(part)` names the way that counted, or is none if there's no such part. A mark of an
+untried way has a verdict too, whose merit is `:untried`.
 
 ## What's proved
 
@@ -85,39 +137,56 @@ about the code in src/. That marks.stet passes each call on unchanged is only te
 **Schemes**
 
 - A scheme is accepted exactly when it has marks, their ids differ, the ids that they name exist,
-  its points add up to an `Int`, and it keeps the rules in "Writing a scheme". It then holds just the
-  marks that the examiner gave. Which flaws a refusal lists is only tested.
+  the points of all its ways add up to an `Int`, and it keeps the rules in "Writing a scheme" and
+  "Several ways to answer". It then holds just the marks that the examiner gave. Which flaws a
+  refusal lists is only tested.
+- Full marks are the points of the marks that are in no part, and of any one way of each part.
 - No accepted scheme is circular, and in none does a chain of needs lead from a mark to a result
   that it may follow.
 
 **Observations**
 
-- A student is scored exactly when the observations keep the rules in "Writing observations". None
-  is ignored. A refusal lists at least one problem, and each one that it lists is real.
+- A student is scored exactly when the observations keep the rules in "Writing observations" and
+  "Several ways to answer". None is ignored. A refusal lists at least one problem, and each one that
+  it lists is real.
 - A scored student's follow-through, traced back by any route, ends at a result that was observed as
   `wrong`.
 
 **Marks**
 
-- A mark is given exactly when all that it needs was given, and its work is correct or follows
-  through. For an accuracy mark, the scheme has to allow each wrong value that it follows.
-- Losing a mark loses every mark that needs it, down a chain of any length.
+- A mark is earned exactly when its needs are met, and its work is correct or follows through. For
+  an accuracy mark, the scheme has to allow each wrong value that it follows. Needs in a part are met
+  just when all those in one way were earned.
+- An earned mark is given if it's in no part or its way counts. Otherwise it's set aside.
+- Losing a mark loses every mark that needs it, down a chain of any length, unless one on the chain
+  has another tried way to meet that need.
 - The total is the points of the marks that were given. It falls short of full marks by the points
-  of those that were withheld, once each, and is never negative.
-- Permitted follow-through is given exactly when its own method and dependent marks are, and losing
-  a result that it follows can't cost it those. If two students' work is equally good at every step
-  but those results, both get the mark or neither does. A method can still be lost by way of some
-  other result, which is an open question in NOTES.md.
-- Wrong or omitted work earns nothing, and an answer that's correct throughout gets every mark.
+  of those that were withheld, once each, leaving out ways that don't count. It's never negative, or
+  more than full marks.
+- Permitted follow-through is earned exactly when its needs for method and dependent marks are met,
+  and losing a result that it follows can't cost it those. If two students tried the same ways, and
+  their work is equally good at every step but those results, both earn the mark or neither does. A
+  method can still be lost with some other result that it needs.
+- Wrong or omitted work earns nothing. An answer that's scored, and is correct throughout, gets full
+  marks, whichever ways it takes.
+
+**Ways**
+
+- Each part's counted way was tried, and no other tried way earned more, or as much with an earlier
+  name. Marks are never given in two ways of a part, and no other choice of ways would score more.
+- If a student is scored both before and after more observations are added, such as those of another
+  way, the total doesn't fall.
 
 **Reasons and the sheet**
 
-- A verdict says what was observed: correct, wrong, omitted or followed through. It names all the
-  wrong values that were followed, or else just those that the scheme doesn't allow. It blames
-  exactly those of the mark's own needs that were withheld.
-- A score keeps the scheme that it was marked under. Its sheet has a row for each mark, in the
-  examiner's order, with the points that the mark added to the total and the reason from its own
-  verdict, and then that total. A reason begins with "given" or "withheld", whichever is true.
+- A verdict says what was observed: correct, wrong, omitted, followed through or untried. It names
+  all the wrong values that were followed, or else just those that the scheme doesn't allow. A tried
+  mark's verdict blames exactly those of its own needs that were withheld, but none in a part where
+  its needs were met. If another way counts instead, it names that way.
+- A score keeps the scheme that it was marked under. Its sheet has a row for each mark that isn't
+  untried, in the examiner's order, and then the total. A row has the points that the mark added, or
+  `-` if its way doesn't count, and the reason from its own verdict. A reason begins with "given",
+  "set aside", "withheld" or "untried", whichever is true.
 
 No scheme or observations can cause a missing key, a bad index or an overflow in this project's code.
 
@@ -127,11 +196,11 @@ that's said above about circles rests on that check, and covers the calls that d
 library's answers pass is only tested. Its search of what a loss reaches is trusted to keep its own
 claims.
 
-**Only tested:** the rest of each reason's words, how a cell's numbers are written, and that the
-order of lines never changes a score, against a plain model on random input. That model checks the
-proved rules again. Reading text is tested on generated entries and by examples. The words of a
-refusal, the sheet's layout and the command are tested by examples.
+**Only tested:** the rest of each reason's words, including where "or" goes, how a cell's numbers
+are written, and that the order of lines never changes a score, against a plain model on random
+input. That model checks the proved rules again. Reading text is tested on generated entries and by
+examples. The words of a refusal, the sheet's layout and the command are tested by examples.
 
-There's no limit on size, and two million marks took 8 seconds and 1.9 GB. Checking a scheme can be
-quadratic, if each result in a long chain of needs is also followed: 20,000 such marks took 6
-seconds.
+There's no limit on size. Two million marks took 7 seconds and 2.0 GB, or 11 seconds and 2.7 GB with
+each in a way of its own. Checking a scheme can be quadratic, if each result in a long chain of needs
+is also followed: 20,000 such marks took 6 seconds.
