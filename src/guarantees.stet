@@ -284,6 +284,7 @@ pub proof fn follow_through_goes_back_to_a_slip(
 
   just_sound_observations_are_scored(scheme, observations)
   if are_sound(scheme, observations) {
+    trail_is_in_scheme(scheme, observations, trail)
     trail_is_short(scheme, observations, trail)
     prove has_wrong_value(scheme, observations, end)
     prove every seen in observations {

@@ -327,14 +327,24 @@ proof fn sound_means_no_problem(scheme: Scheme, observations: [Observation]) {
   }
 }
 
-proof fn trail_is_short(scheme: Scheme, observations: [Observation], trail: [Text]) {
+proof fn trail_is_in_scheme(scheme: Scheme, observations: [Observation], trail: [Text]) {
   require trail.size >= 2, is_trail(observations, trail), are_sound(scheme, observations)
+  claim every id in trail { scheme.marks.has(id) }
+
+  prove follows(observations, trail[0], trail[1]) and is_observed(observations, trail[0])
+  prove every at in 1..trail.size { has_wrong_value(scheme, observations, trail[at]) }
+}
+
+proof fn trail_is_short(scheme: Scheme, observations: [Observation], trail: [Text]) {
+  require trail.size >= 2, is_trail(observations, trail)
+  require every ids: List<Text> { not is_circle(observations, ids) }
+  require every id in trail { scheme.marks.has(id) }
   claim trail.size <= scheme.marks.size
 
   prove every later in 0..trail.size {
     every at in 0..later { trail[at] != trail[later] }
   } by {
-    never_returns(scheme, observations, trail, at, later)
+    never_returns(observations, trail, at, later)
   }
 
   prove every id in trail { scheme.marks.keys().has(id) }
@@ -342,16 +352,9 @@ proof fn trail_is_short(scheme: Scheme, observations: [Observation], trail: [Tex
   pigeonhole(trail, id => id, scheme.marks.keys())
 }
 
-proof fn never_returns(
-  scheme: Scheme,
-  observations: [Observation],
-  trail: [Text],
-  at: Int,
-  later: Int,
-) {
-  require 0 <= at < later < trail.size,
-    is_trail(observations, trail),
-    are_sound(scheme, observations)
+proof fn never_returns(observations: [Observation], trail: [Text], at: Int, later: Int) {
+  require 0 <= at < later < trail.size, is_trail(observations, trail)
+  require every ids: List<Text> { not is_circle(observations, ids) }
   claim trail[at] != trail[later]
 
   prove not is_circle(observations, trail[at..later])
