@@ -3,16 +3,23 @@
 ## Open questions
 The brief and the tickets leave these open. Each says what the program does until the owner decides.
 
-- **Must an accuracy mark outside a part need a method in each of its ways?** Today it needn't,
-  since the old checks cover all marks together. So `A3 accuracy 1 needs M1 C1` is accepted, where
-  M1 is one way's method and C1 is another way's result.
-- **Is it a contradiction to follow a wrong value from another way of the same part?** Today it
-  isn't, if both ways were tried. No scheme can allow it, so a result that does so is withheld, and a
-  method keeps its mark.
+- **Is an implied dependent mark earned if a mark that it needs was lost?** The ticket says that each
+  implied mark is earned, but rule 1 and the brief say that a loss carries through. Today rule 1 wins.
+  With `M1 wrong`, `D2 omitted` and `A2 correct`, where D2 needs M1 and A2 implies D2, D2 shows
+  `withheld: implied by A2; it needs M1, which was withheld`. The same goes for an M1 that's omitted
+  and that nothing implies.
+- **Should follow-through survive if only the slipped result would have implied its method?** Today
+  it doesn't. Say that A1 implies M1, and A2 needs M1 and follows A1. With `M1 omitted` and
+  `A1 wrong`, M1 is lost, and A2 with it. The examiner can prevent that by having A2 imply M1 too.
+- **Should a wrong method in one way stop another way's from being implied?** Today it doesn't, since
+  that would break rule 10. If A1 implies both M1 and its rival N1, then `M1 wrong`, `N1 omitted` and
+  `A1 correct` earn N1 and A1. With no line for N1, they earn nothing.
 
 ## Rules that must always hold
-A mark is *earned* by good work whose needs are met. It's then *given*, unless it's *set aside*
-because another way counts. A mark that was tried and not earned is *withheld*, or lost.
+A mark is *earned* by good or implied work whose needs are met. It's then *given*, unless it's *set
+aside* because another way counts. A mark that was tried and not earned is *withheld*, or lost.
+A step is *implied* if it's observed as omitted, and an accuracy mark that `implies` it is observed as
+correct, or as follow-through that the scheme allows.
 
 1. I never earn a mark if I lost one that it needs, however long the chain between them. The one
    exception is a need in a part, where I earned all that the mark needs in another way of that part.
@@ -22,19 +29,26 @@ because another way counts. A mark that was tried and not earned is *withheld*, 
 3. Where the scheme allows follow-through, correct work on my earlier wrong value earns the mark, as
    long as its own method needs are met. Those never need the result that I followed, though they
    may need some other result that I lost.
-4. Correct work whose needs are met always earns its mark. Wrong or omitted work never does, and nor
-   does a result that follows through where the scheme doesn't allow it.
+4. Correct or implied work whose needs are met always earns its mark. Wrong work never does, and nor
+   does omitted work that isn't implied, or a result that follows through where the scheme doesn't
+   allow it.
 5. Nobody is scored under a scheme with circular dependencies.
 6. I'm never scored on a guess: missing or contradictory observations are reported instead.
 7. The reason beside each mark is the true one.
 8. I'm credited for just one way of each part, my best, and never get more than full marks.
 9. An answer that's correct throughout gets full marks, whichever way it takes in each part.
 10. If I'm scored, adding my attempt at another way, with the rest unchanged, never lowers my total.
+11. A method that I was seen to get wrong is never implied.
+12. Adding `implies` to a scheme never lowers my total, and a scheme without it gets the same sheets
+    as it did before there was such a clause.
 
 ## Other rules
 - A mark is given whole or not at all.
 - The order of a scheme's lines, or of the observations, never changes a score.
 - Work that runs against the scheme's order is scored, such as `M1 follows A1` where A1 needs M1.
+- An accuracy mark outside a part needn't need a method in each of its ways.
+- Following a wrong value from another tried way of the same part is scored. No scheme can allow it,
+  so a result that does so is withheld, and a method keeps its mark.
 - An observation that's repeated with the same meaning counts once, and so does a repeated name in
   a list. A second `way` clause is refused, even if it's the same.
 - A refusal can leave out later faults, which show once the ones that it lists are mended.
