@@ -8,8 +8,8 @@ pub fn ids(words: Str) -> Set<Text> { Set.of(words.words().map(word => copy word
 
 pub fn method(id: Str) -> Mark { Mark { id, kind: :method } }
 
-pub fn accuracy(id: Str, needs: Str, follows: Str = "") -> Mark {
-  Mark { id, kind: :accuracy, needs: ids(needs), follows: ids(follows) }
+pub fn accuracy(id: Str, needs: Str, follows: Str = "", implies: Str = "") -> Mark {
+  Mark { id, kind: :accuracy, needs: ids(needs), follows: ids(follows), implies: ids(implies) }
 }
 
 pub fn dependent(id: Str, needs: Str) -> Mark { Mark { id, kind: :dependent, needs: ids(needs) } }

@@ -28,6 +28,7 @@ pub data Mark {
   points: Points = 1,
   needs: Set<Text> = Set(),    // All of these must be earned, or in a part, all in one way.
   follows: Set<Text> = Set(),  // A wrong value from these marks may be followed through.
+  implies: Set<Text> = Set(),  // A right result here stands in for these needs, if they're omitted.
   way: Way? = none,            // This is none if the step is common to every answer.
   description: Text = "",
 }
@@ -49,6 +50,9 @@ pub type Flaw =
   | follows_a_method(mark: Text, source: Text)
   | follow_through_needs_a_result(mark: Text, need: Text)
   | follow_through_needs_its_source(mark: Text, source: Text)
+  | implies_without_accuracy(Text)
+  | implies_a_result(mark: Text, implied: Text)
+  | implies_without_need(mark: Text, implied: Text)
   | only_one_way(Way)
   | unequal_ways(way: Way, points: Int, other: Way, other_points: Int)
   | crosses_ways(mark: Text, named: Text, part: Text)
@@ -74,6 +78,10 @@ pub Flaw is Shown {
         "{id} allows follow-through, so it can need only method and dependent marks, and not {need}"
       :follow_through_needs_its_source(id, source) =>
         "{id} follows {source}, but also needs it through other marks, so that slip would cost it"
+      :implies_without_accuracy(id) => "{id} isn't an accuracy mark, so it can't imply other marks"
+      :implies_a_result(id, implied) =>
+        "{id} implies {implied}, which isn't a method or dependent mark"
+      :implies_without_need(id, implied) => "{id} implies {implied}, which isn't one of its needs"
       :only_one_way(way) => "part {way.part} has only one way, {way.name}"
       :unequal_ways(way, points, other, other_points) =>
         "the ways of part {way.part} differ in points: "
@@ -104,6 +112,7 @@ pub type Scheme {
   }
   claim every _, mark in @marks { mark.follows.is_empty() or needs_no_result(mark, @marks) }
   claim no_follower_rests_on_its_source(@marks)
+  claim every _, mark in @marks { implies_own_methods(mark, @marks) }
 
 // The rules for a scheme, as README.md gives them.
 pub spec fn is_usable(marks: Map<Text, Mark>) -> Bool {
@@ -111,7 +120,9 @@ pub spec fn is_usable(marks: Map<Text, Mark>) -> Bool {
     and names_are_known(marks)
     and (every ids: List<Text> { not is_circle(ids, marks) })
     and (every _, mark in marks {
-      needs_suit_kind(mark, marks) and follows_suit_kind(mark, marks)
+      needs_suit_kind(mark, marks)
+        and follows_suit_kind(mark, marks)
+        and implies_own_methods(mark, marks)
     })
     and no_follower_rests_on_its_source(marks)
     and ways_are_fair(marks)
@@ -123,7 +134,9 @@ pub spec fn names_are_known(marks: Map<Text, Mark>) -> Bool {
 }
 
 pub spec fn knows_names(mark: Mark, marks: Map<Text, Mark>) -> Bool {
-  (every id in mark.needs { marks.has(id) }) and every id in mark.follows { marks.has(id) }
+  (every id in mark.needs { marks.has(id) })
+    and (every id in mark.follows { marks.has(id) })
+    and every id in mark.implies { marks.has(id) }
 }
 
 // Each mark needs or follows the next, and the last needs or follows the first.
@@ -150,6 +163,15 @@ pub spec fn follows_suit_kind(mark: Mark, marks: Map<Text, Mark>) -> Bool {
 
 pub spec fn needs_no_result(mark: Mark, marks: Map<Text, Mark>) -> Bool {
   every need in mark.needs { marks.has(need) and not marks[need].kind.is_result() }
+}
+
+pub spec fn implies_own_methods(mark: Mark, marks: Map<Text, Mark>) -> Bool {
+  every id in mark.implies {
+    mark.kind is :accuracy
+      and mark.needs.has(id)
+      and marks.has(id)
+      and marks[id].kind is :method | :dependent
+  }
 }
 
 pub spec fn no_follower_rests_on_its_source(marks: Map<Text, Mark>) -> Bool {
@@ -202,6 +224,7 @@ pub fn Scheme.new(marks: [Mark]) -> Scheme fails BadScheme {
   refuse_any(marks.flat_map(mark => follow_through_flaws(mark, by_id)))
   prove every mark in marks { follows_suit_kind(mark, by_id) }
   refuse_any(defeated_follow_through(by_id))
+  refuse_any(marks.flat_map(mark => implication_flaws(mark, by_id)))
   refuse_overflow(marks)
   parts = ways.parts_of(by_id)
   refuse_any(ways.way_flaws(by_id, parts))
@@ -239,7 +262,8 @@ fn index_by_id(marks: [Mark]) -> Map<Text, Mark> {
 fn unknown_names(mark: Mark, marks: Map<Text, Mark>) -> List<Flaw> {
   claim result.is_empty() == knows_names(mark, marks)
 
-  mark.earlier().filter_map(id => if marks.has(id) { none } else { Flaw.unknown_mark(mark.id, id) })
+  named = mark.earlier().union(mark.implies)
+  named.filter_map(id => if marks.has(id) { none } else { Flaw.unknown_mark(mark.id, id) })
 }
 
 fn marking_order(marks: Map<Text, Mark>) -> List<Text> {
@@ -313,6 +337,25 @@ fn follow_through_flaws(mark: Mark, marks: Map<Text, Mark>) -> List<Flaw> {
   // A result that it needed could be spoiled by the very slip that it's meant to survive.
   for need in mark.needs {
     if marks[need].kind.is_result() { flaws.push(:follow_through_needs_a_result(mark.id, need)) }
+  }
+
+  flaws
+}
+
+fn implication_flaws(mark: Mark, marks: Map<Text, Mark>) -> List<Flaw> {
+  proved require knows_names(mark, marks)
+  claim result.is_empty() == implies_own_methods(mark, marks)
+
+  if mark.implies.is_empty() { return [] }
+  if mark.kind is not :accuracy { return [:implies_without_accuracy(mark.id)] }
+
+  var flaws = List<Flaw>()
+  for id in mark.implies {
+    if marks[id].kind.is_result() {
+      flaws.push(:implies_a_result(mark.id, id))
+    } else if not mark.needs.has(id) {
+      flaws.push(:implies_without_need(mark.id, id))
+    }
   }
 
   flaws

@@ -127,3 +127,28 @@ test "an independent mark is a result in every other rule" {
   expect after_first_part([independent("B1"), accuracy("A2", "M1 B1", follows: "A1")])
     == [:follow_through_needs_a_result("A2", "B1")]
 }
+
+test "an accuracy mark may imply any of the methods that it needs" {
+  implier = accuracy("A2", "M1 D2 A1", implies: each("M1", "D2", "D2 M1"))
+  expect after_first_part([dependent("D2", "M1"), implier]) == []
+}
+
+test "it can't imply a result, a stranger, or a method that only its needs need" {
+  expect after_first_part([accuracy("A2", "M1", implies: "Z9")]) == [:unknown_mark("A2", "Z9")]
+  expect after_first_part([
+    independent("B1"),
+    dependent("D2", "M1"),
+    accuracy("A2", "D2 A1 B1", implies: "A1 B1 A2 D2 M1"),
+  ])
+    == [
+      :implies_a_result("A2", "A1"),
+      :implies_a_result("A2", "B1"),
+      :implies_a_result("A2", "A2"),
+      :implies_without_need("A2", "M1"),
+    ]
+}
+
+test "no other kind of mark can imply" {
+  mark = each(method("X"), dependent("X", "M1"), independent("X"))
+  expect after_first_part([Mark { ..mark, implies: ids("M1") }]) == [:implies_without_accuracy("X")]
+}
