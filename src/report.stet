@@ -99,6 +99,7 @@ fn describe(kind: Kind, merit: Merit) -> Text {
     :correct => if is_result { "right result" } else { "valid method" }
     :wrong => if is_result { "wrong result" } else { "invalid method" }
     :omitted => "not attempted"
+    :implied(results) => "implied by {list(results)}"
     :untried => "another way was taken"
     :followed_through(sources) if is_result => "follows through correctly from {list(sources)}"
     :followed_through(sources) => "valid method, despite the wrong value from {list(sources)}"

@@ -94,3 +94,20 @@ test "every row of a way that doesn't count shows a dash" {
     "Total    2/2",
   ]
 }
+
+test "the results that imply a mark are named in the examiner's order" {
+  scheme = Scheme.new([
+    accuracy("A2", "M1 A1", implies: "M1"),
+    method("M1"),
+    accuracy("A3", "M1", implies: "M1"),
+    accuracy("A1", "M1", implies: "M1"),
+  ])
+
+  result = score(scheme, saw_all("A1 A2 A3", :correct) + [saw("M1", :omitted)])
+  expect reason(:method, result.verdicts["M1"]) == "given: implied by A2 and A3 and A1"
+}
+
+test "an implied mark that's withheld says why" {
+  expect reason_for(:dependent, :implied(ids("A2")), unmet: "M1")
+    == "withheld: implied by A2; it needs M1, which was withheld"
+}

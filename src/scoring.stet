@@ -13,6 +13,8 @@ part proofs/scoring
 pub type Merit =
   | correct
   | followed_through(Set<Text>)  // correct work on the wrong values from these marks
+  // The step was omitted, but these results imply it, in the examiner's order.
+  | implied(Set<Text>)
   // The result rests on these wrong values, and the scheme doesn't allow it.
   | not_allowed(Set<Text>)
   | wrong
@@ -30,7 +32,7 @@ pub data Verdict {
 }
 
 pub fn Verdict.is_earned(self) -> Bool {
-  (@merit is :correct | :followed_through(_)) and @unmet.is_empty()
+  (@merit is :correct | :followed_through(_) | :implied(_)) and @unmet.is_empty()
 }
 
 pub fn Verdict.is_given(self) -> Bool { @is_earned() and @counts_instead is none }
@@ -326,7 +328,7 @@ pub spec fn is_merit_of(merit: Merit, mark: Mark, work: Work) -> Bool {
   match merit {
     :correct => work is :correct
     :wrong => work is :wrong
-    :omitted => work is :omitted
+    :omitted | :implied(_) => work is :omitted
     :untried => false
     :followed_through(named) =>
       work is :follows(sources) and deserves(mark, work) and named == sources
@@ -405,6 +407,7 @@ fn judge_all(scheme: Scheme, work: Map<Text, Work>) -> Map<Text, Verdict> {
 
   claim every id, _ in result { is_true_of(id, scheme.marks, work, result) }
 
+  implied = implied_steps(scheme.marks, work)
   var verdicts = Map<Text, Verdict>()
   verdicts.reserve(scheme.order.size)
   for at, id in scheme.order {
@@ -415,16 +418,35 @@ fn judge_all(scheme: Scheme, work: Map<Text, Work>) -> Map<Text, Verdict> {
 
     invariant every done, _ in verdicts { is_true_of(done, scheme.marks, work, verdicts) }
 
-    judge(id, scheme.marks, work, edit verdicts)
+    judge(id, scheme.marks, work, implied, edit verdicts)
   }
 
   verdicts
+}
+
+// For each omitted step that's implied, the results that imply it. This goes by the work at those
+// results, and not by their marks, which can only be judged after the step.
+fn implied_steps(marks: Map<Text, Mark>, work: Map<Text, Work>) -> Map<Text, Set<Text>> {
+  var implied = Map<Text, Set<Text>>()
+  for id, mark in marks {
+    if mark.implies.is_empty() { continue }
+
+    answer = work.get(id) else continue
+    if merit_of(mark, answer) is not :correct | :followed_through(_) { continue }
+
+    for step in mark.implies {
+      if work.get(step) is some(:omitted) { implied.get_or_insert(step, Set()).add(id) }
+    }
+  }
+
+  implied
 }
 
 fn judge(
   id: Text,
   marks: Map<Text, Mark>,
   work: Map<Text, Work>,
+  implied: Map<Text, Set<Text>>,
   edit verdicts: Map<Text, Verdict>,
 ) {
   proved require is_complete(work, marks), marks.has(id), not verdicts.has(id)
@@ -449,7 +471,13 @@ fn judge(
     proof tried_marks_have_tried_needs(marks, work, id)
     unmet = unmet_needs(mark, marks, verdicts)
     unmet_ways = ways_by_id(unmet, marks)
-    verdicts[id] = Verdict { merit: merit_of(mark, step), unmet, unmet_ways }
+    merit = if implied.get(id) is some(results) {
+      Merit.implied(results)
+    } else {
+      merit_of(mark, step)
+    }
+
+    verdicts[id] = Verdict { merit, unmet, unmet_ways }
     proof stay_unmet(verdicts[id].unmet, mark, marks, before, verdicts)
   } else {
     verdicts[id] = Verdict { merit: :untried, unmet: Set() }
