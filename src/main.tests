@@ -154,12 +154,16 @@ test "each fault in a scheme is explained, with its ids in the right places" wit
     ),
     ("M2 method", "line 3: expected an id, a kind and points, as in: M1 method 1"),
     ("needs method 1", "line 3: a mark can't be called needs"),
-    ("M2 method 1 Adds", "line 3: expected needs, follows, way or a colon, but found Adds"),
+    (
+      "M2 method 1 Adds",
+      "line 3: expected needs, follows, implies, way or a colon, but found Adds",
+    ),
     ("A2 accuracy 1 needs", "line 3: expected at least one mark after needs"),
     ("way method 1", "line 3: a mark can't be called way"),
     (
       "M2 method 1 way roots",
-      "line 3: expected just a part and a name after way, and neither can be way, needs or follows",
+      "line 3: expected just a part and a name after way, "
+        + "and neither can be way, needs, follows or implies",
     ),
     ("M2 method 1 way a x way b y", "line 3: a mark can have only one way clause"),
   )
@@ -389,7 +393,8 @@ test "each change that spoils a scheme's ways is explained" with scenarios {
     (
       "1 way roots factorise",
       "1 way roots",
-      "line 2: expected just a part and a name after way, and neither can be way, needs or follows",
+      "line 2: expected just a part and a name after way, "
+        + "and neither can be way, needs, follows or implies",
     ),
     (
       "A1 C1",
@@ -401,6 +406,122 @@ test "each change that spoils a scheme's ways is explained" with scenarios {
 
   with_tool(() => {
     expect check_text(roots.replace(from, to))
+      == CommandResult { exit_code: 1, stderr: complaints("scheme", [message]) }
+  })
+}
+
+// The owner's cases for a right answer that implies its method
+
+const implying = """
+  B1 independent 1
+  M1 method      1
+  A1 accuracy    1 needs M1 implies M1 follows B1
+  D2 dependent   1 needs M1
+  A2 accuracy    2 implies M1 D2 needs M1 D2
+  """
+
+const mental_step = "B1 correct, M1 omitted, A1 correct, D2 correct, A2 wrong"
+
+test "a step that's done in the head is implied, and meets needs" with scenarios {
+  with_tool(() => {
+    expect check_text(implying) == CommandResult { stdout: "ok: 5 marks, worth 6 points\n" }
+    expect rows(implying, mental_step) == [
+      "B1 1/1 given: right result",
+      "M1 1/1 given: implied by A1",
+      "A1 1/1 given: right result",
+      "D2 1/1 given: valid method",
+      "A2 0/2 withheld: wrong result",
+      "Total 4/6",
+    ]
+
+    plain = implying.replace("implies M1 D2", "").replace("implies M1", "")
+    expect rows(plain, mental_step).last() == "Total 1/6"
+  })
+}
+
+test "answers alone get full marks" with scenarios {
+  (work, reason) = each(("omitted", "implied by A1 and A2"), ("correct", "valid method"))
+  with_tool(() => {
+    expect rows(implying, "B1 correct, A1 correct, A2 correct, M1 {work}, D2 omitted") == [
+      "B1 1/1 given: right result",
+      "M1 1/1 given: {reason}",
+      "A1 1/1 given: right result",
+      "D2 1/1 given: implied by A2",
+      "A2 2/2 given: right result",
+      "Total 6/6",
+    ]
+  })
+}
+
+test "only follow-through that's allowed implies a method" with scenarios {
+  with_tool(() => {
+    expect rows(implying, "B1 wrong, M1 omitted, A1 follows B1, D2 omitted, A2 follows A1") == [
+      "B1 0/1 withheld: wrong result",
+      "M1 1/1 given: implied by A1",
+      "A1 1/1 given: follows through correctly from B1",
+      "D2 0/1 withheld: not attempted",
+      "A2 0/2 withheld: the scheme doesn't allow follow-through from A1; "
+        + "it needs D2, which was withheld",
+      "Total 2/6",
+    ]
+  })
+}
+
+test "a lucky answer earns no method, and nor does a wrong one" with scenarios {
+  with_tool(() => {
+    lucky = rows(implying, "B1 correct, M1 wrong, A1 correct, D2 wrong, A2 wrong")
+    expect lucky[1] == "M1 0/1 withheld: invalid method" and lucky.last() == "Total 1/6"
+    expect lucky[2] == "A1 0/1 withheld: right result; it needs M1, which was withheld"
+
+    wrong = rows(implying, "B1 correct, A1 wrong, M1 omitted, D2 omitted, A2 omitted")
+    expect wrong[1] == "M1 0/1 withheld: not attempted" and wrong.last() == "Total 1/6"
+  })
+}
+
+test "a step that could be implied still needs an observation" with scenarios {
+  stderr =
+    complaints("student", ["M1 has no observation (if it wasn't attempted, note it as omitted)"])
+  with_tool(() => {
+    expect score_text(implying, mental_step.replace("M1 omitted, ", ""))
+      == CommandResult { exit_code: 1, stderr }
+  })
+}
+
+test "an untried way isn't implied, and an implied mark can be set aside" with scenarios {
+  scheme = """
+    M1 method 1 way roots factorise
+    N1 method 1 way roots complete
+    A1 accuracy 1 needs M1 N1 implies M1 N1
+    """
+
+  with_tool(() => {
+    expect rows(scheme, "M1 omitted, A1 correct")
+      == ["M1 1/1 given: implied by A1", "A1 1/1 given: right result", "Total 2/2"]
+    expect rows(scheme, "M1 omitted, A1 correct, N1 correct") == [
+      "M1 - set aside: implied by A1; complete counts instead",
+      "N1 1/1 given: valid method",
+      "A1 1/1 given: right result",
+      "Total 2/2",
+    ]
+  })
+}
+
+test "each misuse of implies is explained" with scenarios {
+  (from, to, message) = each(
+    ("M1 follows", "D2 follows", "A1 implies D2, which isn't one of its needs"),
+    ("M1 follows", "Z9 follows", "A1 names Z9, which isn't in the scheme"),
+    (
+      "dependent   1",
+      "dependent 1 implies M1",
+      "D2 isn't an accuracy mark, so it can't imply other marks",
+    ),
+    ("D2 needs", "D2 A1 needs A1", "A2 implies A1, which isn't a method or dependent mark"),
+    ("M1 follows", "follows", "line 3: expected at least one mark after implies, for A1 to imply"),
+    ("needs M1 D2", "needs M1 D2\nimplies method 1", "line 6: a mark can't be called implies"),
+  )
+
+  with_tool(() => {
+    expect check_text(implying.replace(from, to))
       == CommandResult { exit_code: 1, stderr: complaints("scheme", [message]) }
   })
 }

@@ -1,6 +1,7 @@
 // Reads schemes and observations from text, with one entry on each line:
 //
 //     A2 accuracy 1 needs M2 follows A1: The area is 30
+//     A3 accuracy 1 needs M3 implies M3
 //     M3 method 1 way roots factorise
 //     A2 follows A1: used 14 for the length
 //
@@ -18,6 +19,7 @@ pub type Mistake =
   | bad_points(Text)
   | not_a_clause(Text)
   | empty_clause(Text)
+  | implies_nothing(mark: Text)
   | not_a_way
   | second_way
   | not_an_observation
@@ -29,10 +31,10 @@ pub Mistake is Shown {
       :keyword_as_id(word) => "a mark can't be called {word}"
       :unknown_kind(word) => "expected method, accuracy, dependent or independent, but found {word}"
       :bad_points(word) => "expected points from 1 to {Int.max_value()}, but found {word}"
-      :not_a_clause(word) => "expected needs, follows, way or a colon, but found {word}"
+      :not_a_clause(word) => "expected needs, follows, implies, way or a colon, but found {word}"
       :empty_clause(keyword) => "expected at least one mark after {keyword}"
-      :not_a_way =>
-        "expected just a part and a name after way, and neither can be way, needs or follows"
+      :implies_nothing(id) => "expected at least one mark after implies, for {id} to imply"
+      :not_a_way => "expected just a part and a name after way, and neither can be way, needs, follows or implies"
       :second_way => "a mark can have only one way clause"
       :not_an_observation => "expected an id, and then correct, wrong, omitted, or follows and ids"
     }
@@ -100,6 +102,9 @@ fn read_mark(words: [Text], description: Str) -> Mark {
       [part, name] = names else fail Mistake.not_a_way
       if mark.way is not none { fail Mistake.second_way }
       mark.way = Way { part, name }
+    } else if keyword == "implies" {
+      if names.is_empty() { fail Mistake.implies_nothing(id) }
+      mark.implies.extend(names)
     } else {
       if names.is_empty() { fail Mistake.empty_clause(keyword) }
       if keyword == "needs" { mark.needs.extend(names) } else { mark.follows.extend(names) }
@@ -111,7 +116,7 @@ fn read_mark(words: [Text], description: Str) -> Mark {
   mark
 }
 
-fn is_keyword(word: Str) -> Bool { word is "needs" | "follows" | "way" }
+fn is_keyword(word: Str) -> Bool { word is "needs" | "follows" | "implies" | "way" }
 
 fn read_points(word: Str) -> Points? { Points.of(try word.to_int()) }
 

@@ -63,6 +63,15 @@ test "a mark has at most one way, with a part and a name that aren't keywords" {
   expect mistakes_in_scheme("M1 method 1 way a x way a x") == [:second_way]
 }
 
+test "implies can be repeated, and isn't a name for anything" {
+  expect read_marks("A1 accuracy 1 implies M1 M1 needs M1 M2 implies M2")
+    == [accuracy("A1", "M1 M2", implies: "M1 M2")]
+  expect mistakes_in_scheme("A1 accuracy 1 implies {each("", "needs M1")}")
+    == [:implies_nothing("A1")]
+  expect mistakes_in_scheme("implies method 1") == [:keyword_as_id("implies")]
+  expect mistakes_in_scheme("M1 method 1 way {each("implies x", "a implies")}") == [:not_a_way]
+}
+
 test "an observation that isn't understood is never skipped" {
   line = each("M1", "M1 right", "M1 correct wrong", "A2 follows", "M1: correct")
   expect read_observations("M0 correct\n{line}") fails BadNotation {
@@ -147,6 +156,8 @@ data MarkLine {
   follows_first: Bool,
   way: (Name, Name)?,
   way_position: u8,
+  implies: List<Name>,
+  implies_position: u8,
   remark: Remark,
   layout: Layout,
 }
@@ -167,6 +178,7 @@ test "any scheme reads back as it was written" (lines: List<MarkLine>, gap: Gap)
       clauses.insert(Int(line.way_position) % 3, clause("way", [part_name, way_name]))
     }
 
+    clauses.insert(Int(line.implies_position) % (clauses.size + 1), clause("implies", line.implies))
     head: List<Text> = [id, line.kind.name, "{line.points}"]
     text.add(written(head + clauses.flat_map(words => words), gap, line.remark, line.layout))
     marks.push(Mark {
@@ -175,6 +187,7 @@ test "any scheme reads back as it was written" (lines: List<MarkLine>, gap: Gap)
       points: line.points,
       needs: id_set(line.needs),
       follows: id_set(line.follows),
+      implies: id_set(line.implies),
       way: line.way.map(((part_name, way_name)) => Way {
         part: part_name.text,
         name: way_name.text,
