@@ -82,6 +82,10 @@ fn full_marks(marks: [Mark]) -> Int {
   worth(marks, none) + Map.of(all_ways(marks), way => (way.part, worth(marks, way))).values().sum()
 }
 
+fn may_imply(marks: [Mark], mark: Mark, id: Str) -> Bool {
+  mark.kind is :accuracy and mark.needs.has(id) and is_known(marks, id) and not is_result(marks, id)
+}
+
 fn is_usable(marks: [Mark]) -> Bool {
   needs = marks.flat_map(mark => mark.needs.map(id => (mark.id, id)))
   follows = marks.flat_map(mark => mark.follows.map(id => (mark.id, id)))
@@ -89,6 +93,7 @@ fn is_usable(marks: [Mark]) -> Bool {
     and (needs + follows).all(((_, id)) => is_known(marks, id))
     and not has_circle(needs + follows)
     and has_fair_ways(marks)
+    and marks.all(mark => mark.implies.all(id => may_imply(marks, mark, id)))
     and follows.all(((id, source)) => is_result(marks, source) and not leads_to(needs, id, source))
     and marks.all(mark => {
       methods = mark.needs.count(id => not is_result(marks, id))
@@ -132,12 +137,25 @@ fn is_scorable(marks: [Mark], observations: [Observation]) -> Bool {
     })
 }
 
+// The results that imply this step, in the order of the scheme's lines.
+fn impliers(marks: [Mark], observations: [Observation], id: Str) -> List<Text> {
+  if work_at(observations, id) is not some(:omitted) { return [] }
+
+  right = marks.filter(mark => match work_at(observations, mark.id) {
+    some(:correct) => true
+    some(:follows(sources)) => sources.all(source => mark.follows.has(source))
+    else => false
+  })
+
+  right.filter(mark => mark.implies.has(id)).map(mark => mark.id)
+}
+
 fn earns(marks: [Mark], observations: [Observation], id: Str) -> Bool {
   mark = find_mark(marks, id)
   is_good = match work_at(observations, id) {
     some(:correct) => true
     some(:follows(sources)) => not is_result(marks, id) or sources.all(s => mark.follows.has(s))
-    else => false
+    else => impliers(marks, observations, id).size > 0
   }
 
   is_good and mark.needs.all(need => is_met(marks, observations, mark, need))
@@ -202,7 +220,10 @@ fn explanation(marks: [Mark], observations: [Observation], mark: Mark) -> Text {
   merit: Text = match work {
     :correct => if for_result { "right result" } else { "valid method" }
     :wrong => if for_result { "wrong result" } else { "invalid method" }
-    :omitted => "not attempted"
+    :omitted => {
+      results = impliers(marks, observations, mark.id).join(" and ")
+      if results.is_empty() { "not attempted" } else { "implied by {results}" }
+    }
     :follows(sources) => {
       used = sources.keys().join(" and ")
       barred = sources.keys().filter(id => not mark.follows.has(id)).join(" and ")
@@ -343,6 +364,13 @@ fn mended(marks: [Mark], mark: Mark) -> Mark {
   }
 }
 
+fn add_implies(edit rng: random.Rng, edit marks: List<Mark>) {
+  for at in 0..marks.size {
+    implies = pick_ids(edit rng, marks, (_, other) => may_imply(marks, marks[at], other.id))
+    marks[at].implies = implies
+  }
+}
+
 // Most steps of tried ways are observed once, and a few are left out or observed twice.
 fn random_observations(edit rng: random.Rng, marks: [Mark]) -> List<Observation> {
   untried = all_ways(marks).filter(_ => rng.below(4) == 0)
@@ -364,6 +392,7 @@ fn random_observations(edit rng: random.Rng, marks: [Mark]) -> List<Observation>
       work: Work = match rng.below(8) {
         0 => :omitted
         1 => :wrong
+        2..=4 if marks.any(other => other.implies.has(mark.id)) => :omitted
         2..=3 if is_for_result(mark) => :wrong
         else => if sources.is_empty() { :correct } else { :follows(sources) }
       }
@@ -388,6 +417,9 @@ fn flaw_name(flaw: Flaw) -> Str {
     :circular(_) => "circular scheme"
     :follow_through_needs_a_result(_, _) => "follower needs a result"
     :follow_through_needs_its_source(_, _) => "follower needs its source"
+    :implies_without_accuracy(_) => "implier isn't an accuracy mark"
+    :implies_a_result(_, _) => "implies a result"
+    :implies_without_need(_, _) => "implies without need"
     :only_one_way(_) => "one way"
     :unequal_ways(_, _, _, _) => "unequal ways"
     :crosses_ways(_, _, _) => "crosses ways"
@@ -414,6 +446,7 @@ fn compare_with_model(
   edit rng: random.Rng,
   edit refusals: Map<Text, Int>,
   has_ways: Bool,
+  has_implies: Bool = false,
 ) -> List<Text> {
   count = 1 + rng.below(7)
   var marks = if has_ways {
@@ -422,6 +455,7 @@ fn compare_with_model(
     random_marks(edit rng, count)
   }
 
+  if has_implies { add_implies(edit rng, edit marks) }
   var observations = random_observations(edit rng, marks)
   rng.shuffle(edit marks)
   rng.shuffle(edit observations)
@@ -459,12 +493,22 @@ fn compare_with_model(
   given = marks.filter(mark => gets(marks, observations, mark))
   expect result.earned == given.sum(mark => mark.points)
   expect scheme.available == full_marks(marks)
+
+  if has_implies {
+    fewer = marks.map(mark => Mark { ..mark, implies: mark.implies.filter(_ => rng.below(2) == 0) })
+    expect score(Scheme.new(fewer), observations).earned <= result.earned
+  }
+
   lines
 }
 
 test "the library agrees with the model" (seed: u64) {
   var rng = random.new(seed), refusals = Map<Text, Int>()
-  for has_ways in [false, true] { _ = compare_with_model(edit rng, edit refusals, has_ways) }
+  for has_ways in [false, true] {
+    for has_implies in [false, true] {
+      _ = compare_with_model(edit rng, edit refusals, has_ways, has_implies)
+    }
+  }
 }
 
 test "a long run agrees too, and often reaches follow-through and each refusal" {
@@ -489,4 +533,20 @@ test "so does a long run with ways, which often reaches each kind of reason" {
   }
 
   expect refusals.size == 18 and refusals.all((_, count) => count >= 10)
+}
+
+test "so does a long run with implied marks, which often reaches each of their reasons" {
+  var rng = random.new(1), lines = List<Text>(), refusals = Map<Text, Int>()
+  for run in 0..20_000 {
+    lines.append(
+      compare_with_model(edit rng, edit refusals, has_ways: run % 2 == 0, has_implies: true)
+    )
+  }
+
+  for outcome in ["given", "set aside", "withheld"] {
+    expect lines.count(line => line.contains("{outcome}: implied by")) >= 10
+  }
+
+  expect lines.count(line => line.contains("given: implied by") and line.contains(" and ")) >= 10
+  expect refusals.size == 21 and refusals.all((_, count) => count >= 10)
 }
