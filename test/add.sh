@@ -34,12 +34,30 @@ fn two_ways() -> Text {
   "{counted} {score.is_set_aside("M1")} {score.is_given("M1")} {score.points("M1")}"
 }
 
+fn answers_alone() -> Text {
+  first = Set.of(["M1"])
+  both = Set.of(["M1", "D2"])
+  scheme = Scheme.new([
+    Mark { id: "B1", kind: :independent },
+    Mark { id: "M1", kind: :method },
+    Mark { id: "A1", kind: :accuracy, needs: first, implies: first, follows: Set.of(["B1"]) },
+    Mark { id: "D2", kind: :dependent, needs: first },
+    Mark { id: "A2", kind: :accuracy, points: 2, needs: both, implies: both },
+  ])
+
+  seen = marks.read_observations("B1 correct\nM1 omitted\nA1 correct\nD2 omitted\nA2 correct")
+  score = marks.score(scheme, seen)
+  :implied(results) = score.verdicts["M1"].merit else return "not implied"
+  "{score.is_given("M1")} {score.points("M1")} {results.keys().join(" ")}"
+}
+
 fn main() {
   Console.print(outcome("M1 method 2", "M1 correct"))
   Console.print(outcome("M1 bonus 2", ""))
   Console.print(outcome("D1 dependent 1 needs D1", ""))
   Console.print(outcome("M1 method 2", "M1 correct\nM1 wrong"))
   Console.print(two_ways())
+  Console.print(answers_alone())
 }
 END
 
@@ -51,4 +69,5 @@ line 1: expected method, accuracy, dependent or independent, but found bonus
 circular dependency: D1 -> D1
 M1 has observations that contradict each other
 guess true false 0
+true 1 A1 A2
 END

@@ -75,3 +75,18 @@ code=0
 "$PROGRAM" check scheme > out 2> err || code=$?
 test "$code" = 1
 test "$(grep -c 'but none in its way' err)" = $parts
+
+# Many results that imply one method, and one result that implies many.
+awk -v n=$parts 'BEGIN {
+  print "M0 method 1"
+  for (i = 1; i <= n; i++) {
+    print "M" i, "method 1"
+    print "A" i, "accuracy 1 needs M0 implies M0"
+  }
+  printf "A0 accuracy 1"
+  for (i = 1; i <= n; i++) printf " needs M%d implies M%d", i, i
+  print ""
+}' > scheme
+awk '{ print $1, ($2 == "method" ? "omitted" : "correct") }' scheme > student
+expect_total "$((2 * parts + 2))/$((2 * parts + 2))"
+grep -q "given: implied by A1 and A2 and .* and A$parts\$" out
