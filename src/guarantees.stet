@@ -6,8 +6,8 @@ import ./observations {
 }
 import ./scheme { Length, Mark, Scheme, needs_no_result, rests_on, rests_on_within }
 import ./scoring {
-  Score, Verdict, are_best_ways, deserves, earned_in, is_earned, is_met, more_marks_meet_more_needs,
-  needs_are_met, score,
+  Score, Verdict, are_best_ways, deserves, earned_in, has_credit, is_earned, is_implied,
+  is_implied_by, is_met, more_marks_meet_more_needs, needs_are_met, score,
 }
 import ./ways { Route, Way, are_rivals, is_on, is_route, no_more_in_all, points_on }
 
@@ -122,7 +122,7 @@ pub proof fn no_follower_needs_its_source(scheme: Scheme, chain: [Text]) {
 }
 
 // Whether two students tried the same ways, and their work is equally good at every step, leaving
-// aside those in `slips`.
+// aside those in `slips`. A step that's implied is as good as one that was shown.
 pub spec fn are_alike_but_for(
   slips: Set<Text>,
   scheme: Scheme,
@@ -133,14 +133,15 @@ pub spec fn are_alike_but_for(
     and every one in first {
       every other in second {
         if one.mark == other.mark and scheme.marks.has(one.mark) and not slips.has(one.mark) {
-          deserves(scheme.marks[one.mark], one.work) == deserves(scheme.marks[one.mark], other.work)
+          has_credit(scheme, first, one) == has_credit(scheme, second, other)
         }
       }
     }
 }
 
 // One student may have the right value at each result that a mark follows, while the other slips
-// there and follows it through. Either both earn the mark, or neither does.
+// there and follows it through. Either both earn the mark, or neither does. They aren't alike if
+// the slip leaves an omitted step with nothing to imply it.
 pub proof fn a_slip_never_costs_its_follower(
   scheme: Scheme,
   id: Text,
@@ -160,7 +161,9 @@ pub proof fn bad_work_earns_nothing(
   observations: [Observation],
   seen: Observation,
 ) {
-  require observations.has(seen), seen.work is :wrong | :omitted
+  require observations.has(seen)
+  require seen.work is :wrong
+    or (seen.work is :omitted and not is_implied(scheme, observations, seen.mark))
   claim if score(scheme, observations) returns marked { not marked.is_earned(seen.mark) }
 }
 

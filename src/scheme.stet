@@ -224,7 +224,7 @@ pub fn Scheme.new(marks: [Mark]) -> Scheme fails BadScheme {
   refuse_any(marks.flat_map(mark => follow_through_flaws(mark, by_id)))
   prove every mark in marks { follows_suit_kind(mark, by_id) }
   refuse_any(defeated_follow_through(by_id))
-  refuse_any(marks.flat_map(mark => implication_flaws(mark, by_id)))
+  refuse_bad_implies(by_id)
   refuse_overflow(marks)
   parts = ways.parts_of(by_id)
   refuse_any(ways.way_flaws(by_id, parts))
@@ -262,7 +262,8 @@ fn index_by_id(marks: [Mark]) -> Map<Text, Mark> {
 fn unknown_names(mark: Mark, marks: Map<Text, Mark>) -> List<Flaw> {
   claim result.is_empty() == knows_names(mark, marks)
 
-  named = mark.earlier().union(mark.implies)
+  var named = mark.earlier()
+  named.add_all(mark.implies)
   named.filter_map(id => if marks.has(id) { none } else { Flaw.unknown_mark(mark.id, id) })
 }
 
@@ -340,6 +341,21 @@ fn follow_through_flaws(mark: Mark, marks: Map<Text, Mark>) -> List<Flaw> {
   }
 
   flaws
+}
+
+fn refuse_bad_implies(marks: Map<Text, Mark>) {
+  proved require names_are_known(marks)
+  claim succeeds == every _, mark in marks { implies_own_methods(mark, marks) }
+
+  var flaws = List<Flaw>()
+  for _, mark in marks {
+    invariant flaws.is_empty()
+      == every id, done in marks { _rest.has(id) or implies_own_methods(done, marks) }
+
+    flaws.append(implication_flaws(mark, marks))
+  }
+
+  refuse_any(flaws)
 }
 
 fn implication_flaws(mark: Mark, marks: Map<Text, Mark>) -> List<Flaw> {

@@ -128,12 +128,12 @@ pub fn score(scheme: Scheme, observations: [Observation]) -> Score fails BadObse
     }
   }
 
-  // A mark is earned exactly when its work deserves it and its needs are met.
+  // A mark is earned exactly when its work deserves it or is implied, and its needs are met.
   claim if succeeds {
     every seen in observations {
       scheme.marks.has(seen.mark)
         and result.is_earned(seen.mark)
-          == (deserves(scheme.marks[seen.mark], seen.work)
+          == (has_credit(scheme, observations, seen)
             and needs_are_met(scheme.marks[seen.mark], scheme.marks, result.verdicts))
     }
   }
@@ -161,6 +161,16 @@ pub fn score(scheme: Scheme, observations: [Observation]) -> Score fails BadObse
     }
   }
 
+  // A verdict names exactly the results that imply its mark.
+  claim if succeeds {
+    every id, _ in scheme.marks {
+      every answer: Text {
+        names_implier(result.verdicts[id].merit, answer)
+          == is_implied_by(scheme, observations, id, answer)
+      }
+    }
+  }
+
   // A verdict blames exactly the needs that were withheld, and that no other way made up for.
   claim if succeeds {
     every id, mark in scheme.marks {
@@ -178,7 +188,7 @@ pub fn score(scheme: Scheme, observations: [Observation]) -> Score fails BadObse
   prove every id, mark in scheme.marks {
     marked.is_earned(id)
       == (work.has(id)
-        and deserves(mark, work[id])
+        and (deserves(mark, work[id]) or marked.verdicts[id].merit is :implied(_))
         and needs_are_met(mark, scheme.marks, marked.verdicts))
   } by {
     true_verdict_decides(id, scheme.marks, work, marked.verdicts)
@@ -195,6 +205,13 @@ pub fn score(scheme: Scheme, observations: [Observation]) -> Score fails BadObse
     )
   }
 
+  proof same_impliers(scheme, observations, work)
+  prove every seen in observations {
+    (marked.verdicts[seen.mark].merit is :implied(_)) == is_implied(scheme, observations, seen.mark)
+  } by {
+    an_implier_is_named(scheme, observations, seen, marked.verdicts[seen.mark].merit)
+  }
+
   marked
 }
 
@@ -202,6 +219,10 @@ fn score_work(scheme: Scheme, work: Map<Text, Work>) -> Score {
   proved require is_complete(work, scheme.marks)
   claim identical(result.scheme, scheme)
   claim every id, _ in scheme.marks { is_true_of(id, scheme.marks, work, result.verdicts) }
+  claim every id, _ in scheme.marks {
+    names_impliers(result.verdicts[id].merit, id, scheme.marks, work)
+  }
+
   claim are_best_ways(result.counted, scheme.marks, result.verdicts)
 
   var verdicts = judge_all(scheme, work)
@@ -323,12 +344,44 @@ pub spec fn deserves(mark: Mark, work: Work) -> Bool {
       and (mark.kind is :method | :dependent or every id in sources { mark.follows.has(id) }))
 }
 
+// The step was omitted, and the result `answer` implies it and was right, or follows through as the
+// scheme allows.
+pub spec fn is_implied_by(
+  scheme: Scheme,
+  observations: [Observation],
+  id: Text,
+  answer: Text,
+) -> Bool {
+  scheme.marks.has(answer)
+    and scheme.marks[answer].implies.has(id)
+    and (any seen in observations { seen.mark == id and seen.work is :omitted })
+    and any seen in observations {
+      seen.mark == answer and deserves(scheme.marks[answer], seen.work)
+    }
+}
+
+pub spec fn is_implied(scheme: Scheme, observations: [Observation], id: Text) -> Bool {
+  any answer: Text { is_implied_by(scheme, observations, id, answer) }
+}
+
+// Whether the step earns its mark if its needs are met.
+pub spec fn has_credit(scheme: Scheme, observations: [Observation], seen: Observation) -> Bool {
+  scheme.marks.has(seen.mark)
+    and (deserves(scheme.marks[seen.mark], seen.work)
+      or is_implied(scheme, observations, seen.mark))
+}
+
+pub spec fn names_implier(merit: Merit, answer: Text) -> Bool {
+  merit is :implied(results) and results.has(answer)
+}
+
 // When each merit is the true one. `merit_of` is checked against this, so they mustn't share code.
 pub spec fn is_merit_of(merit: Merit, mark: Mark, work: Work) -> Bool {
   match merit {
     :correct => work is :correct
     :wrong => work is :wrong
-    :omitted | :implied(_) => work is :omitted
+    :omitted => work is :omitted
+    :implied(results) => work is :omitted and not results.is_empty()
     :untried => false
     :followed_through(named) =>
       work is :follows(sources) and deserves(mark, work) and named == sources
@@ -406,6 +459,7 @@ fn judge_all(scheme: Scheme, work: Map<Text, Work>) -> Map<Text, Verdict> {
   }
 
   claim every id, _ in result { is_true_of(id, scheme.marks, work, result) }
+  claim every id, verdict in result { names_impliers(verdict.merit, id, scheme.marks, work) }
 
   implied = implied_steps(scheme.marks, work)
   var verdicts = Map<Text, Verdict>()
@@ -417,6 +471,9 @@ fn judge_all(scheme: Scheme, work: Map<Text, Work>) -> Map<Text, Verdict> {
     }
 
     invariant every done, _ in verdicts { is_true_of(done, scheme.marks, work, verdicts) }
+    invariant every done, verdict in verdicts {
+      names_impliers(verdict.merit, done, scheme.marks, work)
+    }
 
     judge(id, scheme.marks, work, implied, edit verdicts)
   }
@@ -427,14 +484,34 @@ fn judge_all(scheme: Scheme, work: Map<Text, Work>) -> Map<Text, Verdict> {
 // For each omitted step that's implied, the results that imply it. This goes by the work at those
 // results, and not by their marks, which can only be judged after the step.
 fn implied_steps(marks: Map<Text, Mark>, work: Map<Text, Work>) -> Map<Text, Set<Text>> {
+  claim are_impliers(result, marks, work)
+
   var implied = Map<Text, Set<Text>>()
   for id, mark in marks {
+    invariant every _, results in implied { not results.is_empty() }
+    invariant every named: Text {
+      every other: Text {
+        lists(implied, named, other)
+          == (implies_step(other, named, marks, work) and not _rest.has(other))
+      }
+    }
+
     if mark.implies.is_empty() { continue }
 
     answer = work.get(id) else continue
     if merit_of(mark, answer) is not :correct | :followed_through(_) { continue }
 
+    spec before = implied
     for step in mark.implies {
+      invariant every _, results in implied { not results.is_empty() }
+      invariant every named: Text {
+        every other: Text {
+          lists(implied, named, other)
+            == (lists(before, named, other)
+              or (other == id and implies_step(id, named, marks, work) and not _rest.has(named)))
+        }
+      }
+
       if work.get(step) is some(:omitted) { implied.get_or_insert(step, Set()).add(id) }
     }
   }
@@ -456,6 +533,7 @@ fn judge(
   }
 
   proved require every done, _ in verdicts { is_true_of(done, marks, work, verdicts) }
+  proved require are_impliers(implied, marks, work)
   claim every other: Text {
     other == id or identical(verdicts.get(other), (old verdicts).get(other))
   }
@@ -464,6 +542,7 @@ fn judge(
     and verdicts[id].counts_instead is none
     and is_tried_mark(verdicts, id) == work.has(id)
   claim every done, _ in verdicts { is_true_of(done, marks, work, verdicts) }
+  claim names_impliers(verdicts[id].merit, id, marks, work)
 
   spec before = verdicts
   if work.get(id) is some(step) {
@@ -471,6 +550,10 @@ fn judge(
     proof tried_marks_have_tried_needs(marks, work, id)
     unmet = unmet_needs(mark, marks, verdicts)
     unmet_ways = ways_by_id(unmet, marks)
+    prove if implied.has(id) {
+      lists(implied, id, implied[id].key_at(0)) and step is :omitted
+    }
+
     merit = if implied.get(id) is some(results) {
       Merit.implied(results)
     } else {
@@ -543,7 +626,7 @@ fn ways_by_id(ids: Set<Text>, marks: Map<Text, Mark>) -> Map<Text, Way> {
 
 fn merit_of(mark: Mark, work: Work) -> Merit {
   claim (result is :correct | :followed_through(_)) == deserves(mark, work)
-  claim is_merit_of(result, mark, work)
+  claim is_merit_of(result, mark, work) and result is not :implied(_)
 
   match work {
     :correct => :correct

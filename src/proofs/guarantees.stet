@@ -84,7 +84,24 @@ proof fn a_loss_carries(scheme: Scheme, observations: [Observation], id: Text, n
     prove if marked.is_earned(id) {
       is_met(need, scheme.marks[id], scheme.marks, marked.verdicts)
     }
+
+    only_the_need_meets_it(scheme, observations, id, need, marked.verdicts)
   }
+}
+
+proof fn only_the_need_meets_it(
+  scheme: Scheme,
+  observations: [Observation],
+  id: Text,
+  need: Text,
+  verdicts: Map<Text, Verdict>,
+) {
+  require has_no_alternative(scheme, observations, id, need), scheme.marks[id].needs.has(need)
+  require every other, _ in scheme.marks {
+    if is_earned(verdicts, other) { is_observed(observations, other) }
+  }
+
+  claim if is_met(need, scheme.marks[id], scheme.marks, verdicts) { is_earned(verdicts, need) }
 }
 
 // Work that's no worse, after needs that went no worse, still earns the mark.
@@ -92,8 +109,8 @@ proof fn still_earned(scheme: Scheme, first: [Observation], second: [Observation
   require scheme.marks.has(id), is_tried(scheme, second, id) or not is_tried(scheme, first, id)
   require every one in first {
     every other in second {
-      if one.mark == id and other.mark == id and deserves(scheme.marks[id], one.work) {
-        deserves(scheme.marks[id], other.work)
+      if one.mark == id and other.mark == id and has_credit(scheme, first, one) {
+        has_credit(scheme, second, other)
       }
     }
   }
@@ -145,14 +162,24 @@ proof fn same_work_in_both(scheme: Scheme, fewer: [Observation], more: [Observat
   claim is_tried(scheme, more, id) or not is_tried(scheme, fewer, id)
   claim every one in fewer {
     every other in more {
-      if one.mark == id and other.mark == id and deserves(scheme.marks[id], one.work) {
-        deserves(scheme.marks[id], other.work)
+      if one.mark == id and other.mark == id and has_credit(scheme, fewer, one) {
+        has_credit(scheme, more, other)
       }
     }
   } by {
+    still_implied(scheme, fewer, more, id)
     if more.find(one) is some(at) {
       equal_work_deserves_the_same(scheme.marks[id], more[at].work, one.work)
     }
+  }
+}
+
+proof fn still_implied(scheme: Scheme, fewer: [Observation], more: [Observation], id: Text) {
+  require every seen in fewer { more.has(seen) }
+  claim if is_implied(scheme, fewer, id) { is_implied(scheme, more, id) }
+
+  prove every answer: Text {
+    if is_implied_by(scheme, fewer, id, answer) { is_implied_by(scheme, more, id, answer) }
   }
 }
 

@@ -162,7 +162,7 @@ proof fn true_verdict_decides(
   require is_true_of(id, marks, work, verdicts)
   claim is_earned(verdicts, id)
     == (work.has(id)
-      and deserves(marks[id], work[id])
+      and (deserves(marks[id], work[id]) or verdicts[id].merit is :implied(_))
       and needs_are_met(marks[id], marks, verdicts))
 }
 
@@ -190,4 +190,74 @@ proof fn stay_best(
 proof fn equal_work_has_equal_merit(merit: Merit, mark: Mark, one: Work, other: Work) {
   require is_merit_of(merit, mark, one), one == other
   claim is_merit_of(merit, mark, other)
+}
+
+// This is `is_implied_by`, for the work that was collected from the observations.
+spec fn implies_step(
+  answer: Text,
+  id: Text,
+  marks: Map<Text, Mark>,
+  work: Map<Text, Work>,
+) -> Bool {
+  marks.has(answer)
+    and marks[answer].implies.has(id)
+    and work.get(id) is some(:omitted)
+    and work.has(answer)
+    and deserves(marks[answer], work[answer])
+}
+
+spec fn lists(implied: Map<Text, Set<Text>>, id: Text, answer: Text) -> Bool {
+  implied.has(id) and implied[id].has(answer)
+}
+
+spec fn are_impliers(
+  implied: Map<Text, Set<Text>>,
+  marks: Map<Text, Mark>,
+  work: Map<Text, Work>,
+) -> Bool {
+  (every _, results in implied { not results.is_empty() }) and every id: Text {
+    every answer: Text {
+      lists(implied, id, answer) == implies_step(answer, id, marks, work)
+    }
+  }
+}
+
+spec fn names_impliers(
+  merit: Merit,
+  id: Text,
+  marks: Map<Text, Mark>,
+  work: Map<Text, Work>,
+) -> Bool {
+  every answer: Text {
+    names_implier(merit, answer) == implies_step(answer, id, marks, work)
+  }
+}
+
+proof fn same_impliers(scheme: Scheme, observations: [Observation], work: Map<Text, Work>) {
+  require every id: Text { work.has(id) == is_observed(observations, id) }
+  require every seen in observations { work.get(seen.mark) == seen.work }
+  claim every id: Text {
+    every answer: Text {
+      implies_step(answer, id, scheme.marks, work)
+        == is_implied_by(scheme, observations, id, answer)
+    }
+  }
+}
+
+proof fn an_implier_is_named(
+  scheme: Scheme,
+  observations: [Observation],
+  seen: Observation,
+  merit: Merit,
+) {
+  require scheme.marks.has(seen.mark), is_merit_of(merit, scheme.marks[seen.mark], seen.work)
+  require every answer: Text {
+    names_implier(merit, answer) == is_implied_by(scheme, observations, seen.mark, answer)
+  }
+
+  claim (merit is :implied(_)) == is_implied(scheme, observations, seen.mark)
+
+  prove if merit is :implied(results) {
+    is_implied_by(scheme, observations, seen.mark, results.key_at(0))
+  }
 }
