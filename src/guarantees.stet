@@ -167,6 +167,105 @@ pub proof fn bad_work_earns_nothing(
   claim if score(scheme, observations) returns marked { not marked.is_earned(seen.mark) }
 }
 
+pub proof fn a_seen_step_is_never_implied(
+  scheme: Scheme,
+  observations: [Observation],
+  seen: Observation,
+) {
+  require observations.has(seen), seen.work is not :omitted
+  claim if score(scheme, observations) returns marked {
+    marked.verdicts[seen.mark].merit is not :implied(_)
+  }
+}
+
+// Omitted work only ever earns a method, and only for a student who had an answer that needs it.
+pub proof fn omitted_work_needs_an_answer(
+  scheme: Scheme,
+  observations: [Observation],
+  seen: Observation,
+) {
+  require observations.has(seen), seen.work is :omitted
+  claim if score(scheme, observations) returns marked {
+    if marked.is_earned(seen.mark) {
+      scheme.marks[seen.mark].kind is :method | :dependent and any answer in observations {
+        answer.work is :correct | :follows(_)
+          and scheme.marks.has(answer.mark)
+          and scheme.marks[answer.mark].kind is :accuracy
+          and scheme.marks[answer.mark].needs.has(seen.mark)
+      }
+    }
+  }
+
+  if is_implied(scheme, observations, seen.mark) {
+    implied_by_an_answer(scheme, observations, seen.mark)
+  } else {
+    bad_work_earns_nothing(scheme, observations, seen)
+  }
+}
+
+pub proof fn nothing_is_implied_unasked(scheme: Scheme, observations: [Observation], id: Text) {
+  require scheme.marks.has(id), every _, mark in scheme.marks { not mark.implies.has(id) }
+  claim not is_implied(scheme, observations, id)
+  claim if score(scheme, observations) returns marked {
+    marked.verdicts[id].merit is not :implied(_)
+  }
+
+  if score(scheme, observations) returns marked {
+    if observations.first_where(seen => seen.mark == id) is some(seen) {
+      prove scoring.is_merit_of(marked.verdicts[id].merit, scheme.marks[id], seen.work)
+      prove if marked.verdicts[id].merit is :implied(results) {
+        scoring.names_implier(marked.verdicts[id].merit, results.key_at(0))
+      }
+    }
+  }
+}
+
+// Whether these are the same marks, except that those in `more` may imply more.
+pub spec fn adds_implies(fewer: [Mark], more: [Mark]) -> Bool {
+  fewer.size == more.size and every at, mark in fewer { implies_more(mark, more[at]) }
+}
+
+pub spec fn implies_more(mark: Mark, other: Mark) -> Bool {
+  identical(Mark { ..other, implies: mark.implies }, mark)
+    and every id in mark.implies { other.implies.has(id) }
+}
+
+pub proof fn adding_implies_never_costs(fewer: Scheme, more: Scheme, observations: [Observation]) {
+  require adds_implies(fewer.marks.values(), more.marks.values())
+  claim if score(fewer, observations) returns before {
+    if score(more, observations) returns after { before.earned <= after.earned }
+  }
+
+  same_ids(fewer, more)
+  score_marks_it(fewer, observations)
+  score_marks_it(more, observations)
+  if score(fewer, observations) returns before {
+    if score(more, observations) returns after {
+      earned_with_more_so_far(
+        fewer, more, observations, before.verdicts, after.verdicts, fewer.order.size,
+      )
+      no_lower_total(before, after)
+    }
+  }
+}
+
+// Nor does it cost a student their score, by getting them refused.
+pub proof fn adding_implies_refuses_nobody(
+  fewer: Scheme,
+  more: Scheme,
+  observations: [Observation],
+) {
+  require adds_implies(fewer.marks.values(), more.marks.values())
+  claim if score(fewer, observations) returns _ {
+    if score(more, observations) fails _ { false }
+  }
+
+  same_ids(fewer, more)
+  just_sound_observations_are_scored(fewer, observations)
+  just_sound_observations_are_scored(more, observations)
+  if are_sound(fewer, observations) { stay_sound(fewer, more, observations) }
+}
+
 pub proof fn a_perfect_answer_gets_every_mark(scheme: Scheme, observations: [Observation]) {
   require every seen in observations { seen.work is :correct }
   claim if score(scheme, observations) returns marked {

@@ -188,6 +188,154 @@ proof fn equal_work_deserves_the_same(mark: Mark, one: Work, other: Work) {
   claim deserves(mark, one) == deserves(mark, other)
 }
 
+proof fn implied_by_an_answer(scheme: Scheme, observations: [Observation], id: Text) {
+  require is_implied(scheme, observations, id)
+  claim scheme.marks.has(id) and scheme.marks[id].kind is :method | :dependent
+  claim any answer in observations {
+    answer.work is :correct | :follows(_)
+      and scheme.marks.has(answer.mark)
+      and scheme.marks[answer.mark].kind is :accuracy
+      and scheme.marks[answer.mark].needs.has(id)
+  }
+}
+
+// This is `adds_implies`, for marks that are looked up by id.
+spec fn adds_implies_by_id(fewer: Map<Text, Mark>, more: Map<Text, Mark>) -> Bool {
+  (every id, _ in more { fewer.has(id) })
+    and every id, mark in fewer { more.has(id) and implies_more(mark, more[id]) }
+}
+
+proof fn same_ids(fewer: Scheme, more: Scheme) {
+  require adds_implies(fewer.marks.values(), more.marks.values())
+  claim adds_implies_by_id(fewer.marks, more.marks)
+
+  prove every at in 0..fewer.marks.size {
+    fewer.marks.key_at(at) == more.marks.key_at(at)
+      and implies_more(fewer.marks.value_at(at), more.marks.value_at(at))
+  }
+}
+
+proof fn credit_is_kept(
+  fewer: Scheme,
+  more: Scheme,
+  observations: [Observation],
+  seen: Observation,
+) {
+  require adds_implies_by_id(fewer.marks, more.marks)
+  claim if has_credit(fewer, observations, seen) { has_credit(more, observations, seen) }
+
+  prove every answer: Text {
+    if is_implied_by(fewer, observations, seen.mark, answer) {
+      is_implied_by(more, observations, seen.mark, answer)
+    }
+  }
+}
+
+proof fn needs_stay_met(
+  id: Text,
+  fewer: Map<Text, Mark>,
+  more: Map<Text, Mark>,
+  verdicts: Map<Text, Verdict>,
+) {
+  require adds_implies_by_id(fewer, more), fewer.has(id)
+  claim if needs_are_met(fewer[id], fewer, verdicts) { needs_are_met(more[id], more, verdicts) }
+
+  prove every way: Way {
+    if scoring.meets_needs(way, fewer[id], fewer, verdicts) {
+      scoring.meets_needs(way, more[id], more, verdicts)
+    }
+  }
+}
+
+// What `score` says of which marks are earned.
+spec fn is_marked_by(
+  scheme: Scheme,
+  observations: [Observation],
+  verdicts: Map<Text, Verdict>,
+) -> Bool {
+  (every id, _ in scheme.marks { is_observed(observations, id) or not is_earned(verdicts, id) })
+    and every seen in observations {
+      scheme.marks.has(seen.mark)
+        and is_earned(verdicts, seen.mark)
+          == (has_credit(scheme, observations, seen)
+            and needs_are_met(scheme.marks[seen.mark], scheme.marks, verdicts))
+    }
+}
+
+proof fn score_marks_it(scheme: Scheme, observations: [Observation]) {
+  claim if score(scheme, observations) returns marked {
+    is_marked_by(scheme, observations, marked.verdicts)
+  }
+}
+
+proof fn earned_with_more_so_far(
+  fewer: Scheme,
+  more: Scheme,
+  observations: [Observation],
+  before: Map<Text, Verdict>,
+  after: Map<Text, Verdict>,
+  count: Int,
+) {
+  require 0 <= count <= fewer.order.size, adds_implies_by_id(fewer.marks, more.marks)
+  require is_marked_by(fewer, observations, before), is_marked_by(more, observations, after)
+  claim every id in fewer.order[..count] { is_earned(after, id) or not is_earned(before, id) }
+
+  if count > 0 {
+    earned_with_more_so_far(fewer, more, observations, before, after, count - 1)
+    last = fewer.order[count - 1]
+    if observations.first_where(seen => seen.mark == last) is some(seen) {
+      credit_is_kept(fewer, more, observations, seen)
+      more_marks_meet_more_needs(fewer.marks[last], fewer.marks, before, after)
+      needs_stay_met(last, fewer.marks, more.marks, after)
+    }
+  }
+}
+
+proof fn same_points(route: Route, fewer: [Mark], more: [Mark], marked: Score) {
+  require adds_implies(fewer, more)
+  claim points_on(route, fewer, mark => marked.is_earned(mark.id))
+    == points_on(route, more, mark => marked.is_earned(mark.id))
+
+  if fewer.size > 0 {
+    same_points(route, fewer[..fewer.size - 1], more[..more.size - 1], marked)
+  }
+}
+
+proof fn same_routes(route: Route, fewer: Map<Text, Mark>, more: Map<Text, Mark>) {
+  require adds_implies_by_id(fewer, more), is_route(route, fewer)
+  claim is_route(route, more)
+}
+
+proof fn no_lower_total(before: Score, after: Score) {
+  require adds_implies(before.scheme.marks.values(), after.scheme.marks.values())
+  require are_best_ways(after.counted, after.scheme.marks, after.verdicts)
+  require every id in before.scheme.order { after.is_earned(id) or not before.is_earned(id) }
+  claim before.earned <= after.earned
+
+  same_ids(before.scheme, after.scheme)
+  adds_up(before)
+  same_points(before.counted, before.scheme.marks.values(), after.scheme.marks.values(), before)
+  same_routes(before.counted, before.scheme.marks, after.scheme.marks)
+  no_route_beats(before.counted, before, after)
+}
+
+proof fn stay_sound(fewer: Scheme, more: Scheme, observations: [Observation]) {
+  require adds_implies_by_id(fewer.marks, more.marks), are_sound(fewer, observations)
+  claim are_sound(more, observations)
+
+  prove every id: Text {
+    is_tried(fewer, observations, id) == is_tried(more, observations, id)
+  }
+
+  prove every id: Text { is_result(fewer, id) == is_result(more, id) }
+  prove every part, _ in more.parts { fewer.parts.has(part) } by {
+    prove ways.is_way(more.parts[part][0], more.marks)
+    prove ways.is_way(more.parts[part][0], fewer.marks)
+  }
+
+  prove every part, _ in more.parts { is_answered(more, observations, part) }
+}
+
 proof fn adds_up(marked: Score) {
   spec marks = marked.scheme.marks.values()
 
