@@ -238,7 +238,7 @@ pub proof fn adding_implies_never_costs(fewer: Scheme, more: Scheme, observation
 
   same_ids(fewer, more)
   score_marks_it(fewer, observations)
-  score_marks_it(more, observations)
+  score_marks_it(more, observations)  // Both scores are then compared mark by mark.
   if score(fewer, observations) returns before {
     if score(more, observations) returns after {
       earned_with_more_so_far(

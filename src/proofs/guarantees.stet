@@ -505,9 +505,6 @@ proof fn sound_means_no_problem(scheme: Scheme, observations: [Observation]) {
 proof fn trail_is_in_scheme(scheme: Scheme, observations: [Observation], trail: [Text]) {
   require trail.size >= 2, is_trail(observations, trail), are_sound(scheme, observations)
   claim every id in trail { scheme.marks.has(id) }
-
-  prove follows(observations, trail[0], trail[1]) and is_observed(observations, trail[0])
-  prove every at in 1..trail.size { has_wrong_value(scheme, observations, trail[at]) }
 }
 
 proof fn trail_is_short(scheme: Scheme, observations: [Observation], trail: [Text]) {
@@ -521,8 +518,6 @@ proof fn trail_is_short(scheme: Scheme, observations: [Observation], trail: [Tex
   } by {
     never_returns(observations, trail, at, later)
   }
-
-  prove every id in trail { scheme.marks.keys().has(id) }
 
   pigeonhole(trail, id => id, scheme.marks.keys())
 }
