@@ -2,7 +2,8 @@
 
 A Stet library, with a small command, that turns an exam marker's observations into method, accuracy,
 dependent and independent marks, and keeps follow-through credit. A question's parts may each be
-answered in several ways. `stet build` builds the command as tmp/main.
+answered in several ways, and a right answer may imply its method. `stet build` builds the command
+as tmp/main.
 
     $ tmp/main check examples/triangle.scheme
     ok: 6 marks, worth 7 points
@@ -22,10 +23,13 @@ and 3 if a sheet or the answer to `check` couldn't be written. If several apply,
 
 ## Writing a scheme
 
-Each line is a mark: `ID KIND POINTS [needs ID...] [follows ID...] [way PART NAME] [: description]`,
-with its clauses in any order. An id, a part or a way's name is any word but `needs`, `follows` and
-`way`, and can't hold a colon. Commas count as spaces. Lines that begin with `#` are comments, so an
-id can't begin with `#`.
+Each line is a mark, with its clauses in any order:
+
+    ID KIND POINTS [needs ID...] [follows ID...] [implies ID...] [way PART NAME] [: description]
+
+An id, a part or a way's name is any word but `needs`, `follows`, `implies` and `way`, and can't hold
+a colon. Commas count as spaces. Lines that begin with `#` are comments, so an id can't begin with
+`#`.
 
     M1 method    1                     : Uses Pythagoras
     A1 accuracy  1 needs M1            : Hypotenuse is 13
@@ -41,7 +45,8 @@ id can't begin with `#`.
 | `accuracy` | a right result | a method or dependent mark, and perhaps others |
 | `independent` | a bare result, like the usual "B" | nothing |
 
-Apart from its needs, an independent mark counts as an accuracy mark in every rule on this page.
+Apart from its needs and `implies`, an independent mark counts as an accuracy mark in every rule on
+this page.
 
 A mark is withheld unless its `needs` were earned. `follows` lists the accuracy marks whose wrong
 values an accuracy mark may follow through. A mark with `follows` can need only method and dependent
@@ -63,6 +68,23 @@ After `follows`, name each wrong value that the step used directly, and not the 
 it. A student gets no score, and the problems are listed instead, if a step has no observation or
 two that differ, if an id isn't in the scheme, if a step follows anything but a result that's
 observed as `wrong` or `follows`, or if steps follow each other in a circle.
+
+## A right answer that implies its method
+
+An accuracy mark's `implies` lists method and dependent marks from its own `needs`. A scheme with any
+other use of it is refused.
+
+    M1 method   1
+    A1 accuracy 1 needs M1 implies M1
+
+If A1 is observed as `correct`, or as follow-through that the scheme allows, then `M1 omitted` earns
+its mark, as `given: implied by A1`. That holds even if A1 is withheld for another need. If several
+results imply a mark, its reason names them all, in the order of the scheme's lines.
+
+An implied mark meets needs and counts towards its way. Its own needs still apply, so an implied
+dependent mark can show `withheld: implied by A2; it needs M1, which was withheld`. Only a step
+that's observed as `omitted` is implied: a wrong one stays wrong, one with no observation is still
+missing, and an untried way stays untried.
 
 ## Several ways to answer
 
@@ -129,6 +151,9 @@ To put a `Mark` in a way, give it `way: Way { part: "roots", name: "factorise" }
 `counted_way(part)` names the way that counted, or is none if there's no such part. A mark of an
 untried way has a verdict too, whose merit is `:untried`.
 
+To let a `Mark` imply others, give it `implies: Set.of(["M1"])`. An implied mark's verdict has the
+merit `:implied(results)`, which holds the ids of the results that implied it.
+
 ## What's proved
 
 The proofs start from marks and observations as values, and end at the cells of the sheet. They're
@@ -137,9 +162,9 @@ about the code in src/. That marks.stet passes each call on unchanged is only te
 **Schemes**
 
 - A scheme is accepted exactly when it has marks, their ids differ, the ids that they name exist,
-  the points of all its ways add up to an `Int`, and it keeps the rules in "Writing a scheme" and
-  "Several ways to answer". It then holds just the marks that the examiner gave. Which flaws a
-  refusal lists is only tested.
+  the points of all its ways add up to an `Int`, and it keeps the rules above for needs,
+  follow-through, `implies` and ways. It then holds just the marks that the examiner gave. Which
+  flaws a refusal lists is only tested.
 - Full marks are the points of the marks that are in no part, and of any one way of each part.
 - No accepted scheme is circular, and in none does a chain of needs lead from a mark to a result
   that it may follow.
@@ -154,21 +179,32 @@ about the code in src/. That marks.stet passes each call on unchanged is only te
 
 **Marks**
 
-- A mark is earned exactly when its needs are met, and its work is correct or follows through. For
-  an accuracy mark, the scheme has to allow each wrong value that it follows. Needs in a part are met
-  just when all those in one way were earned.
+- A mark is earned exactly when its needs are met, and its work is correct, follows through or is
+  implied. For an accuracy mark, the scheme has to allow each wrong value that it follows. Needs in a
+  part are met just when all those in one way were earned.
 - An earned mark is given if it's in no part or its way counts. Otherwise it's set aside.
 - Losing a mark loses every mark that needs it, down a chain of any length, unless one on the chain
   has another tried way to meet that need.
 - The total is the points of the marks that were given. It falls short of full marks by the points
   of those that were withheld, once each, leaving out ways that don't count. It's never negative, or
   more than full marks.
-- Permitted follow-through is earned exactly when its needs for method and dependent marks are met,
-  and losing a result that it follows can't cost it those. If two students tried the same ways, and
-  their work is equally good at every step but those results, both earn the mark or neither does. A
-  method can still be lost with some other result that it needs.
-- Wrong or omitted work earns nothing. An answer that's scored, and is correct throughout, gets full
-  marks, whichever ways it takes.
+- Permitted follow-through is earned exactly when its needs for method and dependent marks are met.
+  If two students tried the same ways, and their work is equally good at every step but the results
+  that it follows, both earn the mark or neither does. Here an implied step is as good as one that
+  was shown. A method can still be lost with some other result that it needs, or if it was omitted
+  and only the result that slipped would have implied it.
+- Wrong work earns nothing, and nor does omitted work that isn't implied. An answer that's scored,
+  and is correct throughout, gets full marks, whichever ways it takes.
+
+**Implied marks**
+
+- A step is implied exactly when it's observed as omitted, and a result that `implies` it is observed
+  as correct or as permitted follow-through. So a method that was seen to be wrong never is, and
+  nothing is in a scheme without `implies`.
+- Omitted work only ever earns a method or dependent mark, and only if an accuracy mark that needs it
+  is observed as correct or as following through.
+- Adding `implies` to a scheme, if it's still accepted, never lowers a student's total or gets them
+  refused.
 
 **Ways**
 
@@ -180,9 +216,10 @@ about the code in src/. That marks.stet passes each call on unchanged is only te
 **Reasons and the sheet**
 
 - A verdict says what was observed: correct, wrong, omitted, followed through or untried. It names
-  all the wrong values that were followed, or else just those that the scheme doesn't allow. A tried
-  mark's verdict blames exactly those of its own needs that were withheld, but none in a part where
-  its needs were met. If another way counts instead, it names that way.
+  all the wrong values that were followed, or else just those that the scheme doesn't allow, and
+  exactly the results that imply its mark. A tried mark's verdict blames exactly those of its own
+  needs that were withheld, but none in a part where its needs were met. If another way counts
+  instead, it names that way.
 - A score keeps the scheme that it was marked under. Its sheet has a row for each mark that isn't
   untried, in the examiner's order, and then the total. A row has the points that the mark added, or
   `-` if its way doesn't count, and the reason from its own verdict. A reason begins with "given",
@@ -196,11 +233,12 @@ that's said above about circles rests on that check, and covers the calls that d
 library's answers pass is only tested. Its search of what a loss reaches is trusted to keep its own
 claims.
 
-**Only tested:** the rest of each reason's words, including where "or" goes, how a cell's numbers
-are written, and that the order of lines never changes a score, against a plain model on random
-input. That model checks the proved rules again. Reading text is tested on generated entries and by
-examples. The words of a refusal, the sheet's layout and the command are tested by examples.
+**Only tested:** the rest of each reason's words, including where "or" goes and the order of the
+results that imply a mark, how a cell's numbers are written, and that the order of lines never
+changes a score, against a plain model on random input. That model checks the proved rules again.
+Reading text is tested on generated entries and by examples. The words of a refusal, the sheet's
+layout and the command are tested by examples.
 
-There's no limit on size. Two million marks took 7 seconds and 2.0 GB, or 11 seconds and 2.7 GB with
-each in a way of its own. Checking a scheme can be quadratic, if each result in a long chain of needs
-is also followed: 20,000 such marks took 6 seconds.
+There's no limit on size. Two million marks took about 12 seconds and up to 2.4 GB, with or without
+`implies`, or 22 seconds and 2.6 GB in a million parts. Checking a scheme can be quadratic, if each
+result in a long chain of needs is also followed: 20,000 such marks took 6 seconds.
