@@ -35,8 +35,8 @@ fn two_ways() -> Text {
 }
 
 fn answers_alone() -> Text {
-  first = Set.of(["M1"])
-  both = Set.of(["M1", "D2"])
+  first: Set<Text> = Set.of(["M1"])
+  both: Set<Text> = Set.of(["M1", "D2"])
   scheme = Scheme.new([
     Mark { id: "B1", kind: :independent },
     Mark { id: "M1", kind: :method },
