@@ -1,7 +1,11 @@
 #!/bin/sh
-# Adds the library to a new project, as its users would, and calls it from there.
+# Adds the library to a new project, as its users would, and calls it from there. That proves
+# the library again, which takes about two minutes, so run `stet prove` first, and then this by hand.
 set -eu
 library=$(cd "$(dirname "$0")/.." && pwd)
+folder=$(mktemp -d)
+trap 'rm -rf "$folder"' EXIT
+cd "$folder"
 
 stet new app tool empty > /dev/null
 cd app
