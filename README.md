@@ -156,15 +156,16 @@ merit `:implied(results)`, which holds the ids of the results that implied it.
 
 ## What's proved
 
-The proofs start from marks and observations as values, and end at the cells of the sheet. They're
-about the code in src/. That marks.stet passes each call on unchanged is only tested.
+The proofs start from marks and observations as values, and end at the cells of the sheet. Reading
+them from text, laying out the sheet and the command are only tested. So is marks.stet, which passes
+each call on to the proved code.
 
 **Schemes**
 
 - A scheme is accepted exactly when it has marks, their ids differ, the ids that they name exist,
-  the points of all its ways add up to an `Int`, and it keeps the rules above for needs,
-  follow-through, `implies` and ways. It then holds just the marks that the examiner gave. Which
-  flaws a refusal lists is only tested.
+  all their points together fit in an `Int`, and it keeps the rules above for needs, follow-through,
+  `implies` and ways. It then holds just the marks that the examiner gave. Which flaws a refusal
+  lists is only tested.
 - Full marks are the points of the marks that are in no part, and of any one way of each part.
 - No accepted scheme is circular, and in none does a chain of needs lead from a mark to a result
   that it may follow.
@@ -189,18 +190,21 @@ about the code in src/. That marks.stet passes each call on unchanged is only te
   of those that were withheld, once each, leaving out ways that don't count. It's never negative, or
   more than full marks.
 - Permitted follow-through is earned exactly when its needs for method and dependent marks are met.
-  If two students tried the same ways, and their work is equally good at every step but the results
-  that it follows, both earn the mark or neither does. Here an implied step is as good as one that
-  was shown. A method can still be lost with some other result that it needs, or if it was omitted
-  and only the result that slipped would have implied it.
+- A slip never costs a mark that may follow it, as long as the same ways were tried and the work at
+  every other step is as good as without the slip, counting implied work as good. So a slip can
+  still cost that mark, if it rests on an omitted method that only the right result would have
+  implied. So can a wrong result that it doesn't follow, if its method needs that result.
 - Wrong work earns nothing, and nor does omitted work that isn't implied. An answer that's scored,
   and is correct throughout, gets full marks, whichever ways it takes.
 
 **Implied marks**
 
 - A step is implied exactly when it's observed as omitted, and a result that `implies` it is observed
-  as correct or as permitted follow-through. So a method that was seen to be wrong never is, and
-  nothing is in a scheme without `implies`.
+  as correct or as permitted follow-through. It earns its mark only if its own needs are met.
+- A method that was seen to be wrong is never implied. An omitted method in another way still can
+  be, and may then earn the part's points in its place.
+- A scheme without `implies` implies nothing. That its sheets read the same as before there was such
+  a clause isn't proved.
 - Omitted work only ever earns a method or dependent mark, and only if an accuracy mark that needs it
   is observed as correct or as following through.
 - Adding `implies` to a scheme, if it's still accepted, never lowers a student's total or gets them
@@ -215,11 +219,12 @@ about the code in src/. That marks.stet passes each call on unchanged is only te
 
 **Reasons and the sheet**
 
-- A verdict says what was observed: correct, wrong, omitted, followed through or untried. It names
-  all the wrong values that were followed, or else just those that the scheme doesn't allow, and
-  exactly the results that imply its mark. A tried mark's verdict blames exactly those of its own
-  needs that were withheld, but none in a part where its needs were met. If another way counts
-  instead, it names that way.
+- A verdict says what was observed: correct, wrong, omitted, followed through or untried. For an
+  implied step, it names exactly the results that imply it.
+- For follow-through, it names all the wrong values that were followed. If the scheme doesn't allow
+  some of them, it names just those.
+- A tried mark's verdict blames exactly those of its own needs that were withheld, but none in a part
+  where its needs were met. If another way counts instead, it names that way.
 - A score keeps the scheme that it was marked under. Its sheet has a row for each mark that isn't
   untried, in the examiner's order, and then the total. A row has the points that the mark added, or
   `-` if its way doesn't count, and the reason from its own verdict. A reason begins with "given",
@@ -227,17 +232,17 @@ about the code in src/. That marks.stet passes each call on unchanged is only te
 
 No scheme or observations can cause a missing key, a bad index or an overflow in this project's code.
 
-**Checked on every call:** orders and circles come from a graph library, which makes no claim about
-them. src/ordering.stet checks each answer, for a scheme or a student, and panics if it's wrong. All
-that's said above about circles rests on that check, and covers the calls that don't panic. That the
-library's answers pass is only tested. Its search of what a loss reaches is trusted to keep its own
-claims.
+**Checked on every call:** Stet's `graph` package puts steps in order, or finds a circle among them,
+and isn't proved to do so. src/ordering.stet checks each of its answers, and panics if one is wrong.
+So the rules above hold for every call that doesn't panic there, and that none does is only tested.
+Checking that a mark doesn't need a result that it follows uses a search from the same package,
+whose own claims are taken on trust.
 
-**Only tested:** the rest of each reason's words, including where "or" goes and the order of the
-results that imply a mark, how a cell's numbers are written, and that the order of lines never
-changes a score, against a plain model on random input. That model checks the proved rules again.
-Reading text is tested on generated entries and by examples. The words of a refusal, the sheet's
-layout and the command are tested by examples.
+**Only tested:** a plain model, on random input, checks the rest of each reason's words, where "or"
+goes, the order of the results that imply a mark, how a cell's numbers are written, and that the
+order of lines never changes a score. It checks the proved rules again too. Reading text is tested
+on generated entries and by examples. The words of a refusal, the sheet's layout and descriptions,
+and the command are tested by examples.
 
 There's no limit on size. Two million marks took about 12 seconds and up to 2.4 GB, with or without
 `implies`, or 22 seconds and 2.6 GB in a million parts. Checking a scheme can be quadratic, if each
