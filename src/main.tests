@@ -525,3 +525,50 @@ test "each misuse of implies is explained" with scenarios {
       == CommandResult { exit_code: 1, stderr: complaints("scheme", [message]) }
   })
 }
+
+// The owner's cases for a lucky answer
+
+const either_way = """
+  M1 method    1 way roots factorise
+  D1 dependent 1 way roots factorise needs M1
+  N1 method    1 way roots complete
+  N2 dependent 1 way roots complete needs N1
+  A1 accuracy  1 needs M1 D1 N1 N2 implies M1 D1 N1 N2
+  """
+
+const lucky_student = "M1 wrong, D1 wrong, N1 omitted, N2 omitted, A1 correct"
+
+test "the marker is asked whether an answer came from the wrong working" with scenarios {
+  student = lucky_student.replace("M1 wrong", each("M1 wrong", "M1 correct"))
+  message: Text = "in part roots, way complete is all omitted and would be implied, "
+    + "but way factorise has a wrong step (leave out the lines of complete if the answer came from "
+    + "the wrong working, or those of factorise if the student abandoned it)"
+
+  with_tool(() => {
+    expect score_text(either_way, student)
+      == CommandResult { exit_code: 1, stderr: complaints("student", [message]) }
+  })
+}
+
+test "the marker answers by leaving out one way's lines" with scenarios {
+  with_tool(() => {
+    expect rows(either_way, "M1 wrong, D1 wrong, A1 correct").last() == "Total 0/3"
+    expect rows(either_way, "N1 omitted, N2 omitted, A1 correct") == [
+      "N1 1/1 given: implied by A1",
+      "N2 1/1 given: implied by A1",
+      "A1 1/1 given: right result",
+      "Total 3/3",
+    ]
+  })
+}
+
+test "there's no question if the way was begun, or nothing is wrong or implied" with scenarios {
+  (scheme, student, total): (Text, Text, Str) = each(
+    (either_way, lucky_student.replace("N1 omitted", "N1 correct"), "3/3"),
+    (either_way, lucky_student.replace("wrong", "correct"), "3/3"),
+    (either_way, lucky_student.replace("A1 correct", "A1 wrong"), "0/3"),
+    (either_way.replace("implies M1 D1 N1 N2", "implies M1 D1"), lucky_student, "0/3"),
+  )
+
+  with_tool(() => { expect rows(scheme, student).last() == "Total {total}" })
+}
