@@ -330,6 +330,35 @@ pub proof fn another_attempt_never_costs(
   }
 }
 
+// Whether `more` adds only omitted steps to `fewer`, in untried ways of the part that `slip` is in.
+pub spec fn adds_omitted_ways(
+  scheme: Scheme,
+  fewer: [Observation],
+  more: [Observation],
+  slip: Text,
+) -> Bool {
+  scheme.marks.has(slip) and (every seen in fewer { more.has(seen) }) and every seen in more {
+    fewer.has(seen)
+      or (seen.work is :omitted
+        and scheme.marks.has(seen.mark)
+        and not is_tried(scheme, fewer, seen.mark)
+        and are_rivals(scheme.marks[seen.mark].way, scheme.marks[slip].way))
+  }
+}
+
+// A student who was seen to go wrong in a part gains nothing from ways that they didn't attempt.
+pub proof fn an_omitted_way_never_covers_a_slip(
+  scheme: Scheme,
+  fewer: [Observation],
+  more: [Observation],
+  slip: Observation,
+) {
+  require fewer.has(slip), slip.work is :wrong, adds_omitted_ways(scheme, fewer, more, slip.mark)
+  claim if score(scheme, fewer) returns before {
+    if score(scheme, more) returns after { after.earned <= before.earned }
+  }
+}
+
 // A student is never scored on a guess, and never refused for nothing.
 pub proof fn just_sound_observations_are_scored(scheme: Scheme, observations: [Observation]) {
   claim if score(scheme, observations) returns _ { are_sound(scheme, observations) }

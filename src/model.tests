@@ -550,3 +550,49 @@ test "so does a long run with implied marks, which often reaches each of their r
   expect lines.count(line => line.contains("given: implied by") and line.contains(" and ")) >= 10
   expect refusals.size == 21 and refusals.all((_, count) => count >= 10)
 }
+
+// What the marker's choice of lines must never do to a score
+
+// A usable scheme with ways and implied marks, and a student who's scored under it.
+fn random_scored_student(edit rng: random.Rng) -> (List<Mark>, List<Observation>) {
+  loop {
+    count = 4 + rng.below(5)
+    var marks = random_marks_in_ways(edit rng, count)
+    add_implies(edit rng, edit marks)
+    observations = random_observations(edit rng, marks)
+    if total_of(marks, observations) is not none { return (marks, observations) }
+  }
+}
+
+// This is none if the scheme or the student is refused.
+fn total_of(marks: [Mark], observations: [Observation]) -> Int? {
+  result = score(Scheme.new(marks), observations) catch _ { return none }
+  result.earned
+}
+
+fn all_omitted(marks: [Mark], ways: [Way]) -> List<Observation> {
+  marks
+    .filter(mark => mark.way is some(way) and ways.has(way))
+    .map(mark => Observation { mark: mark.id, work: :omitted })
+}
+
+test "after a wrong step, noting another way as omitted never gains marks" {
+  var rng = random.new(1), scored = 0, refused = 0
+  for _ in 0..4_000 {
+    (marks, observations) = random_scored_student(edit rng)
+    slips = observations.filter(seen => seen.work is :wrong)
+    for way in all_ways(marks) {
+      if is_tried(marks, observations, way) { continue }
+      if not slips.any(slip => part_of(marks, slip.mark) == way.part) { continue }
+
+      if total_of(marks, observations + all_omitted(marks, [way])) is some(total) {
+        expect total_of(marks, observations) == total
+        scored += 1
+      } else {
+        refused += 1
+      }
+    }
+  }
+
+  expect scored >= 10 and refused >= 10
+}
