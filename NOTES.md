@@ -11,9 +11,6 @@ The brief and the tickets leave these open. Each says what the program does unti
 - **Should follow-through survive if only the slipped result would have implied its method?** Today
   it doesn't. Say that A1 implies M1, and A2 needs M1 and follows A1. With `M1 omitted` and
   `A1 wrong`, M1 is lost, and A2 with it. The examiner can prevent that by having A2 imply M1 too.
-- **Should a wrong method in one way stop another way's from being implied?** Today it doesn't, since
-  that would break rule 10. If A1 implies both M1 and its rival N1, then `M1 wrong`, `N1 omitted` and
-  `A1 correct` earn N1 and A1. With no line for N1, they earn nothing.
 
 ## Rules that must always hold
 A mark is *earned* by good or implied work whose needs are met. It's then *given*, unless it's *set
@@ -38,9 +35,12 @@ correct, or as follow-through that the scheme allows.
 8. I'm credited for just one way of each part, my best, and never get more than full marks.
 9. An answer that's correct throughout gets full marks, whichever way it takes in each part.
 10. If I'm scored, adding my attempt at another way, with the rest unchanged, never lowers my total.
+    Complete and consistent observations are newly refused for it only as in rule 13.
 11. A method that I was seen to get wrong is never implied.
 12. Adding `implies` to a scheme never lowers my total, and a scheme without it gets the same sheets
-    as it did before there was such a clause.
+    as it did before there was such a clause. It gets me refused only as in rule 13.
+13. Where I was seen to go wrong in a part, also noting another of its ways as wholly omitted never
+    gains me marks. If a step of that way would be implied, I'm refused, and the marker is asked.
 
 ## Other rules
 - A mark is given whole or not at all.
@@ -52,6 +52,9 @@ correct, or as follow-through that the scheme allows.
 - An observation that's repeated with the same meaning counts once, and so does a repeated name in
   a list. A second `way` clause is refused, even if it's the same.
 - A refusal can leave out later faults, which show once the ones that it lists are mended.
+- Each omitted way that's refused beside a wrong one is listed once, with the way of its part's first
+  wrong step in the scheme. That's so even if a third way is right, or if the implied step would be
+  withheld for its own needs.
 - Ids, and the names of parts and ways, are compared exactly, so `m1` isn't `M1`.
 - Ways of different parts may share a name, and a part or a way may share one with a mark.
 - A reason names needs in the order of the mark's `needs`, but keeps a part's alternatives together.

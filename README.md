@@ -128,6 +128,21 @@ follow through from any tried way, as its `follows` allows.
 The sheet leaves out untried ways. If no way meets a mark's needs in a part, its reason names the
 withheld ones in each tried way, as in `it needs M1 or N2`.
 
+### A right answer beside a wrong way
+
+A student is refused if a step would be implied in a way whose steps are all `omitted`, while another
+way of that part has a step observed as `wrong`.
+
+    M1 method   1 way roots factorise
+    N1 method   1 way roots complete
+    A1 accuracy 1 needs M1 N1 implies M1 N1
+
+With `M1 wrong`, `N1 omitted` and `A1 correct`, only the marker knows where the answer came from, so
+the refusal names the part and both ways, and asks. If it came from the wrong working, leave out the
+omitted way's lines, which gives 0/2 here. If the student abandoned that working, leave out its way's
+lines instead, which gives 2/2. This is the one case where adding `implies`, or another way's lines,
+can newly get complete observations refused.
+
 ## The library
 
 In your own project, run `stet add DIR SCOPE/marks`, where DIR is this folder and SCOPE is a name
@@ -152,7 +167,8 @@ To put a `Mark` in a way, give it `way: Way { part: "roots", name: "factorise" }
 untried way has a verdict too, whose merit is `:untried`.
 
 To let a `Mark` imply others, give it `implies: Set.of(["M1"])`. An implied mark's verdict has the
-merit `:implied(results)`, which holds the ids of the results that implied it.
+merit `:implied(results)`, which holds the ids of the results that implied it. A right answer beside a
+wrong way fails with the problem `:implied_beside_wrong_way(omitted, wrong)`, which holds both `Way`s.
 
 ## What's proved
 
@@ -202,13 +218,13 @@ each call on to the proved code.
 - A step is implied exactly when it's observed as omitted, and a result that `implies` it is observed
   as correct or as permitted follow-through. It earns its mark only if its own needs are met.
 - A method that was seen to be wrong is never implied. An omitted method in another way still can
-  be, and may then earn the part's points in its place.
+  be, but only if some step of that way isn't omitted.
 - A scheme without `implies` implies nothing. That its sheets read the same as before there was such
   a clause isn't proved.
 - Omitted work only ever earns a method or dependent mark, and only if an accuracy mark that needs it
   is observed as correct or as following through.
-- Adding `implies` to a scheme, if it's still accepted, never lowers a student's total or gets them
-  refused.
+- Adding `implies` to a scheme, if it's still accepted, never lowers a student's total. Nor does it
+  get them refused, except for a right answer beside a wrong way.
 
 **Ways**
 
@@ -216,6 +232,8 @@ each call on to the proved code.
   name. Marks are never given in two ways of a part, and no other choice of ways would score more.
 - If a student is scored both before and after more observations are added, such as those of another
   way, the total doesn't fall.
+- Nor does it rise, if a step in a part was observed as `wrong`, and what's added is just other ways
+  of that part, wholly omitted.
 
 **Reasons and the sheet**
 

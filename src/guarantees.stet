@@ -1,8 +1,8 @@
 // The harms that a student must never suffer, and the credit that they must never get, stated
 // apart from the rule that `score` follows. Nothing here runs.
 import ./observations {
-  Observation, Problem, Work, follows, has_problem, is_answered, is_circle, is_observed, is_result,
-  is_tried,
+  Observation, Problem, Work, follows, has_problem, is_answered, is_circle, is_in_doubt,
+  is_observed, is_result, is_tried, BadObservations,
 }
 import ./scheme { Length, Mark, Scheme, needs_no_result, rests_on, rests_on_within }
 import ./scoring {
@@ -249,21 +249,21 @@ pub proof fn adding_implies_never_costs(fewer: Scheme, more: Scheme, observation
   }
 }
 
-// Nor does it cost a student their score, by getting them refused.
-pub proof fn adding_implies_refuses_nobody(
+// Nor does it get a student refused, except to ask whether an answer came from wrong working.
+pub proof fn adding_implies_refuses_only_in_doubt(
   fewer: Scheme,
   more: Scheme,
   observations: [Observation],
 ) {
   require adds_implies(fewer.marks.values(), more.marks.values())
   claim if score(fewer, observations) returns _ {
-    if score(more, observations) fails _ { false }
+    if score(more, observations) fails BadObservations { problems } {
+      every problem in problems { problem is :implied_beside_wrong_way(_, _) }
+    }
   }
 
   same_ids(fewer, more)
-  just_sound_observations_are_scored(fewer, observations)
-  just_sound_observations_are_scored(more, observations)
-  if are_sound(fewer, observations) { stay_sound(fewer, more, observations) }
+  same_problems(fewer, more, observations)
 }
 
 pub proof fn a_perfect_answer_gets_every_mark(scheme: Scheme, observations: [Observation]) {
@@ -357,6 +357,17 @@ pub proof fn an_omitted_way_never_covers_a_slip(
   claim if score(scheme, fewer) returns before {
     if score(scheme, more) returns after { after.earned <= before.earned }
   }
+
+  score_marks_it(scheme, fewer)
+  score_marks_it(scheme, more)
+  if score(scheme, fewer) returns before {
+    if score(scheme, more) returns after {
+      credit_was_there(scheme, fewer, more, slip)
+      no_gain_so_far(scheme, fewer, more, before.verdicts, after.verdicts, scheme.order.size)
+      adds_up(after)
+      no_route_beats(after.counted, after, before)
+    }
+  }
 }
 
 // A student is never scored on a guess, and never refused for nothing.
@@ -368,7 +379,7 @@ pub proof fn just_sound_observations_are_scored(scheme: Scheme, observations: [O
 }
 
 // Each part was answered. Just the common steps and those of tried ways were observed, each with
-// one meaning, and work only follows from wrong values, with no circle.
+// one meaning. Work only follows from wrong values, with no circle, and no way is in doubt.
 pub spec fn are_sound(scheme: Scheme, observations: [Observation]) -> Bool {
   (every id: Text {
     is_observed(observations, id) == is_tried(scheme, observations, id)
@@ -382,7 +393,10 @@ pub spec fn are_sound(scheme: Scheme, observations: [Observation]) -> Bool {
         every source in sources { has_wrong_value(scheme, observations, source) }
       }
     })
-    and every ids: List<Text> { not is_circle(observations, ids) }
+    and (every ids: List<Text> { not is_circle(observations, ids) })
+    and every omitted: Way {
+      every wrong: Way { not is_in_doubt(scheme, observations, omitted, wrong) }
+    }
 }
 
 pub spec fn has_wrong_value(scheme: Scheme, observations: [Observation], id: Text) -> Bool {

@@ -118,6 +118,16 @@ fn tried_in(marks: [Mark], observations: [Observation], part: Str) -> List<Way> 
   ways_in(marks, part).filter(way => is_tried(marks, observations, way))
 }
 
+// Whether a step would be implied in this way, whose steps are all omitted, while another way of
+// its part has a wrong step.
+fn is_in_doubt(marks: [Mark], observations: [Observation], way: Way) -> Bool {
+  steps = marks.filter(mark => mark.way == way)
+  others = marks.filter(mark => mark.way != way and part_of(marks, mark.id) == way.part)
+  steps.any(mark => impliers(marks, observations, mark.id).size > 0)
+    and steps.all(mark => work_at(observations, mark.id) is some(:omitted))
+    and others.any(mark => work_at(observations, mark.id) is some(:wrong))
+}
+
 fn is_scorable(marks: [Mark], observations: [Observation]) -> Bool {
   var follows = List<(Text, Text)>()
   for seen in observations {
@@ -132,6 +142,7 @@ fn is_scorable(marks: [Mark], observations: [Observation]) -> Bool {
     and observations.all(seen => is_known(marks, seen.mark))
     and follows.all(((_, id)) => is_known(marks, id))
     and not has_circle(follows)
+    and not all_ways(marks).any(way => is_in_doubt(marks, observations, way))
     and follows.all(((_, id)) => {
       is_result(marks, id) and work_at(observations, id) is some(:wrong | :follows(_))
     })
@@ -371,9 +382,11 @@ fn add_implies(edit rng: random.Rng, edit marks: List<Mark>) {
   }
 }
 
-// Most steps of tried ways are observed once, and a few are left out or observed twice.
+// Most steps of tried ways are observed once, and a few are left out or observed twice. Some ways
+// are all omitted, as they are when a marker fills in every line.
 fn random_observations(edit rng: random.Rng, marks: [Mark]) -> List<Observation> {
   untried = all_ways(marks).filter(_ => rng.below(4) == 0)
+  blank = all_ways(marks).filter(_ => rng.below(8) == 0)
   var observations = List<Observation>()
   for mark in marks {
     if mark.way is some(way) and untried.has(way) { continue }
@@ -390,6 +403,7 @@ fn random_observations(edit rng: random.Rng, marks: [Mark]) -> List<Observation>
       })
 
       work: Work = match rng.below(8) {
+        _ if mark.way is some(way) and blank.has(way) => :omitted
         0 => :omitted
         1 => :wrong
         2..=4 if marks.any(other => other.implies.has(mark.id)) => :omitted
@@ -438,6 +452,7 @@ fn problem_name(problem: Problem) -> Str {
     :source_is_untried(_, _) => "source is untried"
     :source_is_not_wrong(_, _) => "source isn't wrong"
     :circular(_) => "circular working"
+    :implied_beside_wrong_way(_, _) => "implied beside a wrong way"
   }
 }
 
@@ -548,7 +563,7 @@ test "so does a long run with implied marks, which often reaches each of their r
   }
 
   expect lines.count(line => line.contains("given: implied by") and line.contains(" and ")) >= 10
-  expect refusals.size == 21 and refusals.all((_, count) => count >= 10)
+  expect refusals.size == 22 and refusals.all((_, count) => count >= 10)
 }
 
 // What the marker's choice of lines must never do to a score
@@ -585,10 +600,12 @@ test "after a wrong step, noting another way as omitted never gains marks" {
       if is_tried(marks, observations, way) { continue }
       if not slips.any(slip => part_of(marks, slip.mark) == way.part) { continue }
 
-      if total_of(marks, observations + all_omitted(marks, [way])) is some(total) {
-        expect total_of(marks, observations) == total
+      more = observations + all_omitted(marks, [way])
+      if total_of(marks, more) is some(total) {
+        expect total_of(marks, observations) == total and is_scorable(marks, more)
         scored += 1
       } else {
+        expect is_in_doubt(marks, more, way)
         refused += 1
       }
     }

@@ -1,7 +1,8 @@
 // What a marker saw one student do, and the checks that it's complete and consistent.
 import ./ordering { after }
 import ./scheme { Scheme }
-import ./ways { Way, is_in_part, part_names }
+import ./scoring { implied_steps, implies_step, is_implied, same_impliers }
+import ./ways { Way, are_rivals, first_by_part, is_in_part, part_names, ways_of }
 
 part proofs/observations
 
@@ -25,6 +26,8 @@ pub type Problem =
   | source_is_untried(mark: Text, source: Text)
   | source_is_not_wrong(mark: Text, source: Text)
   | circular(List<Text>)  // Each step follows the next, and the last follows the first.
+  // One way is all omitted and would be implied, while another of its part has a wrong step.
+  | implied_beside_wrong_way(omitted: Way, wrong: Way)
 
 pub Problem is Shown {
   fn text(self) -> Text {
@@ -41,6 +44,11 @@ pub Problem is Shown {
         "{id} follows {source}, but no wrong value was observed there"
       :circular(ids) =>
         "steps follow each other in a circle: {(ids + ids.first_items(1)).join(" -> ")}"
+      :implied_beside_wrong_way(omitted, wrong) =>
+        "in part {omitted.part}, way {omitted.name} is all omitted and would be implied, "
+          + "but way {wrong.name} has a wrong step (leave out the lines of {omitted.name} if the "
+          + "answer came from the wrong working, or those of {wrong.name} if the student "
+          + "abandoned it)"
     }
   }
 }
@@ -64,7 +72,28 @@ pub spec fn has_problem(scheme: Scheme, observations: [Observation], problem: Pr
     :source_is_not_wrong(id, source) => follows(observations, id, source)
       and any seen in observations { seen.mark == source and seen.work is :correct | :omitted }
     :circular(ids) => is_circle(observations, ids)
+    :implied_beside_wrong_way(omitted, wrong) => is_in_doubt(scheme, observations, omitted, wrong)
   }
+}
+
+// A step would be implied in a way whose steps are all omitted, while another way of that part has
+// a wrong step.
+pub spec fn is_in_doubt(
+  scheme: Scheme,
+  observations: [Observation],
+  omitted: Way,
+  wrong: Way,
+) -> Bool {
+  are_rivals(omitted, wrong)
+    and (any id, mark in scheme.marks {
+      mark.way == omitted and is_implied(scheme, observations, id)
+    })
+    and (every id, mark in scheme.marks {
+      mark.way != omitted or any seen in observations { seen.mark == id and seen.work is :omitted }
+    })
+    and any seen in observations {
+      seen.work is :wrong and scheme.marks.has(seen.mark) and scheme.marks[seen.mark].way == wrong
+    }
 }
 
 pub spec fn is_observed(observations: [Observation], id: Text) -> Bool {
@@ -127,9 +156,10 @@ pub fn work_by_mark(scheme: Scheme, observations: [Observation]) -> Map<Text, Wo
   }
 
   work = collect_work(scheme, observations)
-  var problems = source_problems(scheme, work)
+  var problems = source_problems(scheme, work) + doubts(scheme, work)
   links = followed_results(scheme, work)
   proof same_follows(scheme, observations, work)
+  proof same_doubts(scheme, observations, work)
   match ordering.sort(links) {
     :cycle(ids) => problems.push(:circular(ids))
     :sorted(order) => {
@@ -186,7 +216,7 @@ fn gaps(scheme: Scheme, work: Map<Text, Work>) -> List<Problem> {
   claim every problem in result { is_gap(scheme, work, problem) }
   claim if result.is_empty() { has_no_gap(scheme, work) }
 
-  tried = tried_ways(scheme, work)
+  tried = ways_with(scheme, work, _ => true)
   var problems = List<Problem>()
   for id, mark in scheme.marks {
     invariant every problem in problems { is_gap(scheme, work, problem) }
@@ -213,16 +243,69 @@ fn gaps(scheme: Scheme, work: Map<Text, Work>) -> List<Problem> {
   problems
 }
 
-fn tried_ways(scheme: Scheme, work: Map<Text, Work>) -> Set<Way> {
+// The ways that have a step whose work passes the test.
+fn ways_with(scheme: Scheme, work: Map<Text, Work>, passes: pure fn(Work) -> Bool) -> Set<Way> {
   claim every way: Way {
-    result.has(way) == any id, mark in scheme.marks { mark.way == way and work.has(id) }
+    result.has(way)
+      == any id, mark in scheme.marks { mark.way == way and work.has(id) and passes(work[id]) }
   }
 
-  Set.of(scheme.marks.filter_map((id, mark) => if mark.way is not none and work.has(id) {
-    mark.way
-  } else {
-    none
+  Set.of(scheme.marks.filter_map((id, mark) => {
+    if mark.way is not none and work.get(id) is some(step) and passes(step) {
+      mark.way
+    } else {
+      none
+    }
   }))
+}
+
+// Only the marker knows whether a right answer came from wrong working, or from a way that was done
+// in the head. Only a part's first wrong way is named, or there could be a problem for every pair.
+fn doubts(scheme: Scheme, work: Map<Text, Work>) -> List<Problem> {
+  proved require has_whole_ways(scheme, work)
+  claim every problem in result {
+    problem is :implied_beside_wrong_way(one, other) and has_doubt(scheme, work, one, other)
+  }
+
+  claim if result.is_empty() { has_no_doubt(scheme, work) }
+
+  wrong = first_by_part(ways_with(scheme, work, step => step is :wrong))
+  if wrong.is_empty() { return [] }  // This saves finding the implied steps.
+
+  begun = ways_with(scheme, work, step => step is not :omitted)
+  implied = implied_ways(scheme, work)
+  var problems = List<Problem>()
+  for way in implied {
+    invariant every problem in problems {
+      problem is :implied_beside_wrong_way(one, other) and has_doubt(scheme, work, one, other)
+    }
+
+    invariant if problems.is_empty() {
+      every done in implied {
+        _rest.has(done) or begun.has(done) or not wrong.has(done.part)
+      }
+    }
+
+    if not begun.has(way) and wrong.get(way.part) is some(other) {
+      problems.push(:implied_beside_wrong_way(way, other))
+    }
+  }
+
+  problems
+}
+
+// The ways that have an implied step.
+fn implied_ways(scheme: Scheme, work: Map<Text, Work>) -> Set<Way> {
+  claim every way: Way { result.has(way) == has_implied_step(scheme, work, way) }
+
+  implied = implied_steps(scheme.marks, work)
+  prove every id, results in implied { implies_step(results.key_at(0), id, scheme.marks, work) }
+  prove every id: Text {
+    implied.has(id) == any answer: Text { implies_step(answer, id, scheme.marks, work) }
+  }
+
+  prove every id, _ in implied { scheme.marks.has(id) }
+  ways_of(Set.of(implied.keys()), scheme.marks)
 }
 
 // Work can only follow through from a result whose value is wrong.

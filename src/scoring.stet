@@ -483,7 +483,7 @@ fn judge_all(scheme: Scheme, work: Map<Text, Work>) -> Map<Text, Verdict> {
 
 // For each omitted step that's implied, the results that imply it. This goes by the work at those
 // results, and not by their marks, which can only be judged after the step.
-fn implied_steps(marks: Map<Text, Mark>, work: Map<Text, Work>) -> Map<Text, Set<Text>> {
+internal fn implied_steps(marks: Map<Text, Mark>, work: Map<Text, Work>) -> Map<Text, Set<Text>> {
   claim are_impliers(result, marks, work)
 
   var implied = Map<Text, Set<Text>>()

@@ -159,6 +159,19 @@ pub fn part_names(ways: Set<Way>) -> Set<Text> {
   Set.of(ways.map(way => way.part))
 }
 
+// The first of these ways in each part, by the part's name.
+pub fn first_by_part(ways: Set<Way>) -> Map<Text, Way> {
+  claim every way in ways { result.has(way.part) }
+  claim every part, way in result { way.part == part and ways.has(way) }
+
+  var first = Map<Text, Way>()
+  for way in ways {
+    if not first.has(way.part) { first[way.part] = way }
+  }
+
+  first
+}
+
 pub fn parts_of(marks: Map<Text, Mark>) -> Parts {
   claim are_parts_of(result, marks)
 

@@ -90,3 +90,21 @@ awk -v n=$parts 'BEGIN {
 awk '{ print $1, ($2 == "method" ? "omitted" : "correct") }' scheme > student
 expect_total "$((2 * parts + 2))/$((2 * parts + 2))"
 grep -q "given: implied by A1 and A2 and .* and A$parts\$" out
+
+# One part with many wrong ways, and as many omitted ones that would be implied. Each of those gets
+# one complaint.
+awk -v n=$parts 'BEGIN {
+  for (i = 1; i <= n; i++) {
+    print "W" i, "method 1 way p w" i
+    print "O" i, "method 1 way p o" i
+  }
+  printf "A accuracy 1"
+  for (i = 1; i <= n; i++) printf " needs W%d O%d implies O%d", i, i, i
+  print ""
+}' > scheme
+awk '{ print $1, ($1 == "A" ? "correct" : $1 ~ /^W/ ? "wrong" : "omitted") }' scheme > student
+code=0
+"$PROGRAM" score scheme student > out 2> err || code=$?
+test "$code" = 1
+test ! -s out
+test "$(grep -c 'but way w1 has a wrong step' err)" = $parts

@@ -319,9 +319,13 @@ proof fn no_lower_total(before: Score, after: Score) {
   no_route_beats(before.counted, before, after)
 }
 
-proof fn stay_sound(fewer: Scheme, more: Scheme, observations: [Observation]) {
-  require adds_implies_by_id(fewer.marks, more.marks), are_sound(fewer, observations)
-  claim are_sound(more, observations)
+proof fn same_problems(fewer: Scheme, more: Scheme, observations: [Observation]) {
+  require adds_implies_by_id(fewer.marks, more.marks)
+  claim every problem: Problem {
+    if has_problem(more, observations, problem) and problem is not :implied_beside_wrong_way(_, _) {
+      has_problem(fewer, observations, problem)
+    }
+  }
 
   prove every id: Text {
     is_tried(fewer, observations, id) == is_tried(more, observations, id)
@@ -333,7 +337,103 @@ proof fn stay_sound(fewer: Scheme, more: Scheme, observations: [Observation]) {
     prove ways.is_way(more.parts[part][0], fewer.marks)
   }
 
-  prove every part, _ in more.parts { is_answered(more, observations, part) }
+  prove every part: Text {
+    is_answered(fewer, observations, part) == is_answered(more, observations, part)
+  }
+}
+
+// If one of the added steps were implied, its way would be in doubt.
+proof fn added_steps_earn_nothing(
+  scheme: Scheme,
+  fewer: [Observation],
+  more: [Observation],
+  slip: Observation,
+) {
+  require fewer.has(slip), slip.work is :wrong, adds_omitted_ways(scheme, fewer, more, slip.mark)
+  require every problem: Problem { not has_problem(scheme, more, problem) }
+  claim every seen in more {
+    if has_credit(scheme, more, seen) { fewer.has(seen) }
+  } by {
+    if not fewer.has(seen)
+        and scheme.marks[seen.mark].way is some(omitted)
+        and scheme.marks[slip.mark].way is some(wrong) {
+      prove every id, mark in scheme.marks {
+        if mark.way == omitted {
+          any other in more { other.mark == id and other.work is :omitted }
+        }
+      } by {
+        prove not has_problem(scheme, more, :missing(id))
+      }
+
+      prove not has_problem(scheme, more, :implied_beside_wrong_way(omitted, wrong))
+    }
+  }
+}
+
+// Whatever implies a step isn't omitted, so it isn't one of the added steps.
+proof fn no_new_credit(
+  scheme: Scheme,
+  fewer: [Observation],
+  more: [Observation],
+  seen: Observation,
+) {
+  require every added in more { fewer.has(added) or added.work is :omitted }
+  require every one in more { one.mark != seen.mark or one.work == seen.work }
+  require fewer.has(seen)
+  claim if has_credit(scheme, more, seen) { has_credit(scheme, fewer, seen) }
+
+  prove every answer: Text {
+    if is_implied_by(scheme, more, seen.mark, answer) {
+      is_implied_by(scheme, fewer, seen.mark, answer)
+    }
+  }
+}
+
+proof fn no_gain_so_far(
+  scheme: Scheme,
+  fewer: [Observation],
+  more: [Observation],
+  before: Map<Text, Verdict>,
+  after: Map<Text, Verdict>,
+  count: Int,
+) {
+  require 0 <= count <= scheme.order.size
+  require is_marked_by(scheme, fewer, before), is_marked_by(scheme, more, after)
+  require every seen in more {
+    if has_credit(scheme, more, seen) {
+      any same in fewer { same.mark == seen.mark and has_credit(scheme, fewer, same) }
+    }
+  }
+
+  claim every id in scheme.order[..count] { is_earned(before, id) or not is_earned(after, id) }
+
+  if count > 0 {
+    no_gain_so_far(scheme, fewer, more, before, after, count - 1)
+    last = scheme.order[count - 1]
+    more_marks_meet_more_needs(scheme.marks[last], scheme.marks, after, before)
+  }
+}
+
+proof fn credit_was_there(
+  scheme: Scheme,
+  fewer: [Observation],
+  more: [Observation],
+  slip: Observation,
+) {
+  require fewer.has(slip), slip.work is :wrong, adds_omitted_ways(scheme, fewer, more, slip.mark)
+  require every problem: Problem { not has_problem(scheme, more, problem) }
+  claim every seen in more {
+    if has_credit(scheme, more, seen) {
+      any same in fewer { same.mark == seen.mark and has_credit(scheme, fewer, same) }
+    }
+  } by {
+    added_steps_earn_nothing(scheme, fewer, more, slip)
+    prove not has_problem(scheme, more, :conflicting(seen.mark))
+    no_new_credit(scheme, fewer, more, seen)
+    if fewer.find(seen) is some(at) {
+      equal_work_deserves_the_same(scheme.marks[seen.mark], fewer[at].work, seen.work)
+    }
+  }
 }
 
 proof fn adds_up(marked: Score) {
@@ -480,6 +580,12 @@ proof fn sound_means_no_problem(scheme: Scheme, observations: [Observation]) {
 
     prove every ids: List<Text> { not is_circle(observations, ids) } by {
       prove not has_problem(scheme, observations, :circular(ids))
+    }
+
+    prove every omitted: Way {
+      every wrong: Way { not is_in_doubt(scheme, observations, omitted, wrong) }
+    } by {
+      prove not has_problem(scheme, observations, :implied_beside_wrong_way(omitted, wrong))
     }
 
     prove every one in observations {

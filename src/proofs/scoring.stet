@@ -193,7 +193,7 @@ proof fn equal_work_has_equal_merit(merit: Merit, mark: Mark, one: Work, other: 
 }
 
 // This is `is_implied_by`, for the work that was collected from the observations.
-spec fn implies_step(
+internal spec fn implies_step(
   answer: Text,
   id: Text,
   marks: Map<Text, Mark>,
@@ -233,7 +233,11 @@ spec fn names_impliers(
   }
 }
 
-proof fn same_impliers(scheme: Scheme, observations: [Observation], work: Map<Text, Work>) {
+internal proof fn same_impliers(
+  scheme: Scheme,
+  observations: [Observation],
+  work: Map<Text, Work>,
+) {
   require every id: Text { work.has(id) == is_observed(observations, id) }
   require every seen in observations { work.get(seen.mark) == seen.work }
   claim every id: Text {
