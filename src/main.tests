@@ -572,3 +572,22 @@ test "there's no question if the way was begun, or nothing is wrong or implied" 
 
   with_tool(() => { expect rows(scheme, student).last() == "Total {total}" })
 }
+
+test "the advice for a bare answer gets it its marks" with scenarios {
+  scheme = either_way.replace("implies M1 D1 N1 N2", "implies M1 D1")
+  stderr = complaints("student", [
+    "part roots has no observation (if it wasn't attempted, note every way's steps as omitted)",
+  ])
+
+  with_tool(() => {
+    expect score_text(scheme, "A1 correct") == CommandResult { exit_code: 1, stderr }
+    expect rows(scheme, "A1 correct, M1 omitted, D1 omitted, N1 omitted, N2 omitted") == [
+      "M1 1/1 given: implied by A1",
+      "D1 1/1 given: implied by A1",
+      "N1 - withheld: not attempted",
+      "N2 - withheld: not attempted; it needs N1, which was withheld",
+      "A1 1/1 given: right result",
+      "Total 3/3",
+    ]
+  })
+}
