@@ -613,3 +613,28 @@ test "after a wrong step, noting another way as omitted never gains marks" {
 
   expect scored >= 10 and refused >= 10
 }
+
+// Each choice of ways that a marker could note as omitted, and be doing as the refusal advises.
+fn advised_choices(marks: [Mark], part: Str) -> List<List<Way>> {
+  ways = ways_in(marks, part)
+  advice = "{Problem.missing_part(part)}"
+  if advice.contains("every way's steps") { [ways] } else { ways.map(way => [way]) }
+}
+
+test "no omitted way scores more than following the advice for an unanswered part" {
+  var rng = random.new(1), gained = 0
+  for _ in 0..4_000 {
+    (marks, observations) = random_scored_student(edit rng)
+    for way in all_ways(marks) {
+      rest = observations.filter(seen => part_of(marks, seen.mark) != way.part)
+      alone = total_of(marks, rest + all_omitted(marks, [way])) else continue
+      for ways in advised_choices(marks, way.part) {
+        advised = total_of(marks, rest + all_omitted(marks, ways))
+        expect advised is some(total) and total >= alone
+        if advised != alone { gained += 1 }
+      }
+    }
+  }
+
+  expect gained >= 10
+}
