@@ -106,7 +106,8 @@ own part, or if a mark outside a part needs marks in some of its ways but not in
 
 A way is *tried* if any of its steps has an observation, even `omitted`. All its steps then need
 one, while an untried way's need none. A student is refused if a part has no tried way, or if a step
-follows one of an untried way.
+follows one of an untried way. Where a part has no working, as with a bare answer, note every way's
+steps as omitted, so that the best one counts.
 
 The tried way that earns the most points counts, and a tie goes to the name that's first by code
 point. Marks earned in the other ways are *set aside*: they add no points, but they still meet needs.

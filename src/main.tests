@@ -362,7 +362,7 @@ test "a student needs a whole way of each part, even if it's all omitted" with s
   (student, messages): (Text, List<Text>) = each(
     (
       "B1 correct, D3 correct, A3 correct",
-      ["part roots has no observation (if it wasn't attempted, note one way's steps as omitted)"],
+      ["part roots has no observation (if it wasn't attempted, note every way's steps as omitted)"],
     ),
     ("{factoriser}, N1 correct", ["N2 {hint}", "C1 {hint}"]),
     (

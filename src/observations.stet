@@ -35,7 +35,7 @@ pub Problem is Shown {
       :unknown_mark(id) => "{id} is observed, but isn't in the scheme"
       :missing(id) => "{id} has no observation (if it wasn't attempted, note it as omitted)"
       :missing_part(part) =>
-        "part {part} has no observation (if it wasn't attempted, note one way's steps as omitted)"
+        "part {part} has no observation (if it wasn't attempted, note every way's steps as omitted)"
       :conflicting(id) => "{id} has observations that contradict each other"
       :source_is_not_a_result(id, source) =>
         "{id} follows {source}, which isn't one of the scheme's accuracy marks"
