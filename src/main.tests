@@ -591,3 +591,20 @@ test "the advice for a bare answer gets it its marks" with scenarios {
     ]
   })
 }
+
+// The owner's cases for text from spreadsheets and documents
+
+test "a spreadsheet's commented and empty rows are skipped, but keep their numbers" with scenarios {
+  scheme = ",M1,method,1\n,,,\n,#M2,method,1\n , # a note: any words\n"
+  stderr = complaints("scheme", [
+    "line 5: expected method, accuracy, dependent or independent, but found methd",
+  ])
+
+  with_tool(() => {
+    expect rows("M1 method 1\n,#M2 method 1", "M1 correct\n,#M2 wrong").last() == "Total 1/1"
+    expect check_text(scheme) == CommandResult { stdout: "ok: 1 mark, worth 1 point\n" }
+    expect rows(scheme, ",M1,correct\n,,\n,#M2,wrong")
+      == ["M1 1/1 given: valid method", "Total 1/1"]
+    expect check_text("{scheme},M3,methd,1") == CommandResult { exit_code: 1, stderr }
+  })
+}
