@@ -1,3 +1,4 @@
+import random
 import unicode
 import ./helpers { accuracy, dependent, following, method, saw }
 
@@ -219,4 +220,40 @@ test "any observations read back as they were written" (
   }
 
   expect read_observations(text) == observations
+}
+
+// What can come before a colon, in a good line or a bad one, and how a spreadsheet might write it.
+table Piece   | with_spaces: Str | with_commas: Str {
+  comma       | " "              | ","
+  space       | " "              | " "
+  wide_space  | "\u{3000}"       | "\u{3000}"
+  byte_order  | "\u{feff}"       | "\u{feff}"
+  hash        | "#"              | "#"
+  mark        | "M1 method 1"    | "M1,method,1"
+  clause      | "follows A1 A2"  | "follows,A1 A2"
+  observation | "M1 correct"     | "M1,correct"
+}
+
+// What each reader makes of a text: its entries, or else its bad lines.
+type Reading = marks(List<Mark>) | observations(List<Observation>) | refused(List<BadLine>)
+
+fn readings(text: Str) -> (Reading, Reading) {
+  as_scheme = (Reading.marks(read_marks(text))) catch bad { Reading.refused(bad.lines) }
+  as_student = (Reading.observations(read_observations(text))) catch bad {
+    Reading.refused(bad.lines)
+  }
+
+  (as_scheme, as_student)
+}
+
+test "before a colon, a comma for a space never changes how a line is read" {
+  var rng = random.new(1)
+  for _ in 0..20_000 {
+    pieces = List.filled_by(rng.below(7), _ => Piece.all[rng.below(Piece.all.size)])
+    with_spaces = pieces.map(piece => piece.with_spaces).join("")
+    with_commas = pieces.map(piece => piece.with_commas).join("")
+    for tail in ["", ":", ":, # 3, 4,"] {
+      expect readings("{with_commas}{tail}") == readings("{with_spaces}{tail}")
+    }
+  }
 }
