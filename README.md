@@ -28,8 +28,10 @@ Each line is a mark, with its clauses in any order:
     ID KIND POINTS [needs ID...] [follows ID...] [implies ID...] [way PART NAME] [: description]
 
 An id, a part or a way's name is any word but `needs`, `follows`, `implies` and `way`, and can't hold
-a colon. Commas count as spaces. Lines that begin with `#` are comments, so an id can't begin with
-`#`.
+a colon. Lines that begin with `#` are comments, so an id can't begin with `#`.
+
+In schemes and observations alike, commas before a line's colon count as spaces. So a spreadsheet's
+row `,#M2,method,1` is a comment, and `,,` is a blank line, which is skipped.
 
     M1 method    1                     : Uses Pythagoras
     A1 accuracy  1 needs M1            : Hypotenuse is 13

@@ -5,8 +5,9 @@
 //     M3 method 1 way roots factorise
 //     A2 follows A1: used 14 for the length
 //
-// Blank lines, and those that begin with #, are skipped. This module only checks how things are
-// written. `Scheme.new` and `score` check what they mean.
+// Before the colon, commas count as spaces. Blank lines, and those whose first word begins with #,
+// are skipped. This module only checks how things are written. `Scheme.new` and `score` check what
+// they mean.
 import unicode
 import ./observations { Observation, Work }
 import ./scheme { Kind, Mark, Points }
@@ -62,13 +63,14 @@ fn read_entries<Entry: Owned>(
   read_entry: fn([Text], Str) -> Entry fails Mistake,
 ) -> List<Entry> {
   var entries = List<Entry>(), bad_lines = List<BadLine>()
-  for index, raw in unicode.split_where(text.replace("\r\n", "\n"), c => is_line_break(c)) {
+  for index, line in unicode.split_where(text.replace("\r\n", "\n"), c => is_line_break(c)) {
     // Where files were joined, a byte-order mark can begin any line.
-    line = unicode.trim(raw.trim_prefix("\u{feff}"))
-    if line.is_blank() or line.starts_with("#") { continue }
-
-    (head, description) = line.cut(':')
+    (head, description) = line.trim_prefix("\u{feff}").cut(':')
     words = unicode.words(head.replace(",", " ")).map(word => copy word)
+    is_blank = words.is_empty() and description is none
+    is_comment = words.first() is some(first) and first.starts_with("#")
+    if is_blank or is_comment { continue }
+
     entry = read_entry(words, unicode.trim(description else "")) catch mistake {
       bad_lines.push(BadLine { number: index + 1, mistake })
       continue
