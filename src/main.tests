@@ -608,3 +608,26 @@ test "a spreadsheet's commented and empty rows are skipped, but keep their numbe
     expect check_text("{scheme},M3,methd,1") == CommandResult { exit_code: 1, stderr }
   })
 }
+
+test "a full-width colon begins a description or a remark" with scenarios {
+  scheme = """
+    M1 method 1 way r f：分解
+    B1 independent 1 way r f：答案
+    N1 method 1 way r c：配方
+    B2 independent 1 way r c：结果
+    """
+
+  with_tool(() => {
+    expect rows(scheme, "M1 correct{each("", "：好")}, B1 wrong")
+      == ["M1 分解 1/1 given: valid method", "B1 答案 0/1 withheld: wrong result", "Total 1/2"]
+    expect check_text(scheme) == CommandResult { stdout: "ok: 4 marks, worth 2 points\n" }
+  })
+}
+
+test "colons after the first, of either kind, stay as written" with scenarios {
+  (line, description) =
+    each(("M1 method 1：ratio 2:3", "ratio 2:3"), ("M1 method 1: 比：2", "比：2"))
+  with_tool(() => {
+    expect rows(line, "M1 correct")[0] == "M1 {description} 1/1 given: valid method"
+  })
+}
