@@ -92,7 +92,12 @@ table Name | text: Str {
 }
 
 type Gap = space(u8) | comma
-type Remark = nothing | plain | with_notation
+type Remark = nothing | plain | with_notation | with_colons
+
+table Colon  | text: Str {
+  plain      | ":"
+  full_width | "\u{ff1a}"
+}
 
 fn id_set(names: [Name]) -> Set<Text> { Set.of(names.map(name => copy name.text)) }
 
@@ -111,17 +116,18 @@ table remark_text(remark: Remark) -> Str {
   :nothing       => ""
   :plain         => "Adds three sides"
   :with_notation => "needs M1, follows 3:4 # wrong"
+  :with_colons   => "：比 2:3："
 }
 
 // How one line is laid out. Each number picks a space or an ending.
-data Layout { begins_a_file: Bool, has_comment_above: Bool, margin: u8?, ending: u8 }
+data Layout { begins_a_file: Bool, has_comment_above: Bool, margin: u8?, colon: Colon, ending: u8 }
 
 fn written(words: [Text], gap: Gap, remark: Remark, layout: Layout) -> Text {
   start = if layout.begins_a_file { "\u{feff}" } else { "" }
   margin = layout.margin.map(number => pick(spaces, number)) else ""
   end = pick(line_endings, layout.ending)
   comment = if layout.has_comment_above { "{margin}# M1 correct{end}" } else { "" }
-  tail = if remark is :nothing { "" } else { ":{margin}{remark_text(remark)}" }
+  tail = if remark is :nothing { "" } else { "{layout.colon.text}{margin}{remark_text(remark)}" }
   "{start}{comment}{margin}{words.join(gap_text(gap))}{tail}{margin}{end}"
 }
 
@@ -222,6 +228,19 @@ test "any observations read back as they were written" (
   expect read_observations(text) == observations
 }
 
+test "of all characters, just the two colons begin a description" {
+  var colons = List<Text>()
+  for code in 0..=0x10ffff {
+    c = Char.of(u32(code)) else continue
+    if c.is_space() or c == ',' { continue }
+
+    mark = read_marks("M1 method 1 way r f{c}x")[0]
+    if mark.description == "x" { colons.push("{c}") }
+  }
+
+  expect colons == Colon.all.map(colon => copy colon.text)
+}
+
 // What can come before a colon, in a good line or a bad one, and how a spreadsheet might write it.
 table Piece   | with_spaces: Str | with_commas: Str {
   comma       | " "              | ","
@@ -252,7 +271,7 @@ test "before a colon, a comma for a space never changes how a line is read" {
     pieces = List.filled_by(rng.below(7), _ => Piece.all[rng.below(Piece.all.size)])
     with_spaces = pieces.map(piece => piece.with_spaces).join("")
     with_commas = pieces.map(piece => piece.with_commas).join("")
-    for tail in ["", ":", ":, # 3, 4,"] {
+    for tail in ["", ":", ":, # 3, 4,", "：, # 3, 4,"] {
       expect readings("{with_commas}{tail}") == readings("{with_spaces}{tail}")
     }
   }
