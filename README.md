@@ -33,6 +33,9 @@ a colon. Lines that begin with `#` are comments, so an id can't begin with `#`.
 In schemes and observations alike, commas before a line's colon count as spaces. So a spreadsheet's
 row `,#M2,method,1` is a comment, and `,,` is a blank line, which is skipped.
 
+In both, a full-width `：` (U+FF1A) counts as a colon too, but no other look-alike does. A line's
+first colon of either kind begins its description or remark, and later ones stay as written.
+
     M1 method    1                     : Uses Pythagoras
     A1 accuracy  1 needs M1            : Hypotenuse is 13
     M2 method    1                     : Adds three sides

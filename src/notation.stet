@@ -13,6 +13,8 @@ import ./observations { Observation, Work }
 import ./scheme { Kind, Mark, Points }
 import ./ways { Way }
 
+const full_width_colon = "\u{ff1a}"
+
 pub type Mistake =
   | not_a_mark
   | keyword_as_id(Text)
@@ -65,7 +67,7 @@ fn read_entries<Entry: Owned>(
   var entries = List<Entry>(), bad_lines = List<BadLine>()
   for index, line in unicode.split_where(text.replace("\r\n", "\n"), c => is_line_break(c)) {
     // Where files were joined, a byte-order mark can begin any line.
-    (head, description) = line.trim_prefix("\u{feff}").cut(':')
+    (head, description) = cut_at_colon(line.trim_prefix("\u{feff}"))
     words = unicode.words(head.replace(",", " ")).map(word => copy word)
     is_blank = words.is_empty() and description is none
     is_comment = words.first() is some(first) and first.starts_with("#")
@@ -86,6 +88,12 @@ fn read_entries<Entry: Owned>(
 // Whatever can show as a new line has to be one, or a description would swallow the entry after it.
 fn is_line_break(c: Char) -> Bool {
   c is '\n' | '\u{b}' | '\u{c}' | '\r' | '\u{85}' | '\u{2028}' | '\u{2029}'
+}
+
+// Cuts at the first colon, whether it's plain or full-width, as typed in Chinese or Japanese.
+fn cut_at_colon(line: Str) -> (Str, Str?) {
+  (head, rest) = line.cut(':')
+  if head.contains(full_width_colon) { line.cut_text(full_width_colon) } else { (head, rest) }
 }
 
 fn read_mark(words: [Text], description: Str) -> Mark {
