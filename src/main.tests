@@ -631,3 +631,17 @@ test "colons after the first, of either kind, stay as written" with scenarios {
     expect rows(line, "M1 correct")[0] == "M1 {description} 1/1 given: valid method"
   })
 }
+
+test "a tab in a description shows as a space, but an escape doesn't" with scenarios {
+  (written, shown) = each(("\t", " "), ("\u{1b}", "\u{fffd}"))
+  sheet = """
+    student
+    M1     1.{shown}Uses Pythagoras  1/1  given: valid method
+    Total                      1/1
+    """
+
+  with_tool(() => {
+    expect score_text("M1 method 1 : 1.{written}Uses Pythagoras", "M1 correct")
+      == CommandResult { stdout: "{sheet}\n" }
+  })
+}
