@@ -40,6 +40,21 @@ test "a sheet is in the examiner's order, and can't control the terminal" {
   ]
 }
 
+test "a description shows as written, but for its tabs and other control characters" {
+  for code in 0..=0xa0 {
+    c = Char(u8(code))
+    shown: Char = match c {
+      '\t' => ' '
+      '\u{0}'..='\u{1f}' | '\u{7f}'..='\u{9f}' => '\u{fffd}'
+      else => c
+    }
+
+    scheme = Scheme.new([Mark { ..method("M1"), description: "{c}1.{c}{c}x{c}" }])
+    expect mark_sheet(score(scheme, [saw("M1", :correct)])).lines()
+      == ["M1     {shown}1.{shown}{shown}x{shown}  1/1  given: valid method", "Total           1/1"]
+  }
+}
+
 test "a score keeps its own scheme, though another has the same ids" {
   var scheme = Scheme.new([method("M1"), accuracy("A1", "M1")])
   seen = [saw("M1", :correct), saw("A1", :correct)]
