@@ -61,3 +61,5 @@ correct, or as follow-through that the scheme allows.
   They're in brackets if it also blames something else, as in `M0 and (P1 and P2 or Q1)`.
 - Any of Unicode's line breaks ends a line, including a word processor's soft break and a form feed.
 - Any of Unicode's spaces separates words, and a byte-order mark at the start of a line is ignored.
+- A description is read without the spaces and tabs at its ends. The sheet shows one space for each
+  tab in a description, and U+FFFD for any other control character.

@@ -38,7 +38,9 @@ fn sheet_rows(score: Score) -> List<List<Text>> {
       "-"
     }
 
-    rows.push([id, mark.description, points, reason(mark.kind, score.verdicts[id])])
+    // The table would show a tab as U+FFFD, like any other control character.
+    description = mark.description.replace("\t", " ")
+    rows.push([id, description, points, reason(mark.kind, score.verdicts[id])])
   }
 
   rows.push(["Total", "", fraction(score.earned, score.scheme.available)])
