@@ -1,16 +1,7 @@
 # Notes
 
 ## Open questions
-The brief and the tickets leave these open. Each says what the program does until the owner decides.
-
-- **Is an implied dependent mark earned if a mark that it needs was lost?** The ticket says that each
-  implied mark is earned, but rule 1 and the brief say that a loss carries through. Today rule 1 wins.
-  With `M1 wrong`, `D2 omitted` and `A2 correct`, where D2 needs M1 and A2 implies D2, D2 shows
-  `withheld: implied by A2; it needs M1, which was withheld`. The same goes for an M1 that's omitted
-  and that nothing implies.
-- **Should follow-through survive if only the slipped result would have implied its method?** Today
-  it doesn't. Say that A1 implies M1, and A2 needs M1 and follows A1. With `M1 omitted` and
-  `A1 wrong`, M1 is lost, and A2 with it. The examiner can prevent that by having A2 imply M1 too.
+None. The owner has settled those in the first two reviews of REVIEWS.md.
 
 ## Rules that must always hold
 A mark is *earned* by good or implied work whose needs are met. It's then *given*, unless it's *set
@@ -55,11 +46,14 @@ correct, or as follow-through that the scheme allows.
 - Each omitted way that's refused beside a wrong one is listed once, with the way of its part's first
   wrong step in the scheme. That's so even if a third way is right, or if the implied step would be
   withheld for its own needs.
+- In rule 13, only a step that's observed as `wrong` counts as going wrong. Follow-through doesn't,
+  even where the scheme doesn't allow it.
 - Ids, and the names of parts and ways, are compared exactly, so `m1` isn't `M1`.
 - Ways of different parts may share a name, and a part or a way may share one with a mark.
 - A reason names needs in the order of the mark's `needs`, but keeps a part's alternatives together.
   They're in brackets if it also blames something else, as in `M0 and (P1 and P2 or Q1)`.
 - Any of Unicode's line breaks ends a line, including a word processor's soft break and a form feed.
+  A file's last line needs none.
 - Any of Unicode's spaces separates words, and a byte-order mark at the start of a line is ignored.
 - A description is read without the spaces and tabs at its ends. The sheet shows one space for each
   tab in a description, and U+FFFD for any other control character.

@@ -91,6 +91,17 @@ dependent mark can show `withheld: implied by A2; it needs M1, which was withhel
 that's observed as `omitted` is implied: a wrong one stays wrong, one with no observation is still
 missing, and an untried way stays untried.
 
+A wrong result implies nothing, so follow-through is lost with an omitted method that only the slipped
+result would have implied. To credit the method there, have the later result need and imply it too:
+
+    M1 method    1
+    A1 accuracy  1 needs M1 implies M1
+    D2 dependent 1 needs M1
+    A2 accuracy  1 needs M1 D2 implies M1 follows A1
+
+`M1 omitted`, `A1 wrong`, `D2 correct` and `A2 follows A1` then get 3/4. If A2 only needed D2, and
+implied nothing, they would get 0/4.
+
 ## Several ways to answer
 
 Marks with the same `way PART NAME` form one way of answering that part, as in
@@ -265,8 +276,11 @@ whose own claims are taken on trust.
 **Only tested:** a plain model, on random input, checks the rest of each reason's words, where "or"
 goes, the order of the results that imply a mark, how a cell's numbers are written, and that the
 order of lines never changes a score. It checks the proved rules again too. Reading text is tested
-on generated entries and by examples. The words of a refusal, the sheet's layout and descriptions,
-and the command are tested by examples.
+on generated entries and by examples, including that a comma for a space never changes how a line is
+read. That a student isn't refused for noting every way of a part as omitted, instead of one, is
+tested on random input. The words of a refusal, which wrong way it names, the sheet's layout and
+descriptions, and the command are tested by examples. Scripts check that another project can add the
+library and call it.
 
 There's no limit on size. Two million marks took about 12 seconds and up to 2.4 GB, with or without
 `implies`, or 22 seconds and 2.6 GB in a million parts. Checking a scheme can be quadratic, if each

@@ -247,3 +247,16 @@ test "follow-through from a slip has to imply its own omitted method" {
   slips = [saw("M1", :omitted), saw("A1", :wrong), saw("A2", following("A1"))]
   expect score_with(marks, slips).earned == total
 }
+
+test "to credit an omitted method further back, the later result needs and implies it too" {
+  (needs, implies, total) = each(("D2", "", 0), ("M1 D2", "M1", 3))
+  marks = [
+    method("M1"),
+    accuracy("A1", "M1", implies: "M1"),
+    dependent("D2", "M1"),
+    accuracy("A2", needs, follows: "A1", implies: implies),
+  ]
+
+  slips = [saw("M1", :omitted), saw("A1", :wrong), saw("A2", following("A1"))]
+  expect score_with(marks, slips).earned == total
+}
