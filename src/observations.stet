@@ -269,8 +269,11 @@ fn doubts(scheme: Scheme, work: Map<Text, Work>) -> List<Problem> {
 
   claim if result.is_empty() { has_no_doubt(scheme, work) }
 
+  // The two early returns only save time.
+  if scheme.marks.all((_, mark) => mark.implies.is_empty()) { return [] }
+
   wrong = first_by_part(ways_with(scheme, work, step => step is :wrong))
-  if wrong.is_empty() { return [] }  // This saves finding the implied steps.
+  if wrong.is_empty() { return [] }
 
   begun = ways_with(scheme, work, step => step is not :omitted)
   implied = implied_ways(scheme, work)
