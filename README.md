@@ -21,6 +21,10 @@ as tmp/main.
 a scheme or a student's observations were refused, 2 for a bad command line or an unreadable file,
 and 3 if a sheet or the answer to `check` couldn't be written. If several apply, it's the highest.
 
+A mark is *earned* by good or implied work whose needs are met. It's then *given*, unless it's *set
+aside* because another way counts. A mark that was tried and not earned is *withheld*, or lost. The
+order of a scheme's lines, or of the observations, never changes a score.
+
 ## Writing a scheme
 
 Each line is a mark, with its clauses in any order:
