@@ -1,8 +1,12 @@
-// Short ways to write marks and observations in tests. A list of ids is written as words, as in "M1
-// M2".
+// What the tests share: short forms for marks and observations, and a few schemes. A list of ids is
+// written as words, as in "M1 M2".
+import ./notation { read_marks }
 import ./observations { Observation, Work }
-import ./scheme { Mark }
+import ./scheme { Flaw, Mark, Scheme }
 import ./ways { Way }
+
+// A quadratic's roots can be found in two ways, and are then used.
+pub const quadratic_file: Str = embed "../examples/quadratic.scheme"
 
 pub fn ids(words: Str) -> Set<Text> { Set.of(words.words().map(word => copy word)) }
 
@@ -22,20 +26,26 @@ pub fn in_way(part: Str, name: Str, marks: [Mark]) -> List<Mark> {
   marks.map(mark => Mark { ..mark, way: Way { part, name } })
 }
 
-// A quadratic's roots can be found in two ways, and are then used.
-pub fn roots() -> List<Mark> {
-  factorise = [method("M1"), Mark { ..accuracy("A1", "M1", follows: "B1"), points: 2 }]
-  complete = [method("N1"), dependent("N2", "N1"), accuracy("C1", "N2", follows: "B1")]
-  [independent("B1")]
-    + in_way("roots", "factorise", factorise)
-    + in_way("roots", "complete", complete)
-    + [dependent("D3", "M1 N2"), accuracy("A3", "D3", follows: "A1 C1")]
+// The quadratic's marks without its comment or descriptions, which would only crowd a test's sheet.
+pub fn quadratic_text() -> Text {
+  entries = quadratic_file.lines().filter(line => not line.starts_with("#"))
+  entries.map(line => line.cut(':').0.trim()).join("\n")
 }
+
+pub fn quadratic() -> List<Mark> { read_marks(quadratic_text()) }
 
 // Part a has the ways x and y, of two methods each.
 pub fn two_by_two() -> List<Mark> {
   in_way("a", "x", [method("P1"), method("P2")]) + in_way("a", "y", [method("Q1"), method("Q2")])
 }
+
+// This is empty if the scheme is accepted.
+pub fn flaws_of(marks: [Mark]) -> List<Flaw> {
+  _ = Scheme.new(marks) catch e { return e.flaws }
+  []
+}
+
+pub fn flaw_messages(marks: [Mark]) -> List<Text> { flaws_of(marks).map(flaw => "{flaw}") }
 
 pub fn following(sources: Str) -> Work { :follows(ids(sources)) }
 

@@ -1,10 +1,10 @@
 // These tests run the real main on a simulated machine.
 import server/scenarios { CommandResult, run_command, start_command, write_file }
+import ./helpers { quadratic_file, quadratic_text }
 
 const triangle: [u8] = embed "../examples/triangle.scheme"
 const ann: [u8] = embed "../examples/ann.txt"
 const bo: [u8] = embed "../examples/bo.txt"
-const quadratic: [u8] = embed "../examples/quadratic.scheme"
 const di: [u8] = embed "../examples/di.txt"
 
 const ann_sheet = """
@@ -30,7 +30,13 @@ const bo_sheet = """
   """
 
 fn with_tool(scene: fn()) {
-  files = [("triangle", triangle), ("ann", ann), ("bo", bo), ("quadratic", quadratic), ("di", di)]
+  files = [
+    ("triangle", triangle),
+    ("ann", ann),
+    ("bo", bo),
+    ("quadratic", quadratic_file.bytes),
+    ("di", di),
+  ]
   scenarios.run(main, autostart: false, files: files, scene)
 }
 
@@ -220,17 +226,6 @@ test "a student who tried two ways gets a sheet with both" with scenarios {
 
 // The owner's cases for a question with several ways
 
-const roots = """
-  B1 independent 1
-  M1 method      1 way roots factorise
-  A1 accuracy    2 way roots factorise needs M1 follows B1
-  N1 method      1 way roots complete
-  N2 dependent   1 needs N1 way roots complete
-  C1 accuracy    1 needs N2 way roots complete follows B1
-  D3 dependent   1 needs M1 N2
-  A3 accuracy    1 needs D3 follows A1 C1
-  """
-
 const factoriser = "B1 correct, M1 correct, A1 correct, D3 correct, A3 correct"
 const follower = "B1 wrong, N1 follows B1, N2 correct, C1 follows B1, D3 correct, A3 follows C1"
 
@@ -255,10 +250,10 @@ fn rows(scheme: Str, student: Str) -> List<Text> {
 
 test "either way gets full marks, with no rows for the other" with scenarios {
   with_tool(() => {
-    expect check_text(roots) == CommandResult { stdout: "ok: 8 marks, worth 6 points\n" }
+    expect check_text(quadratic_text()) == CommandResult { stdout: "ok: 8 marks, worth 6 points\n" }
 
     steps = each("B1 M1 A1 D3 A3", "B1 N1 N2 C1 D3 A3")
-    sheet = rows(roots, steps.words().map(id => "{id} correct").join(", "))
+    sheet = rows(quadratic_text(), steps.words().map(id => "{id} correct").join(", "))
     expect sheet.map(row => row.cut(' ').0).join(" ") == "{steps} Total"
     expect sheet.last() == "Total 6/6"
   })
@@ -266,7 +261,7 @@ test "either way gets full marks, with no rows for the other" with scenarios {
 
 test "a wrong bare result is followed through a way" with scenarios {
   with_tool(() => {
-    expect rows(roots, follower) == [
+    expect rows(quadratic_text(), follower) == [
       "B1 0/1 withheld: wrong result",
       "N1 1/1 given: valid method, despite the wrong value from B1",
       "N2 1/1 given: valid method",
@@ -276,7 +271,7 @@ test "a wrong bare result is followed through a way" with scenarios {
       "Total 5/6",
     ]
 
-    expect rows(roots.replace("follows A1 C1", "follows A1"), follower).last_items(2)
+    expect rows(quadratic_text().replace("follows A1 C1", "follows A1"), follower).last_items(2)
       == ["A3 0/1 withheld: the scheme doesn't allow follow-through from C1", "Total 4/6"]
   })
 }
@@ -284,7 +279,7 @@ test "a wrong bare result is followed through a way" with scenarios {
 test "the better of two attempts counts, and the other can be followed" with scenarios {
   student = "B1 correct, M1 correct, A1 correct, N1 correct, N2 correct, C1 wrong, D3 correct"
   with_tool(() => {
-    expect rows(roots, "{student}, A3 follows C1") == [
+    expect rows(quadratic_text(), "{student}, A3 follows C1") == [
       "B1 1/1 given: right result",
       "M1 1/1 given: valid method",
       "A1 2/2 given: right result",
@@ -313,8 +308,9 @@ test "a tie goes by name, whatever the order of the lines" with scenarios {
   ]
 
   with_tool(() => {
-    expect rows(roots, student) == sheet + ["Total 4/6"]
-    expect rows(roots.lines().reversed().join("\n"), student) == sheet.reversed() + ["Total 4/6"]
+    expect rows(quadratic_text(), student) == sheet + ["Total 4/6"]
+    expect rows(quadratic_text().lines().reversed().join("\n"), student)
+      == sheet.reversed() + ["Total 4/6"]
   })
 }
 
@@ -322,7 +318,7 @@ test "when neither way works, both are blamed" with scenarios {
   student =
     "B1 correct, M1 wrong, A1 wrong, N1 wrong, N2 correct, C1 wrong, D3 correct, A3 follows C1"
   with_tool(() => {
-    expect rows(roots, student) == [
+    expect rows(quadratic_text(), student) == [
       "B1 1/1 given: right result",
       "M1 - withheld: invalid method",
       "A1 - withheld: wrong result; it needs M1, which was withheld",
@@ -373,9 +369,9 @@ test "a student needs a whole way of each part, even if it's all omitted" with s
 
   with_tool(() => {
     stderr = complaints("student", messages.map(message => message[..]))
-    expect score_text(roots, student) == CommandResult { exit_code: 1, stderr }
+    expect score_text(quadratic_text(), student) == CommandResult { exit_code: 1, stderr }
 
-    sheet = rows(roots, "B1 correct, M1 omitted, A1 omitted, D3 omitted, A3 omitted")
+    sheet = rows(quadratic_text(), "B1 correct, M1 omitted, A1 omitted, D3 omitted, A3 omitted")
     expect sheet[1] == "M1 0/1 withheld: not attempted" and sheet.last() == "Total 1/6"
   })
 }
@@ -405,7 +401,7 @@ test "each change that spoils a scheme's ways is explained" with scenarios {
   )
 
   with_tool(() => {
-    expect check_text(roots.replace(from, to))
+    expect check_text(quadratic_text().replace(from, to))
       == CommandResult { exit_code: 1, stderr: complaints("scheme", [message]) }
   })
 }

@@ -1,4 +1,4 @@
-import ./helpers { accuracy, following, in_way, independent, method, roots, saw, saw_all }
+import ./helpers { accuracy, following, in_way, independent, method, quadratic, saw, saw_all }
 
 fn two_parts() -> Scheme {
   Scheme.new([method("M1"), accuracy("A1", "M1"), method("M2"), accuracy("A2", "M2")])
@@ -77,7 +77,7 @@ test "a circle is reported beside a bad source, but not through one" {
 }
 
 test "a part needs a tried way, and even an omitted step tries one" {
-  scheme = Scheme.new(roots())
+  scheme = Scheme.new(quadratic())
   common = saw_all("B1 D3 A3", :correct)
   expect problems_under(scheme, common) == [:missing_part("roots")]
   expect problems_under(scheme, common + saw_all("M1 A1", :omitted)) == []
@@ -87,7 +87,7 @@ test "a part needs a tried way, and even an omitted step tries one" {
 
 test "work can't follow a step of an untried way" {
   seen = saw_all("B1 M1 A1 D3", :correct) + [saw("A3", following("C1"))]
-  expect problems_under(Scheme.new(roots()), seen) == [:source_is_untried("A3", "C1")]
+  expect problems_under(Scheme.new(quadratic()), seen) == [:source_is_untried("A3", "C1")]
 }
 
 // Part a has the ways x, y and z, and part b has x and y. Each is one method, which A implies.

@@ -1,4 +1,4 @@
-import ./helpers { accuracy, dependent, ids, in_way, method, roots, saw, saw_all, two_by_two }
+import ./helpers { accuracy, dependent, ids, in_way, method, quadratic, saw, saw_all, two_by_two }
 import ./scheme { Mark }
 import ./scoring { score }
 
@@ -71,7 +71,7 @@ test "a score keeps its own scheme, though another has the same ids" {
 }
 
 test "a sheet leaves out untried ways, though a caller can ask for their reasons" {
-  result = score(Scheme.new(roots()), saw_all("B1 M1 A1 D3 A3", :correct))
+  result = score(Scheme.new(quadratic()), saw_all("B1 M1 A1 D3 A3", :correct))
   expect sheet_rows(result).map(row => row[0]) == ["B1", "M1", "A1", "D3", "A3", "Total"]
   expect reason(:method, result.verdicts["N1"]) == "untried: another way was taken"
 }

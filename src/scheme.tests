@@ -1,9 +1,4 @@
-import ./helpers { accuracy, dependent, ids, independent, method }
-
-fn flaws_of(marks: [Mark]) -> List<Flaw> {
-  _ = Scheme.new(marks) catch e { return e.flaws }
-  []
-}
+import ./helpers { accuracy, dependent, flaw_messages, flaws_of, ids, independent, method }
 
 test "a scheme keeps the examiner's order, and adds up the points" {
   scheme = Scheme.new([accuracy("A1", "M1"), Mark { ..method("M1"), points: 3 }])
@@ -53,7 +48,7 @@ test "marks are ordered after the marks that they need" {
 test "a circle is refused, and only the marks on it are named" {
   expect flaws_of([dependent("D1", "D1")]) == [:circular(["D1"])]
 
-  flaws = flaws_of([
+  messages = flaw_messages([
     method("M1"),
     accuracy("A0", "D1"),
     dependent("D1", "M1 A2"),
@@ -61,7 +56,7 @@ test "a circle is refused, and only the marks on it are named" {
     accuracy("A2", "D2"),
   ])
 
-  expect flaws.map(flaw => "{flaw}") == ["circular dependency: D1 -> A2 -> D2 -> D1"]
+  expect messages == ["circular dependency: D1 -> A2 -> D2 -> D1"]
 }
 
 test "two chains that meet aren't a circle" {

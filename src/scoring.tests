@@ -1,5 +1,6 @@
 import ./helpers {
-  accuracy, dependent, following, ids, in_way, independent, method, roots, saw, saw_all, two_by_two,
+  accuracy, dependent, following, ids, in_way, independent, method, quadratic, saw, saw_all,
+  two_by_two,
 }
 
 // Scores a student whose work is correct at every step but those in `slips`.
@@ -121,7 +122,7 @@ test "an independent mark follows through only where the scheme allows it" {
 
 test "either way alone gets full marks, and the other's marks are untried" {
   (way, taken, other) = each(("factorise", "M1 A1", "N2"), ("complete", "N1 N2 C1", "M1"))
-  result = score(Scheme.new(roots()), saw_all("B1 {taken} D3 A3", :correct))
+  result = score(Scheme.new(quadratic()), saw_all("B1 {taken} D3 A3", :correct))
   expect result.earned == 6
   expect result.verdicts[other] == Verdict { merit: :untried, unmet: ids(""), counts_instead: way }
   expect not result.is_tried(other) and not result.is_given(other) and result.points(other) == 0
@@ -137,14 +138,14 @@ test "needs in a part are met by any one way, and never pieced together" {
 }
 
 test "one way doesn't meet a need inside another" {
-  expect score_with(roots(), [saw("M1", :wrong)]).verdicts["A1"].unmet == ids("M1")
+  expect score_with(quadratic(), [saw("M1", :wrong)]).verdicts["A1"].unmet == ids("M1")
 }
 
 test "the way that earns the most counts, and the other's marks still meet needs" {
-  result = score_with(roots(), [saw("A1", :wrong)])
+  result = score_with(quadratic(), [saw("A1", :wrong)])
   expect result.counted_way("roots") == "complete" and result.earned == 6
 
-  tie = score_with(roots(), saw_all("A1 N2", :wrong))
+  tie = score_with(quadratic(), saw_all("A1 N2", :wrong))
   expect tie.counted_way("roots") == "complete" and tie.counted_way("other") is none
   expect tie.is_set_aside("M1") and not tie.is_given("M1") and tie.points("M1") == 0
   expect not tie.is_set_aside(each("A1", "N1", "N2", "B1", "other"))

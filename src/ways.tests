@@ -1,27 +1,22 @@
-import ./helpers { accuracy, dependent, in_way, independent, method, roots }
+import ./helpers { accuracy, dependent, flaw_messages, in_way, independent, method, quadratic }
 import ./scheme { Scheme }
-
-fn messages(marks: [Mark]) -> List<Text> {
-  _ = Scheme.new(marks) catch e { return e.flaws.map(flaw => "{flaw}") }
-  []
-}
 
 fn second_part() -> List<Mark> {
   in_way("sum", "complete", [method("S1")]) + in_way("sum", "guess", [independent("S2")])
 }
 
 test "full marks count each part once" {
-  expect Scheme.new(roots()).available == 6
-  expect Scheme.new(roots() + second_part()).available == 7
+  expect Scheme.new(quadratic()).available == 6
+  expect Scheme.new(quadratic() + second_part()).available == 7
 }
 
 test "a part needs more than one way" {
-  expect messages(roots() + in_way("setup", "direct", [method("S1"), method("S2")]))
+  expect flaw_messages(quadratic() + in_way("setup", "direct", [method("S1"), method("S2")]))
     == ["part setup has only one way, direct"]
 }
 
 test "a part's ways have to be worth the same" {
-  expect messages(roots() + in_way("roots", "formula", [method("F1")])) == [
+  expect flaw_messages(quadratic() + in_way("roots", "formula", [method("F1")])) == [
     "the ways of part roots differ in points: factorise has 3, but formula has 1",
     "D3 needs marks in part roots, but none in its way formula",
   ]
@@ -29,21 +24,23 @@ test "a part's ways have to be worth the same" {
 
 test "a mark can't need or follow one in another way of its part" {
   mark = each(dependent("Y", "X"), independent("Y", follows: "X"))
-  expect messages(in_way("a", "x", [independent("X")]) + in_way("a", "y", [mark]))
+  expect flaw_messages(in_way("a", "x", [independent("X")]) + in_way("a", "y", [mark]))
     == ["Y names X, which is in another way of part a"]
 }
 
 test "a mark outside a part needs all of its ways, or none" {
   message = "D4 needs marks in part roots, but none in its way complete"
-  expect messages(roots() + [dependent("D4", "M1 A1")]) == [message]
-  expect messages(roots() + second_part() + in_way("sum", "add", [dependent("D4", "M1")]))
+  expect flaw_messages(quadratic() + [dependent("D4", "M1 A1")]) == [message]
+  expect flaw_messages(quadratic() + second_part() + in_way("sum", "add", [dependent("D4", "M1")]))
     == [message]
-  expect messages(roots() + second_part() + [dependent("D4", "S1 S2 M1")]) == [message]
-  expect messages(roots() + second_part() + in_way("sum", "add", [dependent("D4", "M1 C1")])) == []
+  expect flaw_messages(quadratic() + second_part() + [dependent("D4", "S1 S2 M1")]) == [message]
+  expect flaw_messages(
+    quadratic() + second_part() + in_way("sum", "add", [dependent("D4", "M1 C1")])
+  ) == []
 }
 
 test "a mark may follow just one way" {
-  expect messages(roots() + [accuracy("A4", "D3", follows: "A1")]) == []
+  expect flaw_messages(quadratic() + [accuracy("A4", "D3", follows: "A1")]) == []
 }
 
 test "the points of every way have to add up together" {
