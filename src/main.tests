@@ -2,10 +2,10 @@
 import server/scenarios { CommandResult, run_command, start_command, write_file }
 import ./helpers { quadratic_file, quadratic_text }
 
-const triangle: [u8] = embed "../examples/triangle.scheme"
-const ann: [u8] = embed "../examples/ann.txt"
-const bo: [u8] = embed "../examples/bo.txt"
-const di: [u8] = embed "../examples/di.txt"
+const triangle: Str = embed "../examples/triangle.scheme"
+const ann: Str = embed "../examples/ann.txt"
+const bo: Str = embed "../examples/bo.txt"
+const di: Str = embed "../examples/di.txt"
 
 const ann_sheet = """
   ann
@@ -29,20 +29,52 @@ const bo_sheet = """
   Total                         2/7
   """
 
+// Runs the scene on a machine that has the examples' files.
 fn with_tool(scene: fn()) {
   files = [
     ("triangle", triangle),
     ("ann", ann),
     ("bo", bo),
-    ("quadratic", quadratic_file.bytes),
+    ("quadratic", quadratic_file),
     ("di", di),
   ]
-  scenarios.run(main, autostart: false, files: files, scene)
+  scenarios.run(
+    main,
+    autostart: false,
+    files: files.map(((name, text)) => (name, text.bytes)),
+    scene,
+  )
 }
 
-// What the command prints when it refuses a file.
-fn complaints(file: Str, messages: [Str]) -> Text {
+// A short file, written with " / " between its lines. The notation gives a slash no meaning.
+fn lines(text: Str) -> Text { text.replace(" / ", "\n") }
+
+fn check_text(scheme: Str) -> CommandResult {
+  write_file("scheme", scheme)
+  run_command("check scheme")
+}
+
+fn score_text(scheme: Str, student: Str) -> CommandResult {
+  write_file("scheme", scheme)
+  write_file("student", student)
+  run_command("score scheme student")
+}
+
+// The sheet's rows, with one space between words.
+fn rows(scheme: Str, student: Str) -> List<Text> {
+  result = score_text(scheme, student)
+  expect result.exit_code == 0 and result.stderr == ""
+  result.stdout.lines()[1..].map(line => line.words().list().join(" "))
+}
+
+// What the command prints about a file that it can't use.
+fn complaints(file: Str, messages: [Text]) -> Text {
   messages.map(message => "marks: {file}: {message}\n").join("")
+}
+
+// How the command ends when it refuses its one file.
+fn refusal_of(file: Str, messages: [Text]) -> CommandResult {
+  CommandResult { exit_code: 1, stderr: complaints(file, messages) }
 }
 
 test "a good scheme passes the check" with scenarios {
@@ -61,31 +93,26 @@ test "each student gets a sheet" with scenarios {
 
 test "a circular scheme is refused before any student's file is read" with scenarios {
   with_tool(() => {
-    write_file("circle", "D1 dependent 1 needs D2\nD2 dependent 1 needs D1\n")
-    stderr = complaints("circle", ["circular dependency: D1 -> D2 -> D1"])
-    expect run_command("check circle") == CommandResult { exit_code: 1, stderr }
-    expect run_command("score circle ann nobody") == CommandResult { exit_code: 1, stderr }
+    refusal = refusal_of("scheme", ["circular dependency: D1 -> D2 -> D1"])
+    expect check_text(lines("D1 dependent 1 needs D2 / D2 dependent 1 needs D1")) == refusal
+    expect run_command("score scheme ann nobody") == refusal
   })
 }
 
 test "every bad line of a scheme is reported" with scenarios {
   with_tool(() => {
-    write_file("bad", "M1 methd 1\nM2 method 1\nA1 accuracy needs M2\n")
-    stderr = complaints("bad", [
+    scheme = lines("M1 methd 1 / M2 method 1 / A1 accuracy needs M2")
+    expect check_text(scheme) == refusal_of("scheme", [
       "line 1: expected method, accuracy, dependent or independent, but found methd",
       "line 3: expected points from 1 to 9223372036854775807, but found needs",
     ])
-
-    expect run_command("check bad") == CommandResult { exit_code: 1, stderr }
   })
 }
 
 test "a student with bad observations gets no score, and the others still do" with scenarios {
   with_tool(() => {
-    write_file(
-      "cy",
-      "M1 correct\nM1 wrong\nA1 correct\nM2 correct\nA2 correct\nD3 correct\nA4 wrong",
-    )
+    steps = "M1 correct / M1 wrong / A1 correct / M2 correct / A2 correct / D3 correct / A4 wrong"
+    write_file("cy", lines(steps))
     stderr = complaints("cy", [
       "M1 has observations that contradict each other",
       "A4 is observed, but isn't in the scheme",
@@ -99,10 +126,10 @@ test "a student with bad observations gets no score, and the others still do" wi
 
 test "a remark doesn't hide the line after a word processor's line break" with scenarios {
   with_tool(() => {
-    write_file("short", "M1 method 1\nA1 accuracy 2 needs M1\n")
-    write_file("cy", "M1 correct\nA1 correct: at first sight\u{2028}A1 wrong: wrote 14\n")
-    stderr = complaints("cy", ["A1 has observations that contradict each other"])
-    expect run_command("score short cy") == CommandResult { exit_code: 1, stderr }
+    scheme = lines("M1 method 1 / A1 accuracy 2 needs M1")
+    student = lines("M1 correct / A1 correct: at first sight\u{2028}A1 wrong: wrote 14")
+    expect score_text(scheme, student)
+      == refusal_of("student", ["A1 has observations that contradict each other"])
   })
 }
 
@@ -134,7 +161,7 @@ test "output that's lost isn't reported as success" with scenarios {
 }
 
 test "each fault in a scheme is explained, with its ids in the right places" with scenarios {
-  (lines, message) = each(
+  (added, message) = each(
     ("M1 method 1", "more than one mark is called M1"),
     ("M2 method 9223372036854775806", "the points add up to more than 9223372036854775807"),
     ("A2 accuracy 1 needs M9", "A2 names M9, which isn't in the scheme"),
@@ -155,7 +182,7 @@ test "each fault in a scheme is explained, with its ids in the right places" wit
       "A2 allows follow-through, so it can need only method and dependent marks, and not A1",
     ),
     (
-      "D2 dependent 1 needs A1\nA2 accuracy 1 needs D2 follows A1",
+      "D2 dependent 1 needs A1 / A2 accuracy 1 needs D2 follows A1",
       "A2 follows A1, but also needs it through other marks, so that slip would cost it",
     ),
     ("M2 method", "line 3: expected an id, a kind and points, as in: M1 method 1"),
@@ -175,33 +202,26 @@ test "each fault in a scheme is explained, with its ids in the right places" wit
   )
 
   with_tool(() => {
-    write_file("bad", "M1 method 1\nA1 accuracy 1 needs M1\n{lines}\n")
-    expect run_command("check bad")
-      == CommandResult { exit_code: 1, stderr: complaints("bad", [message]) }
+    expect check_text(lines("M1 method 1 / A1 accuracy 1 needs M1 / {added}"))
+      == refusal_of("scheme", [message])
   })
 }
 
 test "a scheme of nothing but comments is refused" with scenarios {
   with_tool(() => {
-    write_file("bad", "# M1 method 1\n")
-    stderr = complaints("bad", ["the scheme has no marks"])
-    expect run_command("check bad") == CommandResult { exit_code: 1, stderr }
+    expect check_text("# M1 method 1\n") == refusal_of("scheme", ["the scheme has no marks"])
   })
 }
 
 test "follow-through from no real slip is explained, and gets no sheet" with scenarios {
+  student =
+    lines("M1 correct / A1 omitted / M2 follows A1 / A2 follows A3 / D3 follows M2 / A3 follows A2")
   with_tool(() => {
-    write_file(
-      "cy",
-      "M1 correct\nA1 omitted\nM2 follows A1\nA2 follows A3\nD3 follows M2\nA3 follows A2",
-    )
-    stderr = complaints("cy", [
+    expect score_text(triangle, student) == refusal_of("student", [
       "M2 follows A1, but no wrong value was observed there",
       "D3 follows M2, which isn't one of the scheme's accuracy marks",
       "steps follow each other in a circle: A2 -> A3 -> A2",
     ])
-
-    expect run_command("score triangle cy") == CommandResult { exit_code: 1, stderr }
   })
 }
 
@@ -226,34 +246,17 @@ test "a student who tried two ways gets a sheet with both" with scenarios {
 
 // The owner's cases for a question with several ways
 
-const factoriser = "B1 correct, M1 correct, A1 correct, D3 correct, A3 correct"
-const follower = "B1 wrong, N1 follows B1, N2 correct, C1 follows B1, D3 correct, A3 follows C1"
+const factoriser = lines("B1 correct / M1 correct / A1 correct / D3 correct / A3 correct")
 
-fn check_text(scheme: Str) -> CommandResult {
-  write_file("scheme", scheme)
-  run_command("check scheme")
-}
-
-// A comma separates the student's lines.
-fn score_text(scheme: Str, student: Str) -> CommandResult {
-  write_file("scheme", scheme)
-  write_file("student", student.replace(", ", "\n"))
-  run_command("score scheme student")
-}
-
-// The sheet's rows, with one space between words.
-fn rows(scheme: Str, student: Str) -> List<Text> {
-  result = score_text(scheme, student)
-  expect result.exit_code == 0 and result.stderr == ""
-  result.stdout.lines()[1..].map(line => line.words().list().join(" "))
-}
+const follower =
+  lines("B1 wrong / N1 follows B1 / N2 correct / C1 follows B1 / D3 correct / A3 follows C1")
 
 test "either way gets full marks, with no rows for the other" with scenarios {
   with_tool(() => {
     expect check_text(quadratic_text()) == CommandResult { stdout: "ok: 8 marks, worth 6 points\n" }
 
     steps = each("B1 M1 A1 D3 A3", "B1 N1 N2 C1 D3 A3")
-    sheet = rows(quadratic_text(), steps.words().map(id => "{id} correct").join(", "))
+    sheet = rows(quadratic_text(), steps.words().map(id => "{id} correct").join("\n"))
     expect sheet.map(row => row.cut(' ').0).join(" ") == "{steps} Total"
     expect sheet.last() == "Total 6/6"
   })
@@ -277,9 +280,10 @@ test "a wrong bare result is followed through a way" with scenarios {
 }
 
 test "the better of two attempts counts, and the other can be followed" with scenarios {
-  student = "B1 correct, M1 correct, A1 correct, N1 correct, N2 correct, C1 wrong, D3 correct"
+  student =
+    lines("B1 correct / M1 correct / A1 correct / N1 correct / N2 correct / C1 wrong / D3 correct")
   with_tool(() => {
-    expect rows(quadratic_text(), "{student}, A3 follows C1") == [
+    expect rows(quadratic_text(), lines("{student} / A3 follows C1")) == [
       "B1 1/1 given: right result",
       "M1 1/1 given: valid method",
       "A1 2/2 given: right result",
@@ -294,8 +298,10 @@ test "the better of two attempts counts, and the other can be followed" with sce
 }
 
 test "a tie goes by name, whatever the order of the lines" with scenarios {
-  student =
-    "B1 correct, M1 correct, A1 wrong, N1 correct, N2 wrong, C1 omitted, D3 correct, A3 follows A1"
+  student = lines(
+    "B1 correct / M1 correct / A1 wrong / N1 correct / N2 wrong / C1 omitted / "
+      + "D3 correct / A3 follows A1"
+  )
   sheet: List<Text> = [
     "B1 1/1 given: right result",
     "M1 - set aside: valid method; complete counts instead",
@@ -315,8 +321,10 @@ test "a tie goes by name, whatever the order of the lines" with scenarios {
 }
 
 test "when neither way works, both are blamed" with scenarios {
-  student =
-    "B1 correct, M1 wrong, A1 wrong, N1 wrong, N2 correct, C1 wrong, D3 correct, A3 follows C1"
+  student = lines(
+    "B1 correct / M1 wrong / A1 wrong / N1 wrong / N2 correct / C1 wrong / "
+      + "D3 correct / A3 follows C1"
+  )
   with_tool(() => {
     expect rows(quadratic_text(), student) == [
       "B1 1/1 given: right result",
@@ -342,7 +350,7 @@ test "needs can't be pieced together from two ways" with scenarios {
     """
 
   with_tool(() => {
-    expect rows(scheme, "P1 correct, Q2 correct, D correct, P2 wrong, Q1 wrong") == [
+    expect rows(scheme, lines("P1 correct / Q2 correct / D correct / P2 wrong / Q1 wrong")) == [
       "P1 1/1 given: valid method",
       "P2 0/1 withheld: invalid method",
       "Q1 - withheld: invalid method",
@@ -357,10 +365,10 @@ test "a student needs a whole way of each part, even if it's all omitted" with s
   hint = "has no observation (if it wasn't attempted, note it as omitted)"
   (student, messages): (Text, List<Text>) = each(
     (
-      "B1 correct, D3 correct, A3 correct",
+      lines("B1 correct / D3 correct / A3 correct"),
       ["part roots has no observation (if it wasn't attempted, note every way's steps as omitted)"],
     ),
-    ("{factoriser}, N1 correct", ["N2 {hint}", "C1 {hint}"]),
+    (lines("{factoriser} / N1 correct"), ["N2 {hint}", "C1 {hint}"]),
     (
       factoriser.replace("A3 correct", "A3 follows C1"),
       ["A3 follows C1, which is in a way that wasn't tried"],
@@ -368,10 +376,12 @@ test "a student needs a whole way of each part, even if it's all omitted" with s
   )
 
   with_tool(() => {
-    stderr = complaints("student", messages.map(message => message[..]))
-    expect score_text(quadratic_text(), student) == CommandResult { exit_code: 1, stderr }
+    expect score_text(quadratic_text(), student) == refusal_of("student", messages)
 
-    sheet = rows(quadratic_text(), "B1 correct, M1 omitted, A1 omitted, D3 omitted, A3 omitted")
+    sheet = rows(
+      quadratic_text(),
+      lines("B1 correct / M1 omitted / A1 omitted / D3 omitted / A3 omitted"),
+    )
     expect sheet[1] == "M1 0/1 withheld: not attempted" and sheet.last() == "Total 1/6"
   })
 }
@@ -401,8 +411,7 @@ test "each change that spoils a scheme's ways is explained" with scenarios {
   )
 
   with_tool(() => {
-    expect check_text(quadratic_text().replace(from, to))
-      == CommandResult { exit_code: 1, stderr: complaints("scheme", [message]) }
+    expect check_text(quadratic_text().replace(from, to)) == refusal_of("scheme", [message])
   })
 }
 
@@ -416,7 +425,7 @@ const implying = """
   A2 accuracy    2 implies M1 D2 needs M1 D2
   """
 
-const mental_step = "B1 correct, M1 omitted, A1 correct, D2 correct, A2 wrong"
+const mental_step = lines("B1 correct / M1 omitted / A1 correct / D2 correct / A2 wrong")
 
 test "a step that's done in the head is implied, and meets needs" with scenarios {
   with_tool(() => {
@@ -438,48 +447,52 @@ test "a step that's done in the head is implied, and meets needs" with scenarios
 test "answers alone get full marks" with scenarios {
   (work, reason) = each(("omitted", "implied by A1 and A2"), ("correct", "valid method"))
   with_tool(() => {
-    expect rows(implying, "B1 correct, A1 correct, A2 correct, M1 {work}, D2 omitted") == [
-      "B1 1/1 given: right result",
-      "M1 1/1 given: {reason}",
-      "A1 1/1 given: right result",
-      "D2 1/1 given: implied by A2",
-      "A2 2/2 given: right result",
-      "Total 6/6",
-    ]
+    expect rows(implying, lines("B1 correct / A1 correct / A2 correct / M1 {work} / D2 omitted"))
+      == [
+        "B1 1/1 given: right result",
+        "M1 1/1 given: {reason}",
+        "A1 1/1 given: right result",
+        "D2 1/1 given: implied by A2",
+        "A2 2/2 given: right result",
+        "Total 6/6",
+      ]
   })
 }
 
 test "only follow-through that's allowed implies a method" with scenarios {
   with_tool(() => {
-    expect rows(implying, "B1 wrong, M1 omitted, A1 follows B1, D2 omitted, A2 follows A1") == [
-      "B1 0/1 withheld: wrong result",
-      "M1 1/1 given: implied by A1",
-      "A1 1/1 given: follows through correctly from B1",
-      "D2 0/1 withheld: not attempted",
-      "A2 0/2 withheld: the scheme doesn't allow follow-through from A1; "
-        + "it needs D2, which was withheld",
-      "Total 2/6",
-    ]
+    expect rows(
+      implying,
+      lines("B1 wrong / M1 omitted / A1 follows B1 / D2 omitted / A2 follows A1"),
+    )
+      == [
+        "B1 0/1 withheld: wrong result",
+        "M1 1/1 given: implied by A1",
+        "A1 1/1 given: follows through correctly from B1",
+        "D2 0/1 withheld: not attempted",
+        "A2 0/2 withheld: the scheme doesn't allow follow-through from A1; "
+          + "it needs D2, which was withheld",
+        "Total 2/6",
+      ]
   })
 }
 
 test "a lucky answer earns no method, and nor does a wrong one" with scenarios {
   with_tool(() => {
-    lucky = rows(implying, "B1 correct, M1 wrong, A1 correct, D2 wrong, A2 wrong")
+    lucky = rows(implying, lines("B1 correct / M1 wrong / A1 correct / D2 wrong / A2 wrong"))
     expect lucky[1] == "M1 0/1 withheld: invalid method" and lucky.last() == "Total 1/6"
     expect lucky[2] == "A1 0/1 withheld: right result; it needs M1, which was withheld"
 
-    wrong = rows(implying, "B1 correct, A1 wrong, M1 omitted, D2 omitted, A2 omitted")
+    wrong = rows(implying, lines("B1 correct / A1 wrong / M1 omitted / D2 omitted / A2 omitted"))
     expect wrong[1] == "M1 0/1 withheld: not attempted" and wrong.last() == "Total 1/6"
   })
 }
 
 test "a step that could be implied still needs an observation" with scenarios {
-  stderr =
-    complaints("student", ["M1 has no observation (if it wasn't attempted, note it as omitted)"])
   with_tool(() => {
-    expect score_text(implying, mental_step.replace("M1 omitted, ", ""))
-      == CommandResult { exit_code: 1, stderr }
+    expect score_text(implying, mental_step.replace("M1 omitted\n", "")) == refusal_of("student", [
+      "M1 has no observation (if it wasn't attempted, note it as omitted)",
+    ])
   })
 }
 
@@ -491,9 +504,9 @@ test "an untried way isn't implied, and an implied mark can be set aside" with s
     """
 
   with_tool(() => {
-    expect rows(scheme, "M1 omitted, A1 correct")
+    expect rows(scheme, lines("M1 omitted / A1 correct"))
       == ["M1 1/1 given: implied by A1", "A1 1/1 given: right result", "Total 2/2"]
-    expect rows(scheme, "M1 omitted, A1 correct, N1 correct") == [
+    expect rows(scheme, lines("M1 omitted / A1 correct / N1 correct")) == [
       "M1 - set aside: implied by A1; complete counts instead",
       "N1 1/1 given: valid method",
       "A1 1/1 given: right result",
@@ -517,8 +530,7 @@ test "each misuse of implies is explained" with scenarios {
   )
 
   with_tool(() => {
-    expect check_text(implying.replace(from, to))
-      == CommandResult { exit_code: 1, stderr: complaints("scheme", [message]) }
+    expect check_text(implying.replace(from, to)) == refusal_of("scheme", [message])
   })
 }
 
@@ -532,7 +544,7 @@ const either_way = """
   A1 accuracy  1 needs M1 D1 N1 N2 implies M1 D1 N1 N2
   """
 
-const lucky_student = "M1 wrong, D1 wrong, N1 omitted, N2 omitted, A1 correct"
+const lucky_student = lines("M1 wrong / D1 wrong / N1 omitted / N2 omitted / A1 correct")
 
 test "the marker is asked whether an answer came from the wrong working" with scenarios {
   student = lucky_student.replace("M1 wrong", each("M1 wrong", "M1 correct"))
@@ -541,15 +553,14 @@ test "the marker is asked whether an answer came from the wrong working" with sc
     + "the wrong working, or those of factorise if the student abandoned it)"
 
   with_tool(() => {
-    expect score_text(either_way, student)
-      == CommandResult { exit_code: 1, stderr: complaints("student", [message]) }
+    expect score_text(either_way, student) == refusal_of("student", [message])
   })
 }
 
 test "the marker answers by leaving out one way's lines" with scenarios {
   with_tool(() => {
-    expect rows(either_way, "M1 wrong, D1 wrong, A1 correct").last() == "Total 0/3"
-    expect rows(either_way, "N1 omitted, N2 omitted, A1 correct") == [
+    expect rows(either_way, lines("M1 wrong / D1 wrong / A1 correct")).last() == "Total 0/3"
+    expect rows(either_way, lines("N1 omitted / N2 omitted / A1 correct")) == [
       "N1 1/1 given: implied by A1",
       "N2 1/1 given: implied by A1",
       "A1 1/1 given: right result",
@@ -571,20 +582,21 @@ test "there's no question if the way was begun, or nothing is wrong or implied" 
 
 test "the advice for a bare answer gets it its marks" with scenarios {
   scheme = either_way.replace("implies M1 D1 N1 N2", "implies M1 D1")
-  stderr = complaints("student", [
+  refusal = refusal_of("student", [
     "part roots has no observation (if it wasn't attempted, note every way's steps as omitted)",
   ])
 
   with_tool(() => {
-    expect score_text(scheme, "A1 correct") == CommandResult { exit_code: 1, stderr }
-    expect rows(scheme, "A1 correct, M1 omitted, D1 omitted, N1 omitted, N2 omitted") == [
-      "M1 1/1 given: implied by A1",
-      "D1 1/1 given: implied by A1",
-      "N1 - withheld: not attempted",
-      "N2 - withheld: not attempted; it needs N1, which was withheld",
-      "A1 1/1 given: right result",
-      "Total 3/3",
-    ]
+    expect score_text(scheme, "A1 correct") == refusal
+    expect rows(scheme, lines("A1 correct / M1 omitted / D1 omitted / N1 omitted / N2 omitted"))
+      == [
+        "M1 1/1 given: implied by A1",
+        "D1 1/1 given: implied by A1",
+        "N1 - withheld: not attempted",
+        "N2 - withheld: not attempted; it needs N1, which was withheld",
+        "A1 1/1 given: right result",
+        "Total 3/3",
+      ]
   })
 }
 
@@ -592,7 +604,7 @@ test "the advice for a bare answer gets it its marks" with scenarios {
 
 test "a spreadsheet's commented and empty rows are skipped, but keep their numbers" with scenarios {
   scheme = ",M1,method,1\n,,,\n,#M2,method,1\n , # a note: any words\n"
-  stderr = complaints("scheme", [
+  refusal = refusal_of("scheme", [
     "line 5: expected method, accuracy, dependent or independent, but found methd",
   ])
 
@@ -601,7 +613,7 @@ test "a spreadsheet's commented and empty rows are skipped, but keep their numbe
     expect check_text(scheme) == CommandResult { stdout: "ok: 1 mark, worth 1 point\n" }
     expect rows(scheme, ",M1,correct\n,,\n,#M2,wrong")
       == ["M1 1/1 given: valid method", "Total 1/1"]
-    expect check_text("{scheme},M3,methd,1") == CommandResult { exit_code: 1, stderr }
+    expect check_text("{scheme},M3,methd,1") == refusal
   })
 }
 
@@ -614,7 +626,7 @@ test "a full-width colon begins a description or a remark" with scenarios {
     """
 
   with_tool(() => {
-    expect rows(scheme, "M1 correct{each("", "：好")}, B1 wrong")
+    expect rows(scheme, lines("M1 correct{each("", "：好")} / B1 wrong"))
       == ["M1 分解 1/1 given: valid method", "B1 答案 0/1 withheld: wrong result", "Total 1/2"]
     expect check_text(scheme) == CommandResult { stdout: "ok: 4 marks, worth 2 points\n" }
   })
