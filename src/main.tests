@@ -29,21 +29,43 @@ const bo_sheet = """
   Total                         2/7
   """
 
+// The schemes that several sections use, besides those in examples/
+
+const implying = """
+  B1 independent 1
+  M1 method      1
+  A1 accuracy    1 needs M1 implies M1 follows B1
+  D2 dependent   1 needs M1
+  A2 accuracy    2 implies M1 D2 needs M1 D2
+  """
+
+const mental_step = lines("B1 correct / M1 omitted / A1 correct / D2 correct / A2 wrong")
+
+// Either way of finding the roots may be done in the head.
+const either_way = """
+  M1 method    1 way roots factorise
+  D1 dependent 1 way roots factorise needs M1
+  N1 method    1 way roots complete
+  N2 dependent 1 way roots complete needs N1
+  A1 accuracy  1 needs M1 D1 N1 N2 implies M1 D1 N1 N2
+  """
+
+// One way went wrong, and the other is all omitted, yet the answer is right.
+const beside_wrong_way = lines("M1 wrong / D1 wrong / N1 omitted / N2 omitted / A1 correct")
+
+// Helpers
+
 // Runs the scene on a machine that has the examples' files.
 fn with_tool(scene: fn()) {
   files = [
-    ("triangle", triangle),
-    ("ann", ann),
-    ("bo", bo),
-    ("quadratic", quadratic_file),
-    ("di", di),
+    ("triangle", triangle.bytes),
+    ("ann", ann.bytes),
+    ("bo", bo.bytes),
+    ("quadratic", quadratic_file.bytes),
+    ("di", di.bytes),
   ]
-  scenarios.run(
-    main,
-    autostart: false,
-    files: files.map(((name, text)) => (name, text.bytes)),
-    scene,
-  )
+
+  scenarios.run(main, autostart: false, files: files, scene)
 }
 
 // A short file, written with " / " between its lines. The notation gives a slash no meaning.
@@ -77,6 +99,8 @@ fn refusal_of(file: Str, messages: [Text]) -> CommandResult {
   CommandResult { exit_code: 1, stderr: complaints(file, messages) }
 }
 
+// The command, its files and its exit codes
+
 test "a good scheme passes the check" with scenarios {
   with_tool(() => {
     expect run_command("check triangle")
@@ -88,24 +112,6 @@ test "each student gets a sheet" with scenarios {
   with_tool(() => {
     expect run_command("score triangle ann bo")
       == CommandResult { stdout: "{ann_sheet}\n\n{bo_sheet}\n" }
-  })
-}
-
-test "a circular scheme is refused before any student's file is read" with scenarios {
-  with_tool(() => {
-    refusal = refusal_of("scheme", ["circular dependency: D1 -> D2 -> D1"])
-    expect check_text(lines("D1 dependent 1 needs D2 / D2 dependent 1 needs D1")) == refusal
-    expect run_command("score scheme ann nobody") == refusal
-  })
-}
-
-test "every bad line of a scheme is reported" with scenarios {
-  with_tool(() => {
-    scheme = lines("M1 methd 1 / M2 method 1 / A1 accuracy needs M2")
-    expect check_text(scheme) == refusal_of("scheme", [
-      "line 1: expected method, accuracy, dependent or independent, but found methd",
-      "line 3: expected points from 1 to 9223372036854775807, but found needs",
-    ])
   })
 }
 
@@ -121,15 +127,6 @@ test "a student with bad observations gets no score, and the others still do" wi
 
     expect run_command("score triangle cy ann")
       == CommandResult { exit_code: 1, stdout: "{ann_sheet}\n", stderr }
-  })
-}
-
-test "a remark doesn't hide the line after a word processor's line break" with scenarios {
-  with_tool(() => {
-    scheme = lines("M1 method 1 / A1 accuracy 2 needs M1")
-    student = lines("M1 correct / A1 correct: at first sight\u{2028}A1 wrong: wrote 14")
-    expect score_text(scheme, student)
-      == refusal_of("student", ["A1 has observations that contradict each other"])
   })
 }
 
@@ -160,70 +157,70 @@ test "output that's lost isn't reported as success" with scenarios {
   })
 }
 
-test "each fault in a scheme is explained, with its ids in the right places" with scenarios {
-  (added, message) = each(
-    ("M1 method 1", "more than one mark is called M1"),
-    ("M2 method 9223372036854775806", "the points add up to more than 9223372036854775807"),
-    ("A2 accuracy 1 needs M9", "A2 names M9, which isn't in the scheme"),
-    ("M2 method 1 needs M1", "M2 needs other marks, so make it a dependent mark"),
-    ("B2 independent 1 needs M1", "B2 is an independent mark, so it can't need other marks"),
-    ("D2 dependent 1", "D2 is a dependent mark, so it must need another mark"),
-    (
-      "A2 accuracy 1 needs A1",
-      "A2 is an accuracy mark, so it must need a method or dependent mark",
-    ),
-    (
-      "M2 method 1 follows A1",
-      "M2 is a mark for a method, which a wrong value never costs, so it can't have follows",
-    ),
-    ("A2 accuracy 1 needs M1 follows M1", "A2 follows M1, which isn't an accuracy mark"),
-    (
-      "A2 accuracy 1 needs M1 A1 follows A1",
-      "A2 allows follow-through, so it can need only method and dependent marks, and not A1",
-    ),
-    (
-      "D2 dependent 1 needs A1 / A2 accuracy 1 needs D2 follows A1",
-      "A2 follows A1, but also needs it through other marks, so that slip would cost it",
-    ),
-    ("M2 method", "line 3: expected an id, a kind and points, as in: M1 method 1"),
-    ("needs method 1", "line 3: a mark can't be called needs"),
-    (
-      "M2 method 1 Adds",
-      "line 3: expected needs, follows, implies, way or a colon, but found Adds",
-    ),
-    ("A2 accuracy 1 needs", "line 3: expected at least one mark after needs"),
-    ("way method 1", "line 3: a mark can't be called way"),
-    (
-      "M2 method 1 way roots",
-      "line 3: expected just a part and a name after way, "
-        + "and neither can be way, needs, follows or implies",
-    ),
-    ("M2 method 1 way a x way b y", "line 3: a mark can have only one way clause"),
-  )
+// Reading text from spreadsheets and documents
+
+test "a spreadsheet's commented and empty rows are skipped, but keep their numbers" with scenarios {
+  scheme = ",M1,method,1\n,,,\n,#M2,method,1\n , # a note: any words\n"
+  refusal = refusal_of("scheme", [
+    "line 5: expected method, accuracy, dependent or independent, but found methd",
+  ])
 
   with_tool(() => {
-    expect check_text(lines("M1 method 1 / A1 accuracy 1 needs M1 / {added}"))
-      == refusal_of("scheme", [message])
+    expect rows("M1 method 1\n,#M2 method 1", "M1 correct\n,#M2 wrong").last() == "Total 1/1"
+    expect check_text(scheme) == CommandResult { stdout: "ok: 1 mark, worth 1 point\n" }
+    expect rows(scheme, ",M1,correct\n,,\n,#M2,wrong")
+      == ["M1 1/1 given: valid method", "Total 1/1"]
+    expect check_text("{scheme},M3,methd,1") == refusal
   })
 }
 
-test "a scheme of nothing but comments is refused" with scenarios {
+test "a remark doesn't hide the line after a word processor's line break" with scenarios {
   with_tool(() => {
-    expect check_text("# M1 method 1\n") == refusal_of("scheme", ["the scheme has no marks"])
+    scheme = lines("M1 method 1 / A1 accuracy 2 needs M1")
+    student = lines("M1 correct / A1 correct: at first sight\u{2028}A1 wrong: wrote 14")
+    expect score_text(scheme, student)
+      == refusal_of("student", ["A1 has observations that contradict each other"])
   })
 }
 
-test "follow-through from no real slip is explained, and gets no sheet" with scenarios {
-  student =
-    lines("M1 correct / A1 omitted / M2 follows A1 / A2 follows A3 / D3 follows M2 / A3 follows A2")
+test "a full-width colon begins a description or a remark" with scenarios {
+  scheme = """
+    M1 method 1 way r f：分解
+    B1 independent 1 way r f：答案
+    N1 method 1 way r c：配方
+    B2 independent 1 way r c：结果
+    """
+
   with_tool(() => {
-    expect score_text(triangle, student) == refusal_of("student", [
-      "M2 follows A1, but no wrong value was observed there",
-      "D3 follows M2, which isn't one of the scheme's accuracy marks",
-      "steps follow each other in a circle: A2 -> A3 -> A2",
-    ])
+    expect rows(scheme, lines("M1 correct{each("", "：好")} / B1 wrong"))
+      == ["M1 分解 1/1 given: valid method", "B1 答案 0/1 withheld: wrong result", "Total 1/2"]
+    expect check_text(scheme) == CommandResult { stdout: "ok: 4 marks, worth 2 points\n" }
   })
 }
+
+test "colons after the first, of either kind, stay as written" with scenarios {
+  (line, description) =
+    each(("M1 method 1：ratio 2:3", "ratio 2:3"), ("M1 method 1: 比：2", "比：2"))
+  with_tool(() => {
+    expect rows(line, "M1 correct")[0] == "M1 {description} 1/1 given: valid method"
+  })
+}
+
+test "a tab in a description shows as a space, but an escape doesn't" with scenarios {
+  (written, shown) = each(("\t", " "), ("\u{1b}", "\u{fffd}"))
+  sheet = """
+    student
+    M1     1.{shown}Uses Pythagoras  1/1  given: valid method
+    Total                      1/1
+    """
+
+  with_tool(() => {
+    expect score_text("M1 method 1 : 1.{written}Uses Pythagoras", "M1 correct")
+      == CommandResult { stdout: "{sheet}\n" }
+  })
+}
+
+// Sheets for a question with several ways
 
 test "a student who tried two ways gets a sheet with both" with scenarios {
   sheet = """
@@ -244,13 +241,6 @@ test "a student who tried two ways gets a sheet with both" with scenarios {
   })
 }
 
-// The owner's cases for a question with several ways
-
-const factoriser = lines("B1 correct / M1 correct / A1 correct / D3 correct / A3 correct")
-
-const follower =
-  lines("B1 wrong / N1 follows B1 / N2 correct / C1 follows B1 / D3 correct / A3 follows C1")
-
 test "either way gets full marks, with no rows for the other" with scenarios {
   with_tool(() => {
     expect check_text(quadratic_text()) == CommandResult { stdout: "ok: 8 marks, worth 6 points\n" }
@@ -263,6 +253,8 @@ test "either way gets full marks, with no rows for the other" with scenarios {
 }
 
 test "a wrong bare result is followed through a way" with scenarios {
+  follower =
+    lines("B1 wrong / N1 follows B1 / N2 correct / C1 follows B1 / D3 correct / A3 follows C1")
   with_tool(() => {
     expect rows(quadratic_text(), follower) == [
       "B1 0/1 withheld: wrong result",
@@ -361,71 +353,7 @@ test "needs can't be pieced together from two ways" with scenarios {
   })
 }
 
-test "a student needs a whole way of each part, even if it's all omitted" with scenarios {
-  hint = "has no observation (if it wasn't attempted, note it as omitted)"
-  (student, messages): (Text, List<Text>) = each(
-    (
-      lines("B1 correct / D3 correct / A3 correct"),
-      ["part roots has no observation (if it wasn't attempted, note every way's steps as omitted)"],
-    ),
-    (lines("{factoriser} / N1 correct"), ["N2 {hint}", "C1 {hint}"]),
-    (
-      factoriser.replace("A3 correct", "A3 follows C1"),
-      ["A3 follows C1, which is in a way that wasn't tried"],
-    ),
-  )
-
-  with_tool(() => {
-    expect score_text(quadratic_text(), student) == refusal_of("student", messages)
-
-    sheet = rows(
-      quadratic_text(),
-      lines("B1 correct / M1 omitted / A1 omitted / D3 omitted / A3 omitted"),
-    )
-    expect sheet[1] == "M1 0/1 withheld: not attempted" and sheet.last() == "Total 1/6"
-  })
-}
-
-test "each change that spoils a scheme's ways is explained" with scenarios {
-  (from, to, message) = each(
-    (
-      "accuracy    2",
-      "accuracy 1",
-      "the ways of part roots differ in points: factorise has 2, but complete has 3",
-    ),
-    ("needs M1 N2", "needs M1", "D3 needs marks in part roots, but none in its way complete"),
-    ("needs N1", "needs N1 M1", "N2 names M1, which is in another way of part roots"),
-    ("independent 1", "independent 1 way setup direct", "part setup has only one way, direct"),
-    (
-      "1 way roots factorise",
-      "1 way roots",
-      "line 2: expected just a part and a name after way, "
-        + "and neither can be way, needs, follows or implies",
-    ),
-    (
-      "A1 C1",
-      "A1 C1\nB2 independent 1 needs D3",
-      "B2 is an independent mark, so it can't need other marks",
-    ),
-    ("needs N1", "needs N1 D3", "circular dependency: N2 -> D3 -> N2"),
-  )
-
-  with_tool(() => {
-    expect check_text(quadratic_text().replace(from, to)) == refusal_of("scheme", [message])
-  })
-}
-
-// The owner's cases for a right answer that implies its method
-
-const implying = """
-  B1 independent 1
-  M1 method      1
-  A1 accuracy    1 needs M1 implies M1 follows B1
-  D2 dependent   1 needs M1
-  A2 accuracy    2 implies M1 D2 needs M1 D2
-  """
-
-const mental_step = lines("B1 correct / M1 omitted / A1 correct / D2 correct / A2 wrong")
+// Sheets with implied steps
 
 test "a step that's done in the head is implied, and meets needs" with scenarios {
   with_tool(() => {
@@ -477,22 +405,15 @@ test "only follow-through that's allowed implies a method" with scenarios {
   })
 }
 
-test "a lucky answer earns no method, and nor does a wrong one" with scenarios {
+test "neither a wrong method nor one with a wrong answer is implied" with scenarios {
   with_tool(() => {
-    lucky = rows(implying, lines("B1 correct / M1 wrong / A1 correct / D2 wrong / A2 wrong"))
-    expect lucky[1] == "M1 0/1 withheld: invalid method" and lucky.last() == "Total 1/6"
-    expect lucky[2] == "A1 0/1 withheld: right result; it needs M1, which was withheld"
+    bad_method = rows(implying, lines("B1 correct / M1 wrong / A1 correct / D2 wrong / A2 wrong"))
+    expect bad_method[1] == "M1 0/1 withheld: invalid method" and bad_method.last() == "Total 1/6"
+    expect bad_method[2] == "A1 0/1 withheld: right result; it needs M1, which was withheld"
 
-    wrong = rows(implying, lines("B1 correct / A1 wrong / M1 omitted / D2 omitted / A2 omitted"))
-    expect wrong[1] == "M1 0/1 withheld: not attempted" and wrong.last() == "Total 1/6"
-  })
-}
-
-test "a step that could be implied still needs an observation" with scenarios {
-  with_tool(() => {
-    expect score_text(implying, mental_step.replace("M1 omitted\n", "")) == refusal_of("student", [
-      "M1 has no observation (if it wasn't attempted, note it as omitted)",
-    ])
+    bad_answer =
+      rows(implying, lines("B1 correct / A1 wrong / M1 omitted / D2 omitted / A2 omitted"))
+    expect bad_answer[1] == "M1 0/1 withheld: not attempted" and bad_answer.last() == "Total 1/6"
   })
 }
 
@@ -515,6 +436,108 @@ test "an untried way isn't implied, and an implied mark can be set aside" with s
   })
 }
 
+// Schemes that are refused
+
+test "a circular scheme is refused before any student's file is read" with scenarios {
+  with_tool(() => {
+    refusal = refusal_of("scheme", ["circular dependency: D1 -> D2 -> D1"])
+    expect check_text(lines("D1 dependent 1 needs D2 / D2 dependent 1 needs D1")) == refusal
+    expect run_command("score scheme ann nobody") == refusal
+  })
+}
+
+test "a scheme of nothing but comments is refused" with scenarios {
+  with_tool(() => {
+    expect check_text("# M1 method 1\n") == refusal_of("scheme", ["the scheme has no marks"])
+  })
+}
+
+test "every bad line of a scheme is reported" with scenarios {
+  with_tool(() => {
+    scheme = lines("M1 methd 1 / M2 method 1 / A1 accuracy needs M2")
+    expect check_text(scheme) == refusal_of("scheme", [
+      "line 1: expected method, accuracy, dependent or independent, but found methd",
+      "line 3: expected points from 1 to 9223372036854775807, but found needs",
+    ])
+  })
+}
+
+test "each fault in a scheme is explained, with its ids in the right places" with scenarios {
+  (added, message) = each(
+    ("M1 method 1", "more than one mark is called M1"),
+    ("M2 method 9223372036854775806", "the points add up to more than 9223372036854775807"),
+    ("A2 accuracy 1 needs M9", "A2 names M9, which isn't in the scheme"),
+    ("M2 method 1 needs M1", "M2 needs other marks, so make it a dependent mark"),
+    ("B2 independent 1 needs M1", "B2 is an independent mark, so it can't need other marks"),
+    ("D2 dependent 1", "D2 is a dependent mark, so it must need another mark"),
+    (
+      "A2 accuracy 1 needs A1",
+      "A2 is an accuracy mark, so it must need a method or dependent mark",
+    ),
+    (
+      "M2 method 1 follows A1",
+      "M2 is a mark for a method, which a wrong value never costs, so it can't have follows",
+    ),
+    ("A2 accuracy 1 needs M1 follows M1", "A2 follows M1, which isn't an accuracy mark"),
+    (
+      "A2 accuracy 1 needs M1 A1 follows A1",
+      "A2 allows follow-through, so it can need only method and dependent marks, and not A1",
+    ),
+    (
+      "D2 dependent 1 needs A1 / A2 accuracy 1 needs D2 follows A1",
+      "A2 follows A1, but also needs it through other marks, so that slip would cost it",
+    ),
+    ("M2 method", "line 3: expected an id, a kind and points, as in: M1 method 1"),
+    ("needs method 1", "line 3: a mark can't be called needs"),
+    (
+      "M2 method 1 Adds",
+      "line 3: expected needs, follows, implies, way or a colon, but found Adds",
+    ),
+    ("A2 accuracy 1 needs", "line 3: expected at least one mark after needs"),
+    ("way method 1", "line 3: a mark can't be called way"),
+    (
+      "M2 method 1 way roots",
+      "line 3: expected just a part and a name after way, "
+        + "and neither can be way, needs, follows or implies",
+    ),
+    ("M2 method 1 way a x way b y", "line 3: a mark can have only one way clause"),
+  )
+
+  with_tool(() => {
+    expect check_text(lines("M1 method 1 / A1 accuracy 1 needs M1 / {added}"))
+      == refusal_of("scheme", [message])
+  })
+}
+
+test "each change that spoils a scheme's ways is explained" with scenarios {
+  (from, to, message) = each(
+    (
+      "accuracy    2",
+      "accuracy 1",
+      "the ways of part roots differ in points: factorise has 2, but complete has 3",
+    ),
+    ("needs M1 N2", "needs M1", "D3 needs marks in part roots, but none in its way complete"),
+    ("needs N1", "needs N1 M1", "N2 names M1, which is in another way of part roots"),
+    ("independent 1", "independent 1 way setup direct", "part setup has only one way, direct"),
+    (
+      "1 way roots factorise",
+      "1 way roots",
+      "line 2: expected just a part and a name after way, "
+        + "and neither can be way, needs, follows or implies",
+    ),
+    (
+      "A1 C1",
+      "A1 C1\nB2 independent 1 needs D3",
+      "B2 is an independent mark, so it can't need other marks",
+    ),
+    ("needs N1", "needs N1 D3", "circular dependency: N2 -> D3 -> N2"),
+  )
+
+  with_tool(() => {
+    expect check_text(quadratic_text().replace(from, to)) == refusal_of("scheme", [message])
+  })
+}
+
 test "each misuse of implies is explained" with scenarios {
   (from, to, message) = each(
     ("M1 follows", "D2 follows", "A1 implies D2, which isn't one of its needs"),
@@ -534,20 +557,78 @@ test "each misuse of implies is explained" with scenarios {
   })
 }
 
-// The owner's cases for a lucky answer
+// Students who are refused
 
-const either_way = """
-  M1 method    1 way roots factorise
-  D1 dependent 1 way roots factorise needs M1
-  N1 method    1 way roots complete
-  N2 dependent 1 way roots complete needs N1
-  A1 accuracy  1 needs M1 D1 N1 N2 implies M1 D1 N1 N2
-  """
+test "follow-through from no real slip is explained, and gets no sheet" with scenarios {
+  student =
+    lines("M1 correct / A1 omitted / M2 follows A1 / A2 follows A3 / D3 follows M2 / A3 follows A2")
+  with_tool(() => {
+    expect score_text(triangle, student) == refusal_of("student", [
+      "M2 follows A1, but no wrong value was observed there",
+      "D3 follows M2, which isn't one of the scheme's accuracy marks",
+      "steps follow each other in a circle: A2 -> A3 -> A2",
+    ])
+  })
+}
 
-const lucky_student = lines("M1 wrong / D1 wrong / N1 omitted / N2 omitted / A1 correct")
+test "a student needs a whole way of each part, even if it's all omitted" with scenarios {
+  factoriser = lines("B1 correct / M1 correct / A1 correct / D3 correct / A3 correct")
+  hint = "has no observation (if it wasn't attempted, note it as omitted)"
+  (student, messages): (Text, List<Text>) = each(
+    (
+      lines("B1 correct / D3 correct / A3 correct"),
+      ["part roots has no observation (if it wasn't attempted, note every way's steps as omitted)"],
+    ),
+    (lines("{factoriser} / N1 correct"), ["N2 {hint}", "C1 {hint}"]),
+    (
+      factoriser.replace("A3 correct", "A3 follows C1"),
+      ["A3 follows C1, which is in a way that wasn't tried"],
+    ),
+  )
+
+  with_tool(() => {
+    expect score_text(quadratic_text(), student) == refusal_of("student", messages)
+
+    sheet = rows(
+      quadratic_text(),
+      lines("B1 correct / M1 omitted / A1 omitted / D3 omitted / A3 omitted"),
+    )
+    expect sheet[1] == "M1 0/1 withheld: not attempted" and sheet.last() == "Total 1/6"
+  })
+}
+
+test "the advice for a bare answer gets it its marks" with scenarios {
+  scheme = either_way.replace("implies M1 D1 N1 N2", "implies M1 D1")
+  refusal = refusal_of("student", [
+    "part roots has no observation (if it wasn't attempted, note every way's steps as omitted)",
+  ])
+
+  with_tool(() => {
+    expect score_text(scheme, "A1 correct") == refusal
+    expect rows(scheme, lines("A1 correct / M1 omitted / D1 omitted / N1 omitted / N2 omitted"))
+      == [
+        "M1 1/1 given: implied by A1",
+        "D1 1/1 given: implied by A1",
+        "N1 - withheld: not attempted",
+        "N2 - withheld: not attempted; it needs N1, which was withheld",
+        "A1 1/1 given: right result",
+        "Total 3/3",
+      ]
+  })
+}
+
+test "a step that could be implied still needs an observation" with scenarios {
+  with_tool(() => {
+    expect score_text(implying, mental_step.replace("M1 omitted\n", "")) == refusal_of("student", [
+      "M1 has no observation (if it wasn't attempted, note it as omitted)",
+    ])
+  })
+}
+
+// Students who are refused because a way would be implied beside a wrong way
 
 test "the marker is asked whether an answer came from the wrong working" with scenarios {
-  student = lucky_student.replace("M1 wrong", each("M1 wrong", "M1 correct"))
+  student = beside_wrong_way.replace("M1 wrong", each("M1 wrong", "M1 correct"))
   message: Text = "in part roots, way complete is all omitted and would be implied, "
     + "but way factorise has a wrong step (leave out the lines of complete if the answer came from "
     + "the wrong working, or those of factorise if the student abandoned it)"
@@ -571,85 +652,11 @@ test "the marker answers by leaving out one way's lines" with scenarios {
 
 test "there's no question if the way was begun, or nothing is wrong or implied" with scenarios {
   (scheme, student, total): (Text, Text, Str) = each(
-    (either_way, lucky_student.replace("N1 omitted", "N1 correct"), "3/3"),
-    (either_way, lucky_student.replace("wrong", "correct"), "3/3"),
-    (either_way, lucky_student.replace("A1 correct", "A1 wrong"), "0/3"),
-    (either_way.replace("implies M1 D1 N1 N2", "implies M1 D1"), lucky_student, "0/3"),
+    (either_way, beside_wrong_way.replace("N1 omitted", "N1 correct"), "3/3"),
+    (either_way, beside_wrong_way.replace("wrong", "correct"), "3/3"),
+    (either_way, beside_wrong_way.replace("A1 correct", "A1 wrong"), "0/3"),
+    (either_way.replace("implies M1 D1 N1 N2", "implies M1 D1"), beside_wrong_way, "0/3"),
   )
 
   with_tool(() => { expect rows(scheme, student).last() == "Total {total}" })
-}
-
-test "the advice for a bare answer gets it its marks" with scenarios {
-  scheme = either_way.replace("implies M1 D1 N1 N2", "implies M1 D1")
-  refusal = refusal_of("student", [
-    "part roots has no observation (if it wasn't attempted, note every way's steps as omitted)",
-  ])
-
-  with_tool(() => {
-    expect score_text(scheme, "A1 correct") == refusal
-    expect rows(scheme, lines("A1 correct / M1 omitted / D1 omitted / N1 omitted / N2 omitted"))
-      == [
-        "M1 1/1 given: implied by A1",
-        "D1 1/1 given: implied by A1",
-        "N1 - withheld: not attempted",
-        "N2 - withheld: not attempted; it needs N1, which was withheld",
-        "A1 1/1 given: right result",
-        "Total 3/3",
-      ]
-  })
-}
-
-// The owner's cases for text from spreadsheets and documents
-
-test "a spreadsheet's commented and empty rows are skipped, but keep their numbers" with scenarios {
-  scheme = ",M1,method,1\n,,,\n,#M2,method,1\n , # a note: any words\n"
-  refusal = refusal_of("scheme", [
-    "line 5: expected method, accuracy, dependent or independent, but found methd",
-  ])
-
-  with_tool(() => {
-    expect rows("M1 method 1\n,#M2 method 1", "M1 correct\n,#M2 wrong").last() == "Total 1/1"
-    expect check_text(scheme) == CommandResult { stdout: "ok: 1 mark, worth 1 point\n" }
-    expect rows(scheme, ",M1,correct\n,,\n,#M2,wrong")
-      == ["M1 1/1 given: valid method", "Total 1/1"]
-    expect check_text("{scheme},M3,methd,1") == refusal
-  })
-}
-
-test "a full-width colon begins a description or a remark" with scenarios {
-  scheme = """
-    M1 method 1 way r f：分解
-    B1 independent 1 way r f：答案
-    N1 method 1 way r c：配方
-    B2 independent 1 way r c：结果
-    """
-
-  with_tool(() => {
-    expect rows(scheme, lines("M1 correct{each("", "：好")} / B1 wrong"))
-      == ["M1 分解 1/1 given: valid method", "B1 答案 0/1 withheld: wrong result", "Total 1/2"]
-    expect check_text(scheme) == CommandResult { stdout: "ok: 4 marks, worth 2 points\n" }
-  })
-}
-
-test "colons after the first, of either kind, stay as written" with scenarios {
-  (line, description) =
-    each(("M1 method 1：ratio 2:3", "ratio 2:3"), ("M1 method 1: 比：2", "比：2"))
-  with_tool(() => {
-    expect rows(line, "M1 correct")[0] == "M1 {description} 1/1 given: valid method"
-  })
-}
-
-test "a tab in a description shows as a space, but an escape doesn't" with scenarios {
-  (written, shown) = each(("\t", " "), ("\u{1b}", "\u{fffd}"))
-  sheet = """
-    student
-    M1     1.{shown}Uses Pythagoras  1/1  given: valid method
-    Total                      1/1
-    """
-
-  with_tool(() => {
-    expect score_text("M1 method 1 : 1.{written}Uses Pythagoras", "M1 correct")
-      == CommandResult { stdout: "{sheet}\n" }
-  })
 }
