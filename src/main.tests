@@ -157,7 +157,35 @@ test "output that's lost isn't reported as success" with scenarios {
   })
 }
 
-// Reading text from spreadsheets and documents
+test "lost output outranks other failures, which are still reported" with scenarios {
+  stderr = complaints("nobody", ["no such file or folder"]) + complaints("cy", [
+    "line 1: expected an id, and then correct, wrong, omitted, or follows and ids",
+  ])
+
+  with_tool(() => {
+    write_file("scheme", "M1 method 1")
+    write_file("cy", "M1 fine")
+    write_file("ed", "M1 correct")
+
+    checking = start_command("check scheme")
+    checking.close_output()
+    expect checking.wait_for_exit(1m) == 3
+
+    scoring = start_command("score scheme nobody cy ed")
+    scoring.close_output()
+    expect scoring.wait_for_exit(1m) == 3 and scoring.stderr().starts_with(stderr)
+  })
+}
+
+// Reading text, including that from spreadsheets and documents
+
+test "names are compared exactly, and nothing in a remark is read" with scenarios {
+  scheme = lines("Total method 1 way Total Total / M1 method 1 way Total M1 / m1 independent 1")
+  with_tool(() => {
+    expect rows(scheme, lines("Total correct / m1 correct: follows M1"))
+      == ["Total 1/1 given: valid method", "m1 1/1 given: right result", "Total 2/2"]
+  })
+}
 
 test "a spreadsheet's commented and empty rows are skipped, but keep their numbers" with scenarios {
   scheme = ",M1,method,1\n,,,\n,#M2,method,1\n , # a note: any words\n"
@@ -217,6 +245,36 @@ test "a tab in a description shows as a space, but an escape doesn't" with scena
   with_tool(() => {
     expect score_text("M1 method 1 : 1.{written}Uses Pythagoras", "M1 correct")
       == CommandResult { stdout: "{sheet}\n" }
+  })
+}
+
+// Sheets with follow-through that the scheme doesn't mention
+
+test "work that runs against the scheme's order is scored" with scenarios {
+  with_tool(() => {
+    expect rows(lines("M1 method 1 / A1 accuracy 1 needs M1"), lines("M1 follows A1 / A1 wrong"))
+      == [
+        "M1 1/1 given: valid method, despite the wrong value from A1",
+        "A1 0/1 withheld: wrong result",
+        "Total 1/2",
+      ]
+  })
+}
+
+test "following a value from another way keeps a method, but not a result" with scenarios {
+  scheme = """
+    B1 independent 2 way p x
+    N1 method 1 way p y
+    C1 accuracy 1 needs N1 way p y
+    """
+
+  with_tool(() => {
+    expect rows(scheme, lines("B1 wrong / N1 follows B1 / C1 follows B1")) == [
+      "B1 - withheld: wrong result",
+      "N1 1/1 given: valid method, despite the wrong value from B1",
+      "C1 0/1 withheld: the scheme doesn't allow follow-through from B1",
+      "Total 1/2",
+    ]
   })
 }
 
@@ -286,6 +344,20 @@ test "the better of two attempts counts, and the other can be followed" with sce
       "A3 1/1 given: follows through correctly from C1",
       "Total 6/6",
     ]
+  })
+}
+
+test "a mark can follow one way's value while another way meets its needs" with scenarios {
+  scheme = """
+    M1 method 1 way p x
+    A1 accuracy 1 needs M1 way p x
+    N1 method 2 way p y
+    A3 accuracy 1 needs M1 N1 follows A1
+    """
+
+  with_tool(() => {
+    expect rows(scheme, lines("M1 wrong / A1 wrong / N1 correct / A3 follows A1")).last_items(2)
+      == ["A3 1/1 given: follows through correctly from A1", "Total 3/3"]
   })
 }
 
@@ -557,6 +629,27 @@ test "each misuse of implies is explained" with scenarios {
   })
 }
 
+test "flaws of follow-through show first, then those of implies, then of ways" with scenarios {
+  (clauses, message) = each(
+    (
+      "follows A1 implies M1",
+      "A2 follows A1, but also needs it through other marks, so that slip would cost it",
+    ),
+    ("implies M1", "A2 implies M1, which isn't one of its needs"),
+    ("", "part p has only one way, x"),
+  )
+
+  scheme = """
+    M1 method 1
+    A1 accuracy 1 needs M1
+    D2 dependent 1 needs A1
+    A2 accuracy 1 needs D2 {clauses}
+    X method 1 way p x
+    """
+
+  with_tool(() => { expect check_text(scheme) == refusal_of("scheme", [message]) })
+}
+
 // Students who are refused
 
 test "follow-through from no real slip is explained, and gets no sheet" with scenarios {
@@ -627,14 +720,18 @@ test "a step that could be implied still needs an observation" with scenarios {
 
 // Students who are refused because a way would be implied beside a wrong way
 
+fn asks_about(part: Str, omitted: Str, wrong: Str) -> CommandResult {
+  refusal_of("student", [
+    "in part {part}, way {omitted} is all omitted and would be implied, "
+      + "but way {wrong} has a wrong step (leave out the lines of {omitted} if the answer came "
+      + "from the wrong working, or those of {wrong} if the student abandoned it)",
+  ])
+}
+
 test "the marker is asked whether an answer came from the wrong working" with scenarios {
   student = beside_wrong_way.replace("M1 wrong", each("M1 wrong", "M1 correct"))
-  message: Text = "in part roots, way complete is all omitted and would be implied, "
-    + "but way factorise has a wrong step (leave out the lines of complete if the answer came from "
-    + "the wrong working, or those of factorise if the student abandoned it)"
-
   with_tool(() => {
-    expect score_text(either_way, student) == refusal_of("student", [message])
+    expect score_text(either_way, student) == asks_about("roots", "complete", "factorise")
   })
 }
 
@@ -659,4 +756,38 @@ test "there's no question if the way was begun, or nothing is wrong or implied" 
   )
 
   with_tool(() => { expect rows(scheme, student).last() == "Total {total}" })
+}
+
+test "follow-through isn't a wrong step, even where it isn't allowed" with scenarios {
+  scheme = """
+    B0 independent 1
+    B1 independent 1 way p x
+    N1 method 1 way p y
+    A2 accuracy 1 needs B1 N1 implies N1
+    """
+
+  student = lines("B0 wrong / B1 follows B0 / N1 omitted / A2 correct")
+  with_tool(() => {
+    sheet = rows(scheme, student)
+    expect sheet[2] == "N1 1/1 given: implied by A2" and sheet.last() == "Total 2/3"
+    expect score_text(scheme, student.replace("follows B0", "wrong")) == asks_about("p", "y", "x")
+  })
+}
+
+test "the marker is asked even if the implied step would be withheld" with scenarios {
+  scheme = """
+    M0 method 1
+    M1 method 1 way p x
+    D1 dependent 1 needs M0 way p y
+    A1 accuracy 1 needs M1 D1 implies D1
+    """
+
+  with_tool(() => {
+    expect score_text(scheme, lines("M0 wrong / M1 wrong / D1 omitted / A1 correct"))
+      == asks_about("p", "y", "x")
+
+    sheet = rows(scheme, lines("M0 wrong / D1 omitted / A1 correct"))
+    expect sheet[1] == "D1 0/1 withheld: implied by A1; it needs M0, which was withheld"
+    expect sheet.last() == "Total 0/3"
+  })
 }
