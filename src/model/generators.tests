@@ -1,5 +1,6 @@
-// Random schemes and students. Most keep the rules, so that there's a sheet to compare, and each
-// rule is broken now and then, so that every refusal is reached too.
+// Random schemes and students. Many keep the rules, so that there's a sheet to compare, and each
+// rule is broken now and then, so that its refusal is reached too. The odds only need to be good
+// enough for the counts that the long runs in comparison.tests expect.
 import random
 import ../observations { Observation, Work }
 import ../scheme { Kind, Mark }
@@ -20,6 +21,8 @@ fn pick_ids(edit rng: random.Rng, marks: [Mark], suits: fn(Int, Mark) -> Bool) -
   ids
 }
 
+// A mark mostly needs and follows earlier ones, so circles are rare. The first is a method, so that
+// the others have one to need.
 pub fn random_marks(edit rng: random.Rng, count: Int) -> List<Mark> {
   var marks = List<Mark>()
   for at in 0..count {
@@ -49,7 +52,7 @@ pub fn random_marks(edit rng: random.Rng, count: Int) -> List<Mark> {
     marks[at].follows = follows
   }
 
-  if rng.below(100) == 0 { marks.push(Mark { id: "S0", kind: :method }) }
+  if rng.below(100) == 0 { marks.push(Mark { id: "S0", kind: :method }) }  // a repeated id
   marks
 }
 
@@ -59,13 +62,17 @@ pub fn random_marks_in_ways(edit rng: random.Rng, count: Int) -> List<Mark> {
   parts = 1 + rng.below(2)
   names = 2 + rng.below(2)
   for at in 0..count {
+    // Later marks are likelier to stay outside, where they can need the ways before them.
     if rng.below(count + 2) < at { continue }
+
+    // By code point these names go Y, x, é, which isn't their order here or in a dictionary.
     marks[at].way = Way {
       part: ["a", "b"][rng.below(parts)],
       name: ["x", "Y", "é"][rng.below(names)],
     }
   }
 
+  // A part with just one way is usually dissolved.
   for at in 0..count {
     if marks[at].way is some(way) and ways_in(marks, way.part).size == 1 and rng.below(20) > 0 {
       marks[at].way = none
@@ -79,6 +86,8 @@ pub fn random_marks_in_ways(edit rng: random.Rng, count: Int) -> List<Mark> {
   marks
 }
 
+// Drops the needs and sources that break the rules for ways, and adds enough points to make the
+// mark's way worth as much as its rivals.
 fn mended(marks: [Mark], mark: Mark) -> Mark {
   needs = mark.needs.filter(id => not crosses(marks, mark, id) and not is_lopsided(marks, mark, id))
   follows = mark.follows.filter(id => not crosses(marks, mark, id))
@@ -126,6 +135,8 @@ pub fn random_observations(edit rng: random.Rng, marks: [Mark]) -> List<Observat
         is_for_result(source) and work_at(observations, source.id) is some(:wrong | :follows(_))
       })
 
+      // Steps that could be implied are often omitted, and results are often wrong, so that there's
+      // something to imply and to follow.
       work: Work = match rng.below(8) {
         _ if mark.way is some(way) and blank.has(way) => :omitted
         0 => :omitted

@@ -1,6 +1,6 @@
 // What a marker's choice of ways to note as omitted must never do to a score, on random students.
 import random
-import ../observations { Observation, Problem }
+import ../observations { Observation }
 import ../scheme { Mark, Scheme }
 import ../scoring { score }
 import ../ways { Way }
@@ -50,16 +50,10 @@ test "after a wrong step, noting another way as omitted never gains marks" {
     }
   }
 
-  expect scored >= 10 and refused >= 10
+  expect scored >= 10 and refused >= 10  // Both branches were really tried.
 }
 
-// Each choice of ways that a marker could note as omitted, and be doing as the refusal advises.
-fn advised_choices(marks: [Mark], part: Str) -> List<List<Way>> {
-  ways = ways_in(marks, part)
-  advice = "{Problem.missing_part(part)}"
-  if advice.contains("every way's steps") { [ways] } else { ways.map(way => [way]) }
-}
-
+// The refusal for an unanswered part advises noting every way's steps as omitted.
 test "no omitted way scores more than following the advice for an unanswered part" {
   var rng = random.new(1), gained = 0
   for _ in 0..4_000 {
@@ -67,13 +61,11 @@ test "no omitted way scores more than following the advice for an unanswered par
     for way in all_ways(marks) {
       rest = observations.filter(seen => part_of(marks, seen.mark) != way.part)
       alone = total_of(marks, rest + all_omitted(marks, [way])) else continue
-      for ways in advised_choices(marks, way.part) {
-        advised = total_of(marks, rest + all_omitted(marks, ways))
-        expect advised is some(total) and total >= alone
-        if advised != alone { gained += 1 }
-      }
+      advised = total_of(marks, rest + all_omitted(marks, ways_in(marks, way.part)))
+      expect advised is some(total) and total >= alone
+      if advised != alone { gained += 1 }
     }
   }
 
-  expect gained >= 10
+  expect gained >= 10  // The advice often matters.
 }

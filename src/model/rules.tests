@@ -14,7 +14,8 @@ pub fn is_for_result(mark: Mark) -> Bool { mark.kind is :accuracy | :independent
 
 fn is_result(marks: [Mark], id: Str) -> Bool { is_for_result(find_mark(marks, id)) }
 
-// Whether one or more links lead from `start` to `goal`.
+// Whether one or more links lead from `start` to `goal`. Each pass goes at least one link further,
+// so a pass for each link is enough.
 fn leads_to(links: [(Text, Text)], start: Str, goal: Str) -> Bool {
   var reached = Set<Text>()
   for _ in links {
@@ -40,6 +41,7 @@ pub fn ways_in(marks: [Mark], part: Str) -> List<Way> {
   all_ways(marks).filter(way => way.part == part)
 }
 
+// The points of the marks in this way, or of those in no way.
 pub fn worth(marks: [Mark], way: Way?) -> Int {
   marks.filter(mark => mark.way == way).sum(mark => mark.points)
 }
@@ -48,6 +50,7 @@ fn needs_in(marks: [Mark], mark: Mark, way: Way) -> List<Text> {
   mark.needs.keys().filter(id => way_of(marks, id) == way)
 }
 
+// Whether `id` is in another way of the mark's own part.
 pub fn crosses(marks: [Mark], mark: Mark, id: Str) -> Bool {
   part_of(marks, id) == part_of(marks, mark.id) and way_of(marks, id) != mark.way
 }
@@ -57,6 +60,7 @@ fn other_part(marks: [Mark], mark: Mark, need: Str) -> Text? {
   if part_of(marks, need) == part_of(marks, mark.id) { none } else { part_of(marks, need) }
 }
 
+// Whether this need is in a part that has a way of which the mark needs nothing.
 pub fn is_lopsided(marks: [Mark], mark: Mark, need: Str) -> Bool {
   other_part(marks, mark, need) is some(part)
     and ways_in(marks, part).any(way => needs_in(marks, mark, way).is_empty())
@@ -73,6 +77,7 @@ fn has_fair_ways(marks: [Mark]) -> Bool {
     })
 }
 
+// The Map keeps one way of each part, and they're all worth the same.
 pub fn full_marks(marks: [Mark]) -> Int {
   worth(marks, none) + Map.of(all_ways(marks), way => (way.part, worth(marks, way))).values().sum()
 }
@@ -184,6 +189,7 @@ pub fn blamed(marks: [Mark], observations: [Observation], mark: Mark) -> List<Te
   })
 }
 
+// Sorting is stable, so ways that tie stay in the order of their names' code points.
 pub fn best_way(marks: [Mark], observations: [Observation], part: Str) -> Text {
   earned = marks.filter(mark => earns(marks, observations, mark.id))
   by_name = tried_in(marks, observations, part).sorted_by(way => way.name.char_list())
@@ -197,6 +203,7 @@ fn displaced_by(marks: [Mark], observations: [Observation], mark: Mark) -> Text?
   if best == way.name { none } else { best }
 }
 
+// Whether the mark is given.
 pub fn gets(marks: [Mark], observations: [Observation], mark: Mark) -> Bool {
   earns(marks, observations, mark.id) and displaced_by(marks, observations, mark) is none
 }
