@@ -11,7 +11,9 @@ import ./src/observations as observed
 import ./src/report
 import ./src/scheme as schemes
 import ./src/scoring
+import ./src/verdicts
 import ./src/ways
+import ./src/work
 
 // What the examiner supplies. `Scheme.new` checks it.
 pub type Scheme = schemes.Scheme
@@ -23,16 +25,16 @@ pub type BadScheme = schemes.BadScheme
 pub type Flaw = schemes.Flaw
 
 // What the marker saw one student do.
-pub type Observation = observed.Observation
-pub type Work = observed.Work
-pub type Sources = observed.Sources
+pub type Observation = work.Observation
+pub type Work = work.Work
+pub type Sources = work.Sources
 pub type BadObservations = observed.BadObservations
 pub type Problem = observed.Problem
 
 // What the student earned, and why.
 pub type Score = scoring.Score
-pub type Verdict = scoring.Verdict
-pub type Merit = scoring.Merit
+pub type Verdict = verdicts.Verdict
+pub type Merit = verdicts.Merit
 
 // Why a text couldn't be read.
 pub type BadNotation = notation.BadNotation

@@ -1,15 +1,16 @@
 // The harms that a student must never suffer, and the credit that they must never get, stated
 // apart from the rule that `score` follows. Nothing here runs.
 import ./observations {
-  Observation, Problem, Work, follows, has_problem, is_answered, is_circle, is_in_doubt,
-  is_observed, is_result, is_tried, BadObservations,
+  BadObservations, Problem, follows, has_problem, is_circle, is_in_doubt, is_result,
 }
 import ./scheme { Length, Mark, Scheme, needs_no_result, rests_on, rests_on_within }
 import ./scoring {
-  Score, Verdict, are_best_ways, deserves, earned_in, has_credit, is_earned, is_implied,
-  is_implied_by, is_met, more_marks_meet_more_needs, needs_are_met, score,
+  Score, are_best_ways, earned_in, has_credit, is_implied, is_implied_by, is_met,
+  more_marks_meet_more_needs, needs_are_met, score,
 }
+import ./verdicts { Verdict, is_earned, is_merit_of }
 import ./ways { Route, Way, are_rivals, is_on, is_route, no_more_in_all, points_on }
+import ./work { Observation, Work, deserves, is_answered, is_observed, is_tried }
 
 part proofs/guarantees
 
@@ -212,7 +213,7 @@ pub proof fn nothing_is_implied_unasked(scheme: Scheme, observations: [Observati
 
   if score(scheme, observations) returns marked {
     if observations.first_where(seen => seen.mark == id) is some(seen) {
-      prove scoring.is_merit_of(marked.verdicts[id].merit, scheme.marks[id], seen.work)
+      prove is_merit_of(marked.verdicts[id].merit, scheme.marks[id], seen.work)
       prove if marked.verdicts[id].merit is :implied(results) {
         scoring.names_implier(marked.verdicts[id].merit, results.key_at(0))
       }

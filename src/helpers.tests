@@ -1,9 +1,9 @@
 // What the tests share: short forms for marks and observations, and a few schemes. A list of ids is
 // written as words, as in "M1 M2".
 import ./notation { read_marks }
-import ./observations { Observation, Work }
 import ./scheme { Flaw, Mark, Scheme }
 import ./ways { Way }
+import ./work { Observation, Work }
 
 // A quadratic's roots can be found in two ways, and are then used.
 pub const quadratic_file: Str = embed "../examples/quadratic.scheme"

@@ -9,9 +9,9 @@
 // are skipped. This module only checks how things are written. `Scheme.new` and `score` check what
 // they mean.
 import unicode
-import ./observations { Observation, Work }
 import ./scheme { Kind, Mark, Points }
 import ./ways { Way }
+import ./work { Observation, Work }
 
 const full_width_colon = "\u{ff1a}"
 

@@ -1,21 +1,11 @@
-// What a marker saw one student do, and the checks that it's complete and consistent.
+// Checks that one student's observations are complete and consistent.
 import ./ordering { after }
 import ./scheme { Scheme }
 import ./scoring { implied_steps, implies_step, is_implied, same_impliers }
 import ./ways { Way, are_rivals, first_by_part, is_in_part, part_names, ways_of }
+import ./work { Observation, Work, is_answered, is_observed, is_tried, is_work_of, ways_with }
 
 part proofs/observations
-
-pub type Sources = Set<Text> where not it.is_empty()
-
-// What the student did at one step. This says nothing of marks, which are the scheme's business.
-pub type Work =
-  | correct           // a valid approach, or the right result
-  | follows(Sources)  // correct, given the student's own wrong values at these steps
-  | wrong
-  | omitted  // The student didn't attempt the step.
-
-pub data Observation { mark: Text, work: Work }
 
 pub type Problem =
   | unknown_mark(Text)
@@ -94,24 +84,6 @@ pub spec fn is_in_doubt(
     and any seen in observations {
       seen.work is :wrong and scheme.marks.has(seen.mark) and scheme.marks[seen.mark].way == wrong
     }
-}
-
-pub spec fn is_observed(observations: [Observation], id: Text) -> Bool {
-  any seen in observations { seen.mark == id }
-}
-
-// Whether this step is common to every answer, or is in a way that has an observation.
-pub spec fn is_tried(scheme: Scheme, observations: [Observation], id: Text) -> Bool {
-  scheme.marks.has(id)
-    and (scheme.marks[id].way is none or any seen in observations {
-      scheme.marks.has(seen.mark) and scheme.marks[seen.mark].way == scheme.marks[id].way
-    })
-}
-
-pub spec fn is_answered(scheme: Scheme, observations: [Observation], part: Text) -> Bool {
-  any seen in observations {
-    scheme.marks.has(seen.mark) and is_in_part(scheme.marks[seen.mark], part)
-  }
 }
 
 pub spec fn is_result(scheme: Scheme, id: Text) -> Bool {
@@ -241,22 +213,6 @@ fn gaps(scheme: Scheme, work: Map<Text, Work>) -> List<Problem> {
   }
 
   problems
-}
-
-// The ways that have a step whose work passes the test.
-fn ways_with(scheme: Scheme, work: Map<Text, Work>, passes: pure fn(Work) -> Bool) -> Set<Way> {
-  claim every way: Way {
-    result.has(way)
-      == any id, mark in scheme.marks { mark.way == way and work.has(id) and passes(work[id]) }
-  }
-
-  Set.of(scheme.marks.filter_map((id, mark) => {
-    if mark.way is not none and work.get(id) is some(step) and passes(step) {
-      mark.way
-    } else {
-      none
-    }
-  }))
 }
 
 // Only the marker knows whether a right answer came from wrong working, or from a way that was done

@@ -1,7 +1,8 @@
 // Puts a score into words, for the marker and the student.
 import unicode
 import ./scheme { Kind, Scheme }
-import ./scoring { Merit, Score, Verdict }
+import ./scoring { Score }
+import ./verdicts { Merit, Verdict }
 import ./ways { is_on }
 
 // A line for each mark but those of untried ways, in the examiner's order, and then the total.

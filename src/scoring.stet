@@ -1,45 +1,15 @@
 // Turns one student's observations into marks, each with its reason.
-import ./observations {
-  BadObservations, Observation, Problem, Work, has_problem, is_observed, is_tried, work_by_mark,
-}
+import ./observations { BadObservations, Problem, has_problem, work_by_mark }
 import ./scheme { Mark, Scheme }
+import ./verdicts {
+  Merit, Verdict, is_earned, is_given, is_merit_of, is_tried_mark, keeps_verdicts, merit_of,
+}
 import ./ways {
   Route, Way, is_in_part, is_on, is_route, needs_way, part_names, points_by_way, points_in, ways_of,
 }
+import ./work { Observation, Work, deserves, is_complete, is_observed, is_tried }
 
 part proofs/scoring
-
-// What a step's work is worth, leaving aside the marks that it needs.
-pub type Merit =
-  | correct
-  | followed_through(Set<Text>)  // correct work on the wrong values from these marks
-  // The step was omitted, but these results imply it, in the examiner's order.
-  | implied(Set<Text>)
-  // The result rests on these wrong values, and the scheme doesn't allow it.
-  | not_allowed(Set<Text>)
-  | wrong
-  | omitted
-  | untried  // The step is in a way that has no observations.
-
-// Why a mark was given, set aside or withheld, or that its way was untried.
-pub data Verdict {
-  merit: Merit,
-  // The marks that this one needs and that were withheld, but none in a part where its needs were
-  // met.
-  unmet: Set<Text>,
-  unmet_ways: Map<Text, Way> = Map(),  // the way of each of those that has one
-  counts_instead: Text? = none,        // the name of the way that counts, if the mark is in another
-}
-
-pub fn Verdict.is_earned(self) -> Bool {
-  (@merit is :correct | :followed_through(_) | :implied(_)) and @unmet.is_empty()
-}
-
-pub fn Verdict.is_given(self) -> Bool { @is_earned() and @counts_instead is none }
-
-pub fn Verdict.is_set_aside(self) -> Bool { @is_earned() and @counts_instead is not none }
-
-pub fn Verdict.is_withheld(self) -> Bool { @merit is not :untried and not @is_earned() }
 
 // Only `score` can make one, so its verdicts and its total always belong to its scheme.
 pub type Score {
@@ -93,18 +63,6 @@ pub fn Score.points(self, id: Str) -> Int {
 
 fn points_earned(verdicts: Map<Text, Verdict>, mark: Mark) -> Int {
   if is_given(verdicts, mark.id) { mark.points } else { 0 }
-}
-
-fn is_given(verdicts: Map<Text, Verdict>, id: Str) -> Bool {
-  verdicts.get(id) is some(verdict) and verdict.is_given()
-}
-
-internal fn is_earned(verdicts: Map<Text, Verdict>, id: Str) -> Bool {
-  verdicts.get(id) is some(verdict) and verdict.is_earned()
-}
-
-fn is_tried_mark(verdicts: Map<Text, Verdict>, id: Str) -> Bool {
-  verdicts.get(id) is some(verdict) and verdict.merit is not :untried
 }
 
 pub fn score(scheme: Scheme, observations: [Observation]) -> Score fails BadObservations {
@@ -337,13 +295,6 @@ fn total_earned(scheme: Scheme, verdicts: Map<Text, Verdict>) -> Int {
   total
 }
 
-// An earlier wrong value never costs a method, and costs a result unless the scheme allows it.
-pub spec fn deserves(mark: Mark, work: Work) -> Bool {
-  work is :correct
-    or (work is :follows(sources)
-      and (mark.kind is :method | :dependent or every id in sources { mark.follows.has(id) }))
-}
-
 // The step was omitted, and the result `answer` implies it and was right, or follows through as the
 // scheme allows.
 pub spec fn is_implied_by(
@@ -373,24 +324,6 @@ pub spec fn has_credit(scheme: Scheme, observations: [Observation], seen: Observ
 
 pub spec fn names_implier(merit: Merit, answer: Text) -> Bool {
   merit is :implied(results) and results.has(answer)
-}
-
-// When each merit is the true one. `merit_of` is checked against this, so they mustn't share code.
-pub spec fn is_merit_of(merit: Merit, mark: Mark, work: Work) -> Bool {
-  match merit {
-    :correct => work is :correct
-    :wrong => work is :wrong
-    :omitted => work is :omitted
-    :implied(results) => work is :omitted and not results.is_empty()
-    :untried => false
-    :followed_through(named) =>
-      work is :follows(sources) and deserves(mark, work) and named == sources
-    :not_allowed(named) => work is :follows(sources)
-      and not deserves(mark, work)
-      and every id: Text {
-        named.has(id) == (sources.has(id) and not mark.follows.has(id))
-      }
-  }
 }
 
 pub spec fn needs_are_met(
@@ -622,18 +555,4 @@ fn ways_by_id(ids: Set<Text>, marks: Map<Text, Mark>) -> Map<Text, Way> {
   }
 
   by_id
-}
-
-fn merit_of(mark: Mark, work: Work) -> Merit {
-  claim (result is :correct | :followed_through(_)) == deserves(mark, work)
-  claim is_merit_of(result, mark, work) and result is not :implied(_)
-
-  match work {
-    :correct => :correct
-    :wrong => :wrong
-    :omitted => :omitted
-    :follows(sources) if mark.kind.is_result() and not mark.follows.has_all(sources) =>
-      :not_allowed(sources.difference(mark.follows))
-    :follows(sources) => :followed_through(sources)
-  }
 }

@@ -2,9 +2,9 @@
 // rule is broken now and then, so that its refusal is reached too. The odds only need to be good
 // enough for the counts that the long runs in comparison.tests expect.
 import random
-import ../observations { Observation, Work }
 import ../scheme { Kind, Mark }
 import ../ways { Way }
+import ../work { Observation, Work }
 import ./rules { all_ways, crosses, is_for_result, is_lopsided, may_imply, ways_in, work_at, worth }
 
 const stranger = "s0"  // No mark has this id.

@@ -1,9 +1,9 @@
 // What a marker's choice of ways to note as omitted must never do to a score, on random students.
 import random
-import ../observations { Observation }
 import ../scheme { Mark, Scheme }
 import ../scoring { score }
 import ../ways { Way }
+import ../work { Observation }
 import ./generators { add_implies, random_marks_in_ways, random_observations }
 import ./rules { all_ways, is_in_doubt, is_scorable, is_tried, part_of, ways_in }
 

@@ -1,8 +1,8 @@
 // A slow, plain model of the rules in README.md and NOTES.md. It shares only types with the
 // library, and has to stay that way, or one slip would change both.
-import ../observations { Observation, Work }
 import ../scheme { Mark }
 import ../ways { Way }
+import ../work { Observation, Work }
 
 fn find_mark(marks: [Mark], id: Str) -> read Mark {
   marks.first_where(mark => mark.id == id) else panic("unknown ids are ruled out first")

@@ -1,16 +1,6 @@
 // Lemmas for the claims in observations.stet.
 part of observations
 
-// Whether `work` says just what the observations do, for just the tried steps, in every part.
-spec fn is_work_of(work: Map<Text, Work>, scheme: Scheme, observations: [Observation]) -> Bool {
-  (every id, _ in scheme.marks { work.has(id) == is_tried(scheme, observations, id) })
-    and (every part, _ in scheme.parts { is_answered(scheme, observations, part) })
-    and (every id, _ in work { is_observed(observations, id) })
-    and every seen in observations {
-      scheme.marks.has(seen.mark) and work.get(seen.mark) == seen.work
-    }
-}
-
 spec fn lacks_step(scheme: Scheme, work: Map<Text, Work>, id: Text) -> Bool {
   scheme.marks.has(id)
     and not work.has(id)

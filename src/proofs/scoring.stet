@@ -1,19 +1,6 @@
 // Lemmas for the claims in scoring.stet.
 part of scoring
 
-// Whether `work` has the common steps, and whole ways, with at least one for each part.
-spec fn is_complete(work: Map<Text, Work>, marks: Map<Text, Mark>) -> Bool {
-  every id, mark in marks {
-    if mark.way is some(way) {
-      (every other_id, other in marks {
-        if other.way == way { work.has(other_id) == work.has(id) }
-      }) and any other_id, other in marks { is_in_part(other, way.part) and work.has(other_id) }
-    } else {
-      work.has(id)
-    }
-  }
-}
-
 proof fn sound_work_is_complete(
   scheme: Scheme,
   observations: [Observation],
@@ -98,16 +85,6 @@ pub proof fn more_marks_meet_more_needs(
   }
 
   claim if needs_are_met(mark, marks, fewer) { needs_are_met(mark, marks, more) }
-}
-
-// Whether `after` has all the verdicts of `before`, leaving aside which way counts.
-spec fn keeps_verdicts(before: Map<Text, Verdict>, after: Map<Text, Verdict>) -> Bool {
-  every id, verdict in before {
-    after.has(id)
-      and identical(after[id].merit, verdict.merit)
-      and identical(after[id].unmet, verdict.unmet)
-      and identical(after[id].unmet_ways, verdict.unmet_ways)
-  }
 }
 
 proof fn stays_true(
