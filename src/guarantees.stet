@@ -1,12 +1,10 @@
 // The harms that a student must never suffer, and the credit that they must never get, stated
 // apart from the rule that `score` follows. Nothing here runs.
-import ./observations {
-  BadObservations, Problem, follows, has_problem, is_circle, is_in_doubt, is_result,
-}
+import ./implication { has_credit, is_implied, is_implied_beside_wrong_way, is_implied_by }
+import ./observations { BadObservations, Problem, follows, has_problem, is_circle, is_result }
 import ./scheme { Length, Mark, Scheme, needs_no_result, rests_on, rests_on_within }
 import ./scoring {
-  Score, are_best_ways, earned_in, has_credit, is_implied, is_implied_by, is_met,
-  more_marks_meet_more_needs, needs_are_met, score,
+  Score, are_best_ways, earned_in, is_met, more_marks_meet_more_needs, needs_are_met, score,
 }
 import ./verdicts { Verdict, is_earned, is_merit_of }
 import ./ways { Route, Way, are_rivals, is_on, is_route, no_more_in_all, points_on }
@@ -251,7 +249,7 @@ pub proof fn adding_implies_never_costs(fewer: Scheme, more: Scheme, observation
 }
 
 // Nor does it get a student refused, except to ask whether an answer came from wrong working.
-pub proof fn adding_implies_refuses_only_in_doubt(
+pub proof fn adding_implies_refuses_only_beside_a_wrong_way(
   fewer: Scheme,
   more: Scheme,
   observations: [Observation],
@@ -380,7 +378,8 @@ pub proof fn just_sound_observations_are_scored(scheme: Scheme, observations: [O
 }
 
 // Each part was answered. Just the common steps and those of tried ways were observed, each with
-// one meaning. Work only follows from wrong values, with no circle, and no way is in doubt.
+// one meaning. Work only follows from wrong values, with no circle, and no way is implied
+// beside a wrong one.
 pub spec fn are_sound(scheme: Scheme, observations: [Observation]) -> Bool {
   (every id: Text {
     is_observed(observations, id) == is_tried(scheme, observations, id)
@@ -396,7 +395,9 @@ pub spec fn are_sound(scheme: Scheme, observations: [Observation]) -> Bool {
     })
     and (every ids: List<Text> { not is_circle(observations, ids) })
     and every omitted: Way {
-      every wrong: Way { not is_in_doubt(scheme, observations, omitted, wrong) }
+      every wrong: Way {
+        not is_implied_beside_wrong_way(scheme, observations, omitted, wrong)
+      }
     }
 }
 

@@ -1,7 +1,9 @@
-// What the tests share: short forms for marks and observations, and a few schemes. A list of ids is
-// written as words, as in "M1 M2".
+// What the tests share: short forms for marks and observations, a few schemes, and ways to try
+// them. A list of ids is written as words, as in "M1 M2".
 import ./notation { read_marks }
+import ./observations { BadObservations, Problem, work_by_mark }
 import ./scheme { Flaw, Mark, Scheme }
+import ./scoring { Score, score }
 import ./ways { Way }
 import ./work { Observation, Work }
 
@@ -39,6 +41,13 @@ pub fn two_by_two() -> List<Mark> {
   in_way("a", "x", [method("P1"), method("P2")]) + in_way("a", "y", [method("Q1"), method("Q2")])
 }
 
+pub fn following(sources: Str) -> Work { :follows(ids(sources)) }
+
+pub fn saw(mark: Str, take work: Work) -> Observation { Observation { mark, work } }
+
+// The same work at each of these steps.
+pub fn saw_all(words: Str, work: Work) -> List<Observation> { ids(words).map(id => saw(id, work)) }
+
 // This is empty if the scheme is accepted.
 pub fn flaws_of(marks: [Mark]) -> List<Flaw> {
   _ = Scheme.new(marks) catch e { return e.flaws }
@@ -47,9 +56,14 @@ pub fn flaws_of(marks: [Mark]) -> List<Flaw> {
 
 pub fn flaw_messages(marks: [Mark]) -> List<Text> { flaws_of(marks).map(flaw => "{flaw}") }
 
-pub fn following(sources: Str) -> Work { :follows(ids(sources)) }
+// This is empty if the observations are accepted.
+pub fn problems_under(scheme: Scheme, observations: [Observation]) -> List<Problem> {
+  _ = work_by_mark(scheme, observations) catch BadObservations(e) { return e.problems }
+  []
+}
 
-pub fn saw(mark: Str, take work: Work) -> Observation { Observation { mark, work } }
-
-// The same work at each of these steps.
-pub fn saw_all(words: Str, work: Work) -> List<Observation> { ids(words).map(id => saw(id, work)) }
+// Scores a student whose work is correct at every step but those in `slips`.
+pub fn score_with(marks: [Mark], slips: [Observation]) -> Score {
+  rest = marks.filter(mark => not slips.any(slip => slip.mark == mark.id))
+  score(Scheme.new(marks), slips + rest.map(mark => saw(mark.id, :correct)))
+}

@@ -1,8 +1,10 @@
 // Checks that one student's observations are complete and consistent.
+import ./implication {
+  implied_beside_wrong_ways, is_implied_beside_wrong_way, none_is_implied_beside_wrong_way,
+}
 import ./ordering { after }
 import ./scheme { Scheme }
-import ./scoring { implied_steps, implies_step, is_implied, same_impliers }
-import ./ways { Way, are_rivals, first_by_part, is_in_part, part_names, ways_of }
+import ./ways { Way, is_in_part, part_names }
 import ./work { Observation, Work, is_answered, is_observed, is_tried, is_work_of, ways_with }
 
 part proofs/observations
@@ -62,28 +64,9 @@ pub spec fn has_problem(scheme: Scheme, observations: [Observation], problem: Pr
     :source_is_not_wrong(id, source) => follows(observations, id, source)
       and any seen in observations { seen.mark == source and seen.work is :correct | :omitted }
     :circular(ids) => is_circle(observations, ids)
-    :implied_beside_wrong_way(omitted, wrong) => is_in_doubt(scheme, observations, omitted, wrong)
+    :implied_beside_wrong_way(omitted, wrong) =>
+      is_implied_beside_wrong_way(scheme, observations, omitted, wrong)
   }
-}
-
-// A step would be implied in a way whose steps are all omitted, while another way of that part has
-// a wrong step.
-pub spec fn is_in_doubt(
-  scheme: Scheme,
-  observations: [Observation],
-  omitted: Way,
-  wrong: Way,
-) -> Bool {
-  are_rivals(omitted, wrong)
-    and (any id, mark in scheme.marks {
-      mark.way == omitted and is_implied(scheme, observations, id)
-    })
-    and (every id, mark in scheme.marks {
-      mark.way != omitted or any seen in observations { seen.mark == id and seen.work is :omitted }
-    })
-    and any seen in observations {
-      seen.work is :wrong and scheme.marks.has(seen.mark) and scheme.marks[seen.mark].way == wrong
-    }
 }
 
 pub spec fn is_result(scheme: Scheme, id: Text) -> Bool {
@@ -128,10 +111,12 @@ pub fn work_by_mark(scheme: Scheme, observations: [Observation]) -> Map<Text, Wo
   }
 
   work = collect_work(scheme, observations)
-  var problems = source_problems(scheme, work) + doubts(scheme, work)
+  var problems = source_problems(scheme, work)
+  pairs = implied_beside_wrong_ways(scheme, observations, work)
+  problems.append(pairs.map(((omitted, wrong)) => Problem.implied_beside_wrong_way(omitted, wrong)))
+
   links = followed_results(scheme, work)
   proof same_follows(scheme, observations, work)
-  proof same_doubts(scheme, observations, work)
   match ordering.sort(links) {
     :cycle(ids) => problems.push(:circular(ids))
     :sorted(order) => {
@@ -213,58 +198,6 @@ fn gaps(scheme: Scheme, work: Map<Text, Work>) -> List<Problem> {
   }
 
   problems
-}
-
-// Only the marker knows whether a right answer came from wrong working, or from a way that was done
-// in the head. Only a part's first wrong way is named, or there could be a problem for every pair.
-fn doubts(scheme: Scheme, work: Map<Text, Work>) -> List<Problem> {
-  proved require has_whole_ways(scheme, work)
-  claim every problem in result {
-    problem is :implied_beside_wrong_way(one, other) and has_doubt(scheme, work, one, other)
-  }
-
-  claim if result.is_empty() { has_no_doubt(scheme, work) }
-
-  // The two early returns only save time.
-  if scheme.marks.all((_, mark) => mark.implies.is_empty()) { return [] }
-
-  wrong = first_by_part(ways_with(scheme, work, step => step is :wrong))
-  if wrong.is_empty() { return [] }
-
-  begun = ways_with(scheme, work, step => step is not :omitted)
-  implied = implied_ways(scheme, work)
-  var problems = List<Problem>()
-  for way in implied {
-    invariant every problem in problems {
-      problem is :implied_beside_wrong_way(one, other) and has_doubt(scheme, work, one, other)
-    }
-
-    invariant if problems.is_empty() {
-      every done in implied {
-        _rest.has(done) or begun.has(done) or not wrong.has(done.part)
-      }
-    }
-
-    if not begun.has(way) and wrong.get(way.part) is some(other) {
-      problems.push(:implied_beside_wrong_way(way, other))
-    }
-  }
-
-  problems
-}
-
-// The ways that have an implied step.
-fn implied_ways(scheme: Scheme, work: Map<Text, Work>) -> Set<Way> {
-  claim every way: Way { result.has(way) == has_implied_step(scheme, work, way) }
-
-  implied = implied_steps(scheme.marks, work)
-  prove every id, results in implied { implies_step(results.key_at(0), id, scheme.marks, work) }
-  prove every id: Text {
-    implied.has(id) == any answer: Text { implies_step(answer, id, scheme.marks, work) }
-  }
-
-  prove every id, _ in implied { scheme.marks.has(id) }
-  ways_of(Set.of(implied.keys()), scheme.marks)
 }
 
 // Work can only follow through from a result whose value is wrong.

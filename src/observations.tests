@@ -1,12 +1,7 @@
-import ./helpers { accuracy, following, in_way, independent, method, quadratic, saw, saw_all }
+import ./helpers { accuracy, following, method, problems_under, quadratic, saw, saw_all }
 
 fn two_parts() -> Scheme {
   Scheme.new([method("M1"), accuracy("A1", "M1"), method("M2"), accuracy("A2", "M2")])
-}
-
-fn problems_under(scheme: Scheme, observations: [Observation]) -> List<Problem> {
-  _ = work_by_mark(scheme, observations) catch BadObservations(e) { return e.problems }
-  []
 }
 
 fn problems_of(observations: [Observation]) -> List<Problem> {
@@ -88,37 +83,4 @@ test "a part needs a tried way, and even an omitted step tries one" {
 test "work can't follow a step of an untried way" {
   seen = saw_all("B1 M1 A1 D3", :correct) + [saw("A3", following("C1"))]
   expect problems_under(Scheme.new(quadratic()), seen) == [:source_is_untried("A3", "C1")]
-}
-
-// Part a has the ways x, y and z, and part b has x and y. Each is one method, which A implies.
-fn three_and_two_ways() -> Scheme {
-  steps = [("P", "a", "x"), ("Q", "a", "y"), ("R", "a", "z"), ("S", "b", "x"), ("T", "b", "y")]
-  Scheme.new(
-    steps.flat_map(((id, part, name)) => in_way(part, name, [method(id)]))
-      + [accuracy("A", "P Q R S T", follows: "B", implies: "P Q R S T"), independent("B")]
-  )
-}
-
-fn doubt(part: Str, omitted: Str, wrong: Str) -> Problem {
-  :implied_beside_wrong_way(Way { part, name: omitted }, Way { part, name: wrong })
-}
-
-test "each omitted way is reported once, beside the first wrong way of its own part" {
-  (wrong, omitted, problems): (Str, Str, List<Problem>) = each(
-    ("P", "Q R S", [doubt("a", "y", "x"), doubt("a", "z", "x")]),
-    ("R Q", "P S", [doubt("a", "x", "y")]),
-    ("R T", "P S", [doubt("a", "x", "z"), doubt("b", "x", "y")]),
-    ("P", "S T", []),
-  )
-
-  seen = saw_all("B {wrong}", :wrong) + saw_all(omitted, :omitted)
-  expect problems_under(three_and_two_ways(), seen + [saw("A", each(:correct, following("B")))])
-    == problems
-}
-
-test "a good third way doesn't settle the doubt, which is listed with other problems" {
-  seen =
-    saw_all("A B R", :correct) + [saw("P", :wrong), saw("Q", :omitted), saw("S", following("B"))]
-  expect problems_under(three_and_two_ways(), seen)
-    == [:source_is_not_wrong("S", "B"), doubt("a", "y", "x")]
 }

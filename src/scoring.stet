@@ -1,4 +1,7 @@
 // Turns one student's observations into marks, each with its reason.
+import ./implication {
+  are_impliers, has_credit, implied_steps, implies_step, is_implied, is_implied_by, same_impliers,
+}
 import ./observations { BadObservations, Problem, has_problem, work_by_mark }
 import ./scheme { Mark, Scheme }
 import ./verdicts {
@@ -295,33 +298,6 @@ fn total_earned(scheme: Scheme, verdicts: Map<Text, Verdict>) -> Int {
   total
 }
 
-// The step was omitted, and the result `answer` implies it and was right, or follows through as the
-// scheme allows.
-pub spec fn is_implied_by(
-  scheme: Scheme,
-  observations: [Observation],
-  id: Text,
-  answer: Text,
-) -> Bool {
-  scheme.marks.has(answer)
-    and scheme.marks[answer].implies.has(id)
-    and (any seen in observations { seen.mark == id and seen.work is :omitted })
-    and any seen in observations {
-      seen.mark == answer and deserves(scheme.marks[answer], seen.work)
-    }
-}
-
-pub spec fn is_implied(scheme: Scheme, observations: [Observation], id: Text) -> Bool {
-  any answer: Text { is_implied_by(scheme, observations, id, answer) }
-}
-
-// Whether the step earns its mark if its needs are met.
-pub spec fn has_credit(scheme: Scheme, observations: [Observation], seen: Observation) -> Bool {
-  scheme.marks.has(seen.mark)
-    and (deserves(scheme.marks[seen.mark], seen.work)
-      or is_implied(scheme, observations, seen.mark))
-}
-
 pub spec fn names_implier(merit: Merit, answer: Text) -> Bool {
   merit is :implied(results) and results.has(answer)
 }
@@ -414,44 +390,6 @@ fn judge_all(scheme: Scheme, work: Map<Text, Work>) -> Map<Text, Verdict> {
   verdicts
 }
 
-// For each omitted step that's implied, the results that imply it. This goes by the work at those
-// results, and not by their marks, which can only be judged after the step.
-internal fn implied_steps(marks: Map<Text, Mark>, work: Map<Text, Work>) -> Map<Text, Set<Text>> {
-  claim are_impliers(result, marks, work)
-
-  var implied = Map<Text, Set<Text>>()
-  for id, mark in marks {
-    invariant every _, results in implied { not results.is_empty() }
-    invariant every named: Text {
-      every other: Text {
-        lists(implied, named, other)
-          == (implies_step(other, named, marks, work) and not _rest.has(other))
-      }
-    }
-
-    if mark.implies.is_empty() { continue }
-
-    answer = work.get(id) else continue
-    if merit_of(mark, answer) is not :correct | :followed_through(_) { continue }
-
-    spec before = implied
-    for step in mark.implies {
-      invariant every _, results in implied { not results.is_empty() }
-      invariant every named: Text {
-        every other: Text {
-          lists(implied, named, other)
-            == (lists(before, named, other)
-              or (other == id and implies_step(id, named, marks, work) and not _rest.has(named)))
-        }
-      }
-
-      if work.get(step) is some(:omitted) { implied.get_or_insert(step, Set()).add(id) }
-    }
-  }
-
-  implied
-}
-
 fn judge(
   id: Text,
   marks: Map<Text, Mark>,
@@ -484,7 +422,7 @@ fn judge(
     unmet = unmet_needs(mark, marks, verdicts)
     unmet_ways = ways_by_id(unmet, marks)
     prove if implied.has(id) {
-      lists(implied, id, implied[id].key_at(0)) and step is :omitted
+      implies_step(implied[id].key_at(0), id, marks, work) and step is :omitted
     }
 
     merit = if implied.get(id) is some(results) {

@@ -5,7 +5,7 @@ import ../scoring { score }
 import ../ways { Way }
 import ../work { Observation }
 import ./generators { add_implies, random_marks_in_ways, random_observations }
-import ./rules { all_ways, is_in_doubt, is_scorable, is_tried, part_of, ways_in }
+import ./rules { all_ways, is_implied_beside_wrong_way, is_scorable, is_tried, part_of, ways_in }
 
 // A usable scheme with ways and implied marks, and a student who's scored under it.
 fn random_scored_student(edit rng: random.Rng) -> (List<Mark>, List<Observation>) {
@@ -44,7 +44,7 @@ test "after a wrong step, noting another way as omitted never gains marks" {
         expect total_of(marks, observations) == total and is_scorable(marks, more)
         scored += 1
       } else {
-        expect is_in_doubt(marks, more, way)
+        expect is_implied_beside_wrong_way(marks, more, way)
         refused += 1
       }
     }

@@ -120,7 +120,7 @@ fn tried_in(marks: [Mark], observations: [Observation], part: Str) -> List<Way> 
 
 // Whether a step would be implied in this way, whose steps are all omitted, while another way of
 // its part has a wrong step.
-pub fn is_in_doubt(marks: [Mark], observations: [Observation], way: Way) -> Bool {
+pub fn is_implied_beside_wrong_way(marks: [Mark], observations: [Observation], way: Way) -> Bool {
   steps = marks.filter(mark => mark.way == way)
   others = marks.filter(mark => mark.way != way and part_of(marks, mark.id) == way.part)
   steps.any(mark => impliers(marks, observations, mark.id).size > 0)
@@ -142,7 +142,7 @@ pub fn is_scorable(marks: [Mark], observations: [Observation]) -> Bool {
     and observations.all(seen => is_known(marks, seen.mark))
     and follows.all(((_, id)) => is_known(marks, id))
     and not has_circle(follows)
-    and not all_ways(marks).any(way => is_in_doubt(marks, observations, way))
+    and not all_ways(marks).any(way => is_implied_beside_wrong_way(marks, observations, way))
     and follows.all(((_, id)) => {
       is_result(marks, id) and work_at(observations, id) is some(:wrong | :follows(_))
     })

@@ -342,7 +342,7 @@ proof fn same_problems(fewer: Scheme, more: Scheme, observations: [Observation])
   }
 }
 
-// If one of the added steps were implied, its way would be in doubt.
+// If one of the added steps were implied, its way would be implied beside a wrong one.
 proof fn added_steps_earn_nothing(
   scheme: Scheme,
   fewer: [Observation],
@@ -583,7 +583,9 @@ proof fn sound_means_no_problem(scheme: Scheme, observations: [Observation]) {
     }
 
     prove every omitted: Way {
-      every wrong: Way { not is_in_doubt(scheme, observations, omitted, wrong) }
+      every wrong: Way {
+        not is_implied_beside_wrong_way(scheme, observations, omitted, wrong)
+      }
     } by {
       prove not has_problem(scheme, observations, :implied_beside_wrong_way(omitted, wrong))
     }

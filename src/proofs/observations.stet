@@ -81,41 +81,6 @@ spec fn are_followed(ids: [Text], scheme: Scheme, work: Map<Text, Work>, id: Tex
   }
 }
 
-spec fn has_whole_ways(scheme: Scheme, work: Map<Text, Work>) -> Bool {
-  every id, _ in scheme.marks { not lacks_step(scheme, work, id) }
-}
-
-spec fn has_implied_step(scheme: Scheme, work: Map<Text, Work>, way: Way) -> Bool {
-  any id, mark in scheme.marks {
-    mark.way == way and any answer: Text { implies_step(answer, id, scheme.marks, work) }
-  }
-}
-
-// This is `is_in_doubt`, for the work that was collected from the observations.
-spec fn has_doubt(scheme: Scheme, work: Map<Text, Work>, omitted: Way, wrong: Way) -> Bool {
-  are_rivals(omitted, wrong)
-    and has_implied_step(scheme, work, omitted)
-    and (every id, mark in scheme.marks { mark.way != omitted or work.get(id) is some(:omitted) })
-    and any id, mark in scheme.marks { mark.way == wrong and work.get(id) is some(:wrong) }
-}
-
-spec fn has_no_doubt(scheme: Scheme, work: Map<Text, Work>) -> Bool {
-  every omitted: Way {
-    every wrong: Way { not has_doubt(scheme, work, omitted, wrong) }
-  }
-}
-
-proof fn same_doubts(scheme: Scheme, observations: [Observation], work: Map<Text, Work>) {
-  require is_work_of(work, scheme, observations)
-  claim every omitted: Way {
-    every wrong: Way {
-      is_in_doubt(scheme, observations, omitted, wrong) == has_doubt(scheme, work, omitted, wrong)
-    }
-  }
-
-  same_impliers(scheme, observations, work)
-}
-
 proof fn no_problem(
   scheme: Scheme,
   observations: [Observation],
@@ -126,7 +91,7 @@ proof fn no_problem(
   require is_work_of(work, scheme, observations), are_links_of(links, scheme, work)
   require ordering.is_order(order, links)
   require every _, step in work { has_good_sources(scheme, work, step) }
-  require has_no_doubt(scheme, work)
+  require none_is_implied_beside_wrong_way(scheme, observations)
   claim every problem: Problem { not has_problem(scheme, observations, problem) }
 
   same_follows(scheme, observations, work)
@@ -142,7 +107,6 @@ proof fn no_problem(
 
         prove not has_problem(scheme, observations, problem)
       }
-      :implied_beside_wrong_way(_, _) => same_doubts(scheme, observations, work)
       else => { prove not has_problem(scheme, observations, problem) }
     }
   }

@@ -169,36 +169,6 @@ proof fn equal_work_has_equal_merit(merit: Merit, mark: Mark, one: Work, other: 
   claim is_merit_of(merit, mark, other)
 }
 
-// This is `is_implied_by`, for the work that was collected from the observations.
-internal spec fn implies_step(
-  answer: Text,
-  id: Text,
-  marks: Map<Text, Mark>,
-  work: Map<Text, Work>,
-) -> Bool {
-  marks.has(answer)
-    and marks[answer].implies.has(id)
-    and work.get(id) is some(:omitted)
-    and work.has(answer)
-    and deserves(marks[answer], work[answer])
-}
-
-spec fn lists(implied: Map<Text, Set<Text>>, id: Text, answer: Text) -> Bool {
-  implied.has(id) and implied[id].has(answer)
-}
-
-spec fn are_impliers(
-  implied: Map<Text, Set<Text>>,
-  marks: Map<Text, Mark>,
-  work: Map<Text, Work>,
-) -> Bool {
-  (every _, results in implied { not results.is_empty() }) and every id: Text {
-    every answer: Text {
-      lists(implied, id, answer) == implies_step(answer, id, marks, work)
-    }
-  }
-}
-
 spec fn names_impliers(
   merit: Merit,
   id: Text,
@@ -207,21 +177,6 @@ spec fn names_impliers(
 ) -> Bool {
   every answer: Text {
     names_implier(merit, answer) == implies_step(answer, id, marks, work)
-  }
-}
-
-internal proof fn same_impliers(
-  scheme: Scheme,
-  observations: [Observation],
-  work: Map<Text, Work>,
-) {
-  require every id: Text { work.has(id) == is_observed(observations, id) }
-  require every seen in observations { work.get(seen.mark) == seen.work }
-  claim every id: Text {
-    every answer: Text {
-      implies_step(answer, id, scheme.marks, work)
-        == is_implied_by(scheme, observations, id, answer)
-    }
   }
 }
 
