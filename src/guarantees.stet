@@ -1,11 +1,10 @@
 // The harms that a student must never suffer, and the credit that they must never get, stated
 // apart from the rule that `score` follows. Nothing here runs.
+import ./counted_ways { are_best_ways, earned_in }
 import ./implication { has_credit, is_implied, is_implied_beside_wrong_way, is_implied_by }
 import ./observations { BadObservations, Problem, follows, has_problem, is_circle, is_result }
 import ./scheme { Length, Mark, Scheme, needs_no_result, rests_on, rests_on_within }
-import ./scoring {
-  Score, are_best_ways, earned_in, is_met, more_marks_meet_more_needs, needs_are_met, score,
-}
+import ./scoring { Score, is_met, more_marks_meet_more_needs, needs_are_met, score }
 import ./verdicts { Verdict, is_earned, is_merit_of }
 import ./ways { Route, Way, are_rivals, is_on, is_route, no_more_in_all, points_on }
 import ./work { Observation, Work, deserves, is_answered, is_observed, is_tried }

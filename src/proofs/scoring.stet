@@ -151,19 +151,6 @@ proof fn blame_is_found(mark: Mark, marks: Map<Text, Mark>, verdicts: Map<Text, 
     or any id in mark.needs { is_to_blame(id, mark, marks, verdicts) }
 }
 
-proof fn stay_best(
-  counted: Route,
-  marks: Map<Text, Mark>,
-  before: Map<Text, Verdict>,
-  after: Map<Text, Verdict>,
-) {
-  require keeps_verdicts(before, after), are_best_ways(counted, marks, before)
-  require every id, mark in marks { mark.id == id and before.has(id) }
-  claim are_best_ways(counted, marks, after)
-
-  prove every mark in marks.values() { is_earned(before, mark.id) == is_earned(after, mark.id) }
-}
-
 proof fn equal_work_has_equal_merit(merit: Merit, mark: Mark, one: Work, other: Work) {
   require is_merit_of(merit, mark, one), one == other
   claim is_merit_of(merit, mark, other)
