@@ -2,10 +2,11 @@
 // apart from the rule that `score` follows. Nothing here runs.
 import ./counted_ways { are_best_ways, earned_in }
 import ./implication { has_credit, is_implied, is_implied_beside_wrong_way, is_implied_by }
+import ./needs { is_met, is_to_blame, meets_needs, more_marks_meet_more_needs, needs_are_met }
 import ./observations { BadObservations, Problem, follows, has_problem, is_circle, is_result }
 import ./scheme { Length, Mark, Scheme, needs_no_result, rests_on, rests_on_within }
-import ./scoring { Score, is_met, more_marks_meet_more_needs, needs_are_met, score }
-import ./verdicts { Verdict, is_earned, is_merit_of }
+import ./scoring { Score, score }
+import ./verdicts { Verdict, is_earned, is_merit_of, names_implier }
 import ./ways { Route, Way, are_rivals, is_on, is_route, no_more_in_all, points_on }
 import ./work { Observation, Work, deserves, is_answered, is_observed, is_tried }
 
@@ -212,7 +213,7 @@ pub proof fn nothing_is_implied_unasked(scheme: Scheme, observations: [Observati
     if observations.first_where(seen => seen.mark == id) is some(seen) {
       prove is_merit_of(marked.verdicts[id].merit, scheme.marks[id], seen.work)
       prove if marked.verdicts[id].merit is :implied(results) {
-        scoring.names_implier(marked.verdicts[id].merit, results.key_at(0))
+        names_implier(marked.verdicts[id].merit, results.key_at(0))
       }
     }
   }

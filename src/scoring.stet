@@ -1,16 +1,14 @@
-// Turns one student's observations into marks, each with its reason.
+// Turns one student's observations into a score. observations.stet checks them, judging.stet gives
+// each mark its verdict, and counted_ways.stet chooses the ways that count. The claims on `score`
+// say what all of that comes to.
 import ./counted_ways { are_best_ways, best_ways, names_counted_way, set_aside, stay_best }
-import ./implication {
-  are_impliers, has_credit, implied_steps, implies_step, is_implied, is_implied_by, same_impliers,
-}
+import ./implication { has_credit, is_implied, is_implied_by, same_impliers }
+import ./judging { all_stay_true, is_true_of, judge_all, names_impliers }
+import ./needs { are_ways_of, is_to_blame, needs_are_met }
 import ./observations { BadObservations, Problem, has_problem, work_by_mark }
 import ./scheme { Mark, Scheme }
-import ./verdicts {
-  Merit, Verdict, is_earned, is_given, is_merit_of, is_tried_mark, keeps_verdicts, merit_of,
-}
-import ./ways {
-  Route, Way, is_in_part, is_on, is_route, needs_way, part_names, points_by_way, points_in, ways_of,
-}
+import ./verdicts { Merit, Verdict, is_earned, is_given, is_merit_of, is_tried_mark, names_implier }
+import ./ways { Route, is_on, is_route }
 import ./work { Observation, Work, deserves, is_complete, is_observed, is_tried }
 
 part proofs/scoring
@@ -194,201 +192,4 @@ fn total_earned(scheme: Scheme, verdicts: Map<Text, Verdict>) -> Int {
   var total = 0
   for _, mark in scheme.marks { total += points_earned(verdicts, mark) }
   total
-}
-
-pub spec fn names_implier(merit: Merit, answer: Text) -> Bool {
-  merit is :implied(results) and results.has(answer)
-}
-
-pub spec fn needs_are_met(
-  mark: Mark,
-  marks: Map<Text, Mark>,
-  verdicts: Map<Text, Verdict>,
-) -> Bool {
-  every need in mark.needs { is_met(need, mark, marks, verdicts) }
-}
-
-// A need in a part is met by any one of its ways. In a mark's own part, only its own way can do so,
-// since it needs nothing of the others.
-pub spec fn is_met(
-  need: Text,
-  mark: Mark,
-  marks: Map<Text, Mark>,
-  verdicts: Map<Text, Verdict>,
-) -> Bool {
-  if marks.has(need) and marks[need].way is some(needed) {
-    any way: Way {
-      way.part == needed.part and meets_needs(way, mark, marks, verdicts)
-    }
-  } else {
-    is_earned(verdicts, need)
-  }
-}
-
-// The mark has needs in this way, and all of them were earned.
-pub spec fn meets_needs(
-  way: Way,
-  mark: Mark,
-  marks: Map<Text, Mark>,
-  verdicts: Map<Text, Verdict>,
-) -> Bool {
-  needs_way(mark, way, marks) and every need in mark.needs {
-    if marks.has(need) and marks[need].way == way { is_earned(verdicts, need) }
-  }
-}
-
-pub spec fn is_to_blame(
-  id: Text,
-  mark: Mark,
-  marks: Map<Text, Mark>,
-  verdicts: Map<Text, Verdict>,
-) -> Bool {
-  mark.needs.has(id)
-    and is_tried_mark(verdicts, id)
-    and not is_earned(verdicts, id)
-    and not is_met(id, mark, marks, verdicts)
-}
-
-// Whether `by_id` has the way of each of these marks that has one, and nothing else.
-pub spec fn are_ways_of(by_id: Map<Text, Way>, ids: Set<Text>, marks: Map<Text, Mark>) -> Bool {
-  (every id, _ in by_id { ids.has(id) })
-    and every id in ids { marks.has(id) and by_id.get(id) == marks[id].way }
-}
-
-// Each mark is judged once, after those that it needs, so a loss reaches the end of every chain in
-// one pass.
-fn judge_all(scheme: Scheme, work: Map<Text, Work>) -> Map<Text, Verdict> {
-  proved require is_complete(work, scheme.marks)
-  claim every id, _ in scheme.marks {
-    result.has(id)
-      and result[id].counts_instead is none
-      and is_tried_mark(result, id) == work.has(id)
-  }
-
-  claim every id, _ in result { is_true_of(id, scheme.marks, work, result) }
-  claim every id, verdict in result { names_impliers(verdict.merit, id, scheme.marks, work) }
-
-  implied = implied_steps(scheme.marks, work)
-  var verdicts = Map<Text, Verdict>()
-  verdicts.reserve(scheme.order.size)
-  for at, id in scheme.order {
-    invariant every other: Text { verdicts.has(other) == scheme.order[..at].has(other) }
-    invariant every done, verdict in verdicts {
-      verdict.counts_instead is none and is_tried_mark(verdicts, done) == work.has(done)
-    }
-
-    invariant every done, _ in verdicts { is_true_of(done, scheme.marks, work, verdicts) }
-    invariant every done, verdict in verdicts {
-      names_impliers(verdict.merit, done, scheme.marks, work)
-    }
-
-    judge(id, scheme.marks, work, implied, edit verdicts)
-  }
-
-  verdicts
-}
-
-fn judge(
-  id: Text,
-  marks: Map<Text, Mark>,
-  work: Map<Text, Work>,
-  implied: Map<Text, Set<Text>>,
-  edit verdicts: Map<Text, Verdict>,
-) {
-  proved require is_complete(work, marks), marks.has(id), not verdicts.has(id)
-  proved require ways.keeps_to_its_way(marks[id], marks), ways.needs_every_way(marks[id], marks)
-  proved require every need in marks[id].needs {
-    marks.has(need) and verdicts.has(need) and is_tried_mark(verdicts, need) == work.has(need)
-  }
-
-  proved require every done, _ in verdicts { is_true_of(done, marks, work, verdicts) }
-  proved require are_impliers(implied, marks, work)
-  claim every other: Text {
-    other == id or identical(verdicts.get(other), (old verdicts).get(other))
-  }
-
-  claim verdicts.has(id)
-    and verdicts[id].counts_instead is none
-    and is_tried_mark(verdicts, id) == work.has(id)
-  claim every done, _ in verdicts { is_true_of(done, marks, work, verdicts) }
-  claim names_impliers(verdicts[id].merit, id, marks, work)
-
-  spec before = verdicts
-  if work.get(id) is some(step) {
-    mark = marks[id]
-    proof tried_marks_have_tried_needs(marks, work, id)
-    unmet = unmet_needs(mark, marks, verdicts)
-    unmet_ways = ways_by_id(unmet, marks)
-    prove if implied.has(id) {
-      implies_step(implied[id].key_at(0), id, marks, work) and step is :omitted
-    }
-
-    merit = if implied.get(id) is some(results) {
-      Merit.implied(results)
-    } else {
-      merit_of(mark, step)
-    }
-
-    verdicts[id] = Verdict { merit, unmet, unmet_ways }
-    proof stay_unmet(verdicts[id].unmet, mark, marks, before, verdicts)
-  } else {
-    verdicts[id] = Verdict { merit: :untried, unmet: Set() }
-  }
-
-  proof all_stay_true(marks, work, before, verdicts)
-}
-
-// A withheld need is excused if the mark's needs in some tried way of its part were all earned.
-fn unmet_needs(mark: Mark, marks: Map<Text, Mark>, verdicts: Map<Text, Verdict>) -> Set<Text> {
-  proved require every need in mark.needs { marks.has(need) and verdicts.has(need) }
-  proved require has_tried_needs(mark, marks, need => is_tried_mark(verdicts, need))
-  claim are_unmet(result, mark, marks, verdicts)
-
-  proof blame_is_found(mark, marks, verdicts)
-  var unmet = mark.needs.filter(need => verdicts[need].is_withheld())
-  prove every id: Text {
-    unmet.has(id)
-      == (mark.needs.has(id) and is_tried_mark(verdicts, id) and not is_earned(verdicts, id))
-  }
-
-  if unmet.any(need => marks[need].way is not none) {
-    met = met_parts(mark, marks, verdicts)
-    prove every need in mark.needs {
-      if marks[need].way is some(way) { met.has(way.part) == is_met(need, mark, marks, verdicts) }
-    }
-
-    unmet = unmet.filter(need => not (marks[need].way is some(way) and met.has(way.part)))
-  }
-
-  prove every id: Text { unmet.has(id) == is_to_blame(id, mark, marks, verdicts) }
-  prove if not unmet.is_empty() { is_to_blame(unmet.key_at(0), mark, marks, verdicts) }
-  unmet
-}
-
-// The parts that have a way which meets the mark's needs.
-fn met_parts(mark: Mark, marks: Map<Text, Mark>, verdicts: Map<Text, Verdict>) -> Set<Text> {
-  proved require every need in mark.needs { marks.has(need) }
-  claim every part: Text {
-    result.has(part)
-      == any way: Way { way.part == part and meets_needs(way, mark, marks, verdicts) }
-  }
-
-  spoiled = ways_of(mark.needs.filter(need => not is_earned(verdicts, need)), marks)
-  whole = ways_of(mark.needs, marks).difference(spoiled)
-  part_names(whole)
-}
-
-fn ways_by_id(ids: Set<Text>, marks: Map<Text, Mark>) -> Map<Text, Way> {
-  proved require every id in ids { marks.has(id) }
-  claim are_ways_of(result, ids, marks)
-
-  var by_id = Map<Text, Way>()
-  for id in ids {
-    invariant every done, _ in by_id { ids.has(done) and not _rest.has(done) }
-    invariant every done in ids { _rest.has(done) or by_id.get(done) == marks[done].way }
-
-    if marks[id].way is some(way) { by_id[id] = way }
-  }
-
-  by_id
 }

@@ -60,6 +60,10 @@ pub spec fn keeps_verdicts(before: Map<Text, Verdict>, after: Map<Text, Verdict>
   }
 }
 
+pub spec fn names_implier(merit: Merit, answer: Text) -> Bool {
+  merit is :implied(results) and results.has(answer)
+}
+
 // When each merit is the true one. `merit_of` is checked against this, so they mustn't share code.
 pub spec fn is_merit_of(merit: Merit, mark: Mark, work: Work) -> Bool {
   match merit {

@@ -241,9 +241,7 @@ proof fn needs_stay_met(
   claim if needs_are_met(fewer[id], fewer, verdicts) { needs_are_met(more[id], more, verdicts) }
 
   prove every way: Way {
-    if scoring.meets_needs(way, fewer[id], fewer, verdicts) {
-      scoring.meets_needs(way, more[id], more, verdicts)
-    }
+    if meets_needs(way, fewer[id], fewer, verdicts) { meets_needs(way, more[id], more, verdicts) }
   }
 }
 
@@ -540,7 +538,7 @@ proof fn blameless_is_earned(scheme: Scheme, observations: [Observation], id: Te
   if score(scheme, observations) returns marked {
     unmet = marked.verdicts[id].unmet
     prove if not unmet.is_empty() {
-      scoring.is_to_blame(unmet.key_at(0), scheme.marks[id], scheme.marks, marked.verdicts)
+      is_to_blame(unmet.key_at(0), scheme.marks[id], scheme.marks, marked.verdicts)
     }
   }
 }
