@@ -33,8 +33,13 @@ pub data Mark {
   description: Text = "",
 }
 
-// The marks that come before this one in the working.
-internal fn Mark.earlier(self) -> Set<Text> { @needs.union(@follows) }
+// The marks that come before this one in the working. One that's both needed and followed is listed
+// twice, but no usable scheme has that.
+internal fn Mark.earlier(self) -> List<Text> {
+  claim every id: Text { result.has(id) == (@needs.has(id) or @follows.has(id)) }
+
+  @needs.keys() + @follows.keys()
+}
 
 pub type Flaw =
   | no_marks
@@ -207,6 +212,8 @@ pub spec fn is_marking_order(order: [Text], marks: Map<Text, Mark>) -> Bool {
   }
 }
 
+// A refusal lists the flaws of just the first check that finds any, so the order of the checks
+// decides what an examiner sees. Later checks also rely on earlier ones, as their `require`s say.
 pub fn Scheme.new(marks: [Mark]) -> Scheme fails BadScheme {
   claim if succeeds { identical(result.marks.values(), marks) }
 
@@ -214,18 +221,17 @@ pub fn Scheme.new(marks: [Mark]) -> Scheme fails BadScheme {
   claim if succeeds { is_usable(result.marks) }
   claim if fails and index_by_id(marks) returns indexed { not is_usable(indexed) }
 
-  if marks.is_empty() { fail BadScheme { flaws: [:no_marks] } }
-
+  // Each check returns its flaws. The two steps that build something refuse if they can't:
+  // `index_by_id` for a repeated id, and `marking_order` for a circle.
+  refuse_any(emptiness_flaws(marks))
   by_id = index_by_id(marks)
-  refuse_any(marks.flat_map(mark => unknown_names(mark, by_id)))
+  refuse_any(unknown_name_flaws(by_id))
   order = marking_order(by_id)
-  refuse_any(marks.filter_map(mark => kind_flaw(mark, by_id)))
-  prove every mark in marks { needs_suit_kind(mark, by_id) }
-  refuse_any(marks.flat_map(mark => follow_through_flaws(mark, by_id)))
-  prove every mark in marks { follows_suit_kind(mark, by_id) }
-  refuse_any(defeated_follow_through(by_id))
-  refuse_bad_implies(by_id)
-  refuse_overflow(marks)
+  refuse_any(kind_flaws(by_id))
+  refuse_any(follow_through_flaws(by_id))
+  refuse_any(defeated_follow_through_flaws(by_id))
+  refuse_any(implication_flaws(by_id))
+  refuse_any(overflow_flaws(marks))
   parts = ways.parts_of(by_id)
   refuse_any(ways.way_flaws(by_id, parts))
   available = ways.full_marks(by_id, parts)
@@ -234,6 +240,12 @@ pub fn Scheme.new(marks: [Mark]) -> Scheme fails BadScheme {
 
 fn refuse_any(take flaws: List<Flaw>) {
   if not flaws.is_empty() { fail BadScheme { flaws } }
+}
+
+// The checks, in the order that `Scheme.new` makes them. Those on ways are in ways.stet.
+
+fn emptiness_flaws(marks: [Mark]) -> List<Flaw> {
+  if marks.is_empty() { [:no_marks] } else { [] }
 }
 
 fn index_by_id(marks: [Mark]) -> Map<Text, Mark> {
@@ -259,12 +271,27 @@ fn index_by_id(marks: [Mark]) -> Map<Text, Mark> {
   by_id
 }
 
-fn unknown_names(mark: Mark, marks: Map<Text, Mark>) -> List<Flaw> {
+fn unknown_name_flaws(marks: Map<Text, Mark>) -> List<Flaw> {
+  claim result.is_empty() == names_are_known(marks)
+
+  var flaws = List<Flaw>()
+  for _, mark in marks {
+    invariant flaws.is_empty()
+      == every id, done in marks { _rest.has(id) or knows_names(done, marks) }
+
+    flaws.append(unknown_name_flaws_of(mark, marks))
+  }
+
+  flaws
+}
+
+fn unknown_name_flaws_of(mark: Mark, marks: Map<Text, Mark>) -> List<Flaw> {
   claim result.is_empty() == knows_names(mark, marks)
 
-  var named = mark.earlier()
-  named.add_all(mark.implies)
-  named.filter_map(id => if marks.has(id) { none } else { Flaw.unknown_mark(mark.id, id) })
+  var unknown = mark.earlier()
+  unknown.retain(id => not marks.has(id))
+  unknown.append(mark.implies.filter_map(id => if marks.has(id) { none } else { id }))
+  Set.of(unknown).map(id => Flaw.unknown_mark(mark.id, id))  // Each is reported once.
 }
 
 fn marking_order(marks: Map<Text, Mark>) -> List<Text> {
@@ -301,29 +328,52 @@ fn links_of(marks: Map<Text, Mark>) -> ordering.Links {
 
     invariant every done, earlier in links { marks.has(done) and are_earlier(earlier, marks[done]) }
 
-    links[id] = mark.needs.keys() + mark.follows.keys()
+    links[id] = mark.earlier()
   }
 
   links
 }
 
-// Finds a mark whose needs don't suit its kind. That usually means that the examiner left a need
-// out, and the mark would be given too freely.
-fn kind_flaw(mark: Mark, marks: Map<Text, Mark>) -> Flaw? {
-  proved require knows_names(mark, marks)
-  claim (result is none) == needs_suit_kind(mark, marks)
+// Finds marks whose needs don't suit their kind. That usually means that the examiner left a need
+// out, and the mark would be earned too freely.
+fn kind_flaws(marks: Map<Text, Mark>) -> List<Flaw> {
+  proved require names_are_known(marks)
+  claim result.is_empty() == every _, mark in marks { needs_suit_kind(mark, marks) }
 
-  match mark.kind {
-    :method if not mark.needs.is_empty() => :method_with_needs(mark.id)
-    :independent if not mark.needs.is_empty() => :independent_with_needs(mark.id)
-    :dependent if mark.needs.is_empty() => :dependent_without_needs(mark.id)
-    :accuracy if mark.needs.all(id => marks[id].kind.is_result()) =>
-      :accuracy_without_method(mark.id)
-    else => none
+  var flaws = List<Flaw>()
+  for _, mark in marks {
+    invariant flaws.is_empty()
+      == every id, done in marks { _rest.has(id) or needs_suit_kind(done, marks) }
+
+    match mark.kind {
+      :method if not mark.needs.is_empty() => flaws.push(:method_with_needs(mark.id))
+      :independent if not mark.needs.is_empty() => flaws.push(:independent_with_needs(mark.id))
+      :dependent if mark.needs.is_empty() => flaws.push(:dependent_without_needs(mark.id))
+      :accuracy if mark.needs.all(id => marks[id].kind.is_result()) =>
+        flaws.push(:accuracy_without_method(mark.id))
+      else => {}
+    }
   }
+
+  flaws
 }
 
-fn follow_through_flaws(mark: Mark, marks: Map<Text, Mark>) -> List<Flaw> {
+fn follow_through_flaws(marks: Map<Text, Mark>) -> List<Flaw> {
+  proved require names_are_known(marks)
+  claim result.is_empty() == every _, mark in marks { follows_suit_kind(mark, marks) }
+
+  var flaws = List<Flaw>()
+  for _, mark in marks {
+    invariant flaws.is_empty()
+      == every id, done in marks { _rest.has(id) or follows_suit_kind(done, marks) }
+
+    flaws.append(follow_through_flaws_of(mark, marks))
+  }
+
+  flaws
+}
+
+fn follow_through_flaws_of(mark: Mark, marks: Map<Text, Mark>) -> List<Flaw> {
   proved require knows_names(mark, marks)
   claim result.is_empty() == follows_suit_kind(mark, marks)
 
@@ -343,43 +393,9 @@ fn follow_through_flaws(mark: Mark, marks: Map<Text, Mark>) -> List<Flaw> {
   flaws
 }
 
-fn refuse_bad_implies(marks: Map<Text, Mark>) {
-  proved require names_are_known(marks)
-  claim succeeds == every _, mark in marks { implies_own_methods(mark, marks) }
-
-  var flaws = List<Flaw>()
-  for _, mark in marks {
-    invariant flaws.is_empty()
-      == every id, done in marks { _rest.has(id) or implies_own_methods(done, marks) }
-
-    flaws.append(implication_flaws(mark, marks))
-  }
-
-  refuse_any(flaws)
-}
-
-fn implication_flaws(mark: Mark, marks: Map<Text, Mark>) -> List<Flaw> {
-  proved require knows_names(mark, marks)
-  claim result.is_empty() == implies_own_methods(mark, marks)
-
-  if mark.implies.is_empty() { return [] }
-  if mark.kind is not :accuracy { return [:implies_without_accuracy(mark.id)] }
-
-  var flaws = List<Flaw>()
-  for id in mark.implies {
-    if marks[id].kind.is_result() {
-      flaws.push(:implies_a_result(mark.id, id))
-    } else if not mark.needs.has(id) {
-      flaws.push(:implies_without_need(mark.id, id))
-    }
-  }
-
-  flaws
-}
-
 // Finds follow-through that a chain of needs would take away again. The search runs forward from
 // each source, because few marks need a result, while many may lie behind a follower.
-fn defeated_follow_through(marks: Map<Text, Mark>) -> List<Flaw> {
+fn defeated_follow_through_flaws(marks: Map<Text, Mark>) -> List<Flaw> {
   claim result.is_empty() == no_follower_rests_on_its_source(marks)
 
   needed_by = named_by(marks, :needs)
@@ -454,12 +470,48 @@ fn lost_with(source: Text, marks: Map<Text, Mark>, needed_by: Map<Text, List<Tex
   lost
 }
 
+fn implication_flaws(marks: Map<Text, Mark>) -> List<Flaw> {
+  proved require names_are_known(marks)
+  claim result.is_empty() == every _, mark in marks { implies_own_methods(mark, marks) }
+
+  var flaws = List<Flaw>()
+  for _, mark in marks {
+    invariant flaws.is_empty()
+      == every id, done in marks { _rest.has(id) or implies_own_methods(done, marks) }
+
+    flaws.append(implication_flaws_of(mark, marks))
+  }
+
+  flaws
+}
+
+fn implication_flaws_of(mark: Mark, marks: Map<Text, Mark>) -> List<Flaw> {
+  proved require knows_names(mark, marks)
+  claim result.is_empty() == implies_own_methods(mark, marks)
+
+  if mark.implies.is_empty() { return [] }
+  if mark.kind is not :accuracy { return [:implies_without_accuracy(mark.id)] }
+
+  var flaws = List<Flaw>()
+  for id in mark.implies {
+    if marks[id].kind.is_result() {
+      flaws.push(:implies_a_result(mark.id, id))
+    } else if not mark.needs.has(id) {
+      flaws.push(:implies_without_need(mark.id, id))
+    }
+  }
+
+  flaws
+}
+
 // This covers all the ways together, so no sum of any of the marks can overflow.
-fn refuse_overflow(marks: [Mark]) {
-  claim succeeds == (marks.sum(mark => mark.points) <= Int.max_value())
+fn overflow_flaws(marks: [Mark]) -> List<Flaw> {
+  claim result.is_empty() == (marks.sum(mark => mark.points) <= Int.max_value())
 
   var total = 0
   for mark in marks {
-    total = total.checked_add(mark.points) else fail BadScheme { flaws: [:too_many_points] }
+    total = total.checked_add(mark.points) else return [:too_many_points]
   }
+
+  []
 }

@@ -1,4 +1,4 @@
-import ./helpers { accuracy, dependent, flaw_messages, flaws_of, ids, independent, method }
+import ./helpers { accuracy, dependent, flaw_messages, flaws_of, ids, in_way, independent, method }
 
 test "a scheme keeps the examiner's order, and adds up the points" {
   scheme = Scheme.new([accuracy("A1", "M1"), Mark { ..method("M1"), points: 3 }])
@@ -146,4 +146,32 @@ test "it can't imply a result, a stranger, or a method that only its needs need"
 test "no other kind of mark can imply" {
   mark = each(method("X"), dependent("X", "M1"), independent("X"))
   expect after_first_part([Mark { ..mark, implies: ids("M1") }]) == [:implies_without_accuracy("X")]
+}
+
+test "a name that isn't in the scheme is reported once, however many clauses have it" {
+  expect after_first_part([accuracy("A2", "M1 Z9", follows: "Z8 Z9", implies: "Z9 Z7")])
+    == [:unknown_mark("A2", "Z9"), :unknown_mark("A2", "Z8"), :unknown_mark("A2", "Z7")]
+}
+
+test "a refusal lists the flaws of just the first check that finds any" {
+  // Each row's marks fail one check, and the rows are in the order of the checks.
+  faults: List<(List<Mark>, Flaw)> = [
+    ([method("M1")], :repeated_id("M1")),
+    ([dependent("D1", "Z9")], :unknown_mark("D1", "Z9")),
+    ([dependent("D2", "D2")], :circular(["D2"])),
+    ([dependent("D3", "")], :dependent_without_needs("D3")),
+    ([independent("B4", follows: "M1")], :follows_a_method("B4", "M1")),
+    (
+      [dependent("D5", "A1"), accuracy("A5", "D5", follows: "A1")],
+      :follow_through_needs_its_source("A5", "A1"),
+    ),
+    ([accuracy("A6", "M1", implies: "A1")], :implies_a_result("A6", "A1")),
+    ([Mark { ..method("M7"), points: Int.max_value() }], :too_many_points),
+    (in_way("a", "x", [method("M8")]), :only_one_way(Way { part: "a", name: "x" })),
+  ]
+
+  // The marks go in backward, so that the order of the lines can't be what decides.
+  first = each(0..faults.size)
+  expect after_first_part(faults[first..].reversed().flat_map(fault => fault.0))
+    == [faults[first].1]
 }
