@@ -236,16 +236,8 @@ pub proof fn adding_implies_never_costs(fewer: Scheme, more: Scheme, observation
   }
 
   same_ids(fewer, more)
-  score_marks_it(fewer, observations)
-  score_marks_it(more, observations)  // Both scores are then compared mark by mark.
-  if score(fewer, observations) returns before {
-    if score(more, observations) returns after {
-      earned_with_more_so_far(
-        fewer, more, observations, before.verdicts, after.verdicts, fewer.order.size,
-      )
-      no_lower_total(before, after)
-    }
-  }
+  adding_implies_keeps_credit(fewer, more, observations)
+  no_less_credit_scores_no_less(fewer, observations, more, observations)
 }
 
 // Nor does it get a student refused, except to ask whether an answer came from wrong working.
@@ -320,13 +312,8 @@ pub proof fn another_attempt_never_costs(
     if score(scheme, more) returns after { before.earned <= after.earned }
   }
 
-  still_earned_so_far(scheme, fewer, more, scheme.order.size)
-  if score(scheme, fewer) returns before {
-    if score(scheme, more) returns after {
-      adds_up(before)
-      no_route_beats(before.counted, before, after)
-    }
-  }
+  another_attempt_keeps_credit(scheme, fewer, more)
+  no_less_credit_scores_no_less(scheme, fewer, scheme, more)
 }
 
 // Whether `more` adds only omitted steps to `fewer`, in untried ways of the part that `slip` is in.
@@ -357,15 +344,9 @@ pub proof fn an_omitted_way_never_covers_a_slip(
     if score(scheme, more) returns after { after.earned <= before.earned }
   }
 
-  score_marks_it(scheme, fewer)
-  score_marks_it(scheme, more)
-  if score(scheme, fewer) returns before {
-    if score(scheme, more) returns after {
-      credit_was_there(scheme, fewer, more, slip)
-      no_gain_so_far(scheme, fewer, more, before.verdicts, after.verdicts, scheme.order.size)
-      adds_up(after)
-      no_route_beats(after.counted, after, before)
-    }
+  if score(scheme, more) returns _ {
+    omitted_ways_add_no_credit(scheme, fewer, more, slip)
+    no_less_credit_scores_no_less(scheme, more, scheme, fewer)
   }
 }
 

@@ -63,9 +63,35 @@ proof fn alike_so_far(
       rests_on_through(scheme, last, need, slip)
     }
 
-    if not slips.has(last) {
-      still_earned(scheme, first, second, last)
-      still_earned(scheme, second, first, last)
+    if not slips.has(last) { alike_at_one_mark(slips, scheme, first, second, last) }
+  }
+}
+
+proof fn alike_at_one_mark(
+  slips: Set<Text>,
+  scheme: Scheme,
+  first: [Observation],
+  second: [Observation],
+  id: Text,
+) {
+  require are_alike_but_for(slips, scheme, first, second), scheme.marks.has(id), not slips.has(id)
+  claim if score(scheme, first) returns one {
+    if score(scheme, second) returns other {
+      if every need in scheme.marks[id].needs { one.is_earned(need) == other.is_earned(need) } {
+        one.is_earned(id) == other.is_earned(id)
+      }
+    }
+  }
+
+  score_earns_by_credit(scheme, first)
+  score_earns_by_credit(scheme, second)
+  if score(scheme, first) returns one {
+    if score(scheme, second) returns other {
+      prove is_credited(scheme, first, id) == is_credited(scheme, second, id)
+      if every need in scheme.marks[id].needs { one.is_earned(need) == other.is_earned(need) } {
+        more_marks_meet_more_needs(scheme.marks[id], scheme.marks, one.verdicts, other.verdicts)
+        more_marks_meet_more_needs(scheme.marks[id], scheme.marks, other.verdicts, one.verdicts)
+      }
     }
   }
 }
@@ -104,85 +130,6 @@ proof fn only_the_need_meets_it(
   claim if is_met(need, scheme.marks[id], scheme.marks, verdicts) { is_earned(verdicts, need) }
 }
 
-// Work that's no worse, after needs that went no worse, still earns the mark.
-proof fn still_earned(scheme: Scheme, first: [Observation], second: [Observation], id: Text) {
-  require scheme.marks.has(id), is_tried(scheme, second, id) or not is_tried(scheme, first, id)
-  require every one in first {
-    every other in second {
-      if one.mark == id and other.mark == id and has_credit(scheme, first, one) {
-        has_credit(scheme, second, other)
-      }
-    }
-  }
-
-  claim if score(scheme, first) returns one {
-    if score(scheme, second) returns other {
-      if one.is_earned(id) and every need in scheme.marks[id].needs {
-        other.is_earned(need) or not one.is_earned(need)
-      } {
-        other.is_earned(id)
-      }
-    }
-  }
-
-  if score(scheme, first) returns one {
-    if score(scheme, second) returns other {
-      if every need in scheme.marks[id].needs { other.is_earned(need) or not one.is_earned(need) } {
-        more_marks_meet_more_needs(scheme.marks[id], scheme.marks, one.verdicts, other.verdicts)
-      }
-    }
-  }
-}
-
-proof fn still_earned_so_far(
-  scheme: Scheme,
-  fewer: [Observation],
-  more: [Observation],
-  count: Int,
-) {
-  require 0 <= count <= scheme.order.size, every seen in fewer { more.has(seen) }
-  claim if score(scheme, fewer) returns before {
-    if score(scheme, more) returns after {
-      every id in scheme.order[..count] { after.is_earned(id) or not before.is_earned(id) }
-    }
-  }
-
-  if count > 0 and score(scheme, more) returns _ {
-    still_earned_so_far(scheme, fewer, more, count - 1)
-    last = scheme.order[count - 1]
-    prove not has_problem(scheme, more, :conflicting(last))
-    same_work_in_both(scheme, fewer, more, last)
-    still_earned(scheme, fewer, more, last)
-  }
-}
-
-proof fn same_work_in_both(scheme: Scheme, fewer: [Observation], more: [Observation], id: Text) {
-  require scheme.marks.has(id), every seen in fewer { more.has(seen) }
-  require not has_problem(scheme, more, :conflicting(id))
-  claim is_tried(scheme, more, id) or not is_tried(scheme, fewer, id)
-  claim every one in fewer {
-    every other in more {
-      if one.mark == id and other.mark == id and has_credit(scheme, fewer, one) {
-        has_credit(scheme, more, other)
-      }
-    }
-  } by {
-    still_implied(scheme, fewer, more, id)
-    if more.find(one) is some(at) {
-      equal_work_deserves_the_same(scheme.marks[id], more[at].work, one.work)
-    }
-  }
-}
-
-proof fn still_implied(scheme: Scheme, fewer: [Observation], more: [Observation], id: Text) {
-  require every seen in fewer { more.has(seen) }
-  claim if is_implied(scheme, fewer, id) { is_implied(scheme, more, id) }
-
-  prove every answer: Text {
-    if is_implied_by(scheme, fewer, id, answer) { is_implied_by(scheme, more, id, answer) }
-  }
-}
-
 proof fn equal_work_deserves_the_same(mark: Mark, one: Work, other: Work) {
   require one == other
   claim deserves(mark, one) == deserves(mark, other)
@@ -215,22 +162,6 @@ proof fn same_ids(fewer: Scheme, more: Scheme) {
   }
 }
 
-proof fn credit_is_kept(
-  fewer: Scheme,
-  more: Scheme,
-  observations: [Observation],
-  seen: Observation,
-) {
-  require adds_implies_by_id(fewer.marks, more.marks)
-  claim if has_credit(fewer, observations, seen) { has_credit(more, observations, seen) }
-
-  prove every answer: Text {
-    if is_implied_by(fewer, observations, seen.mark, answer) {
-      is_implied_by(more, observations, seen.mark, answer)
-    }
-  }
-}
-
 proof fn needs_stay_met(
   id: Text,
   fewer: Map<Text, Mark>,
@@ -242,50 +173,6 @@ proof fn needs_stay_met(
 
   prove every way: Way {
     if meets_needs(way, fewer[id], fewer, verdicts) { meets_needs(way, more[id], more, verdicts) }
-  }
-}
-
-// What `score` says of which marks are earned.
-spec fn is_marked_by(
-  scheme: Scheme,
-  observations: [Observation],
-  verdicts: Map<Text, Verdict>,
-) -> Bool {
-  (every id, _ in scheme.marks { is_observed(observations, id) or not is_earned(verdicts, id) })
-    and every seen in observations {
-      scheme.marks.has(seen.mark)
-        and is_earned(verdicts, seen.mark)
-          == (has_credit(scheme, observations, seen)
-            and needs_are_met(scheme.marks[seen.mark], scheme.marks, verdicts))
-    }
-}
-
-proof fn score_marks_it(scheme: Scheme, observations: [Observation]) {
-  claim if score(scheme, observations) returns marked {
-    is_marked_by(scheme, observations, marked.verdicts)
-  }
-}
-
-proof fn earned_with_more_so_far(
-  fewer: Scheme,
-  more: Scheme,
-  observations: [Observation],
-  before: Map<Text, Verdict>,
-  after: Map<Text, Verdict>,
-  count: Int,
-) {
-  require 0 <= count <= fewer.order.size, adds_implies_by_id(fewer.marks, more.marks)
-  require is_marked_by(fewer, observations, before), is_marked_by(more, observations, after)
-  claim every id in fewer.order[..count] { is_earned(after, id) or not is_earned(before, id) }
-
-  if count > 0 {
-    earned_with_more_so_far(fewer, more, observations, before, after, count - 1)
-    last = fewer.order[count - 1]
-    if observations.first_where(seen => seen.mark == last) is some(seen) {
-      credit_is_kept(fewer, more, observations, seen)
-      more_marks_meet_more_needs(fewer.marks[last], fewer.marks, before, after)
-      needs_stay_met(last, fewer.marks, more.marks, after)
-    }
   }
 }
 
@@ -383,53 +270,6 @@ proof fn no_new_credit(
   prove every answer: Text {
     if is_implied_by(scheme, more, seen.mark, answer) {
       is_implied_by(scheme, fewer, seen.mark, answer)
-    }
-  }
-}
-
-proof fn no_gain_so_far(
-  scheme: Scheme,
-  fewer: [Observation],
-  more: [Observation],
-  before: Map<Text, Verdict>,
-  after: Map<Text, Verdict>,
-  count: Int,
-) {
-  require 0 <= count <= scheme.order.size
-  require is_marked_by(scheme, fewer, before), is_marked_by(scheme, more, after)
-  require every seen in more {
-    if has_credit(scheme, more, seen) {
-      any same in fewer { same.mark == seen.mark and has_credit(scheme, fewer, same) }
-    }
-  }
-
-  claim every id in scheme.order[..count] { is_earned(before, id) or not is_earned(after, id) }
-
-  if count > 0 {
-    no_gain_so_far(scheme, fewer, more, before, after, count - 1)
-    last = scheme.order[count - 1]
-    more_marks_meet_more_needs(scheme.marks[last], scheme.marks, after, before)
-  }
-}
-
-proof fn credit_was_there(
-  scheme: Scheme,
-  fewer: [Observation],
-  more: [Observation],
-  slip: Observation,
-) {
-  require fewer.has(slip), slip.work is :wrong, adds_omitted_ways(scheme, fewer, more, slip.mark)
-  require every problem: Problem { not has_problem(scheme, more, problem) }
-  claim every seen in more {
-    if has_credit(scheme, more, seen) {
-      any same in fewer { same.mark == seen.mark and has_credit(scheme, fewer, same) }
-    }
-  } by {
-    added_steps_earn_nothing(scheme, fewer, more, slip)
-    prove not has_problem(scheme, more, :conflicting(seen.mark))
-    no_new_credit(scheme, fewer, more, seen)
-    if fewer.find(seen) is some(at) {
-      equal_work_deserves_the_same(scheme.marks[seen.mark], fewer[at].work, seen.work)
     }
   }
 }
@@ -634,4 +474,153 @@ proof fn never_returns(observations: [Observation], trail: [Text], at: Int, late
   claim trail[at] != trail[later]
 
   prove not is_circle(observations, trail[at..later])
+}
+
+// Whether the step has an observation that earns its mark if its needs are met.
+spec fn is_credited(scheme: Scheme, observations: [Observation], id: Text) -> Bool {
+  any seen in observations { seen.mark == id and has_credit(scheme, observations, seen) }
+}
+
+// Just the credited marks whose needs are met are earned.
+spec fn earns_by_credit(
+  scheme: Scheme,
+  observations: [Observation],
+  verdicts: Map<Text, Verdict>,
+) -> Bool {
+  every id, mark in scheme.marks {
+    is_earned(verdicts, id)
+      == (is_credited(scheme, observations, id) and needs_are_met(mark, scheme.marks, verdicts))
+  }
+}
+
+proof fn score_earns_by_credit(scheme: Scheme, observations: [Observation]) {
+  claim if score(scheme, observations) returns marked {
+    earns_by_credit(scheme, observations, marked.verdicts)
+  }
+}
+
+// Every step that's credited for the low student is credited for the high one too.
+spec fn has_no_less_credit(
+  low: Scheme,
+  low_seen: [Observation],
+  high: Scheme,
+  high_seen: [Observation],
+) -> Bool {
+  every id, _ in low.marks {
+    if is_credited(low, low_seen, id) { is_credited(high, high_seen, id) }
+  }
+}
+
+// The two schemes may be the same, or the high one may imply more.
+proof fn no_less_credit_scores_no_less(
+  low: Scheme,
+  low_seen: [Observation],
+  high: Scheme,
+  high_seen: [Observation],
+) {
+  require adds_implies(low.marks.values(), high.marks.values())
+  require has_no_less_credit(low, low_seen, high, high_seen)
+  claim if score(low, low_seen) returns before {
+    if score(high, high_seen) returns after { before.earned <= after.earned }
+  }
+
+  same_ids(low, high)
+  score_earns_by_credit(low, low_seen)
+  score_earns_by_credit(high, high_seen)
+  if score(low, low_seen) returns before {
+    if score(high, high_seen) returns after {
+      no_fewer_marks_so_far(
+        low, low_seen, before.verdicts, high, high_seen, after.verdicts, low.order.size,
+      )
+      no_lower_total(before, after)
+    }
+  }
+}
+
+// This goes through the marks in order, since each one's needs come before it.
+proof fn no_fewer_marks_so_far(
+  low: Scheme,
+  low_seen: [Observation],
+  before: Map<Text, Verdict>,
+  high: Scheme,
+  high_seen: [Observation],
+  after: Map<Text, Verdict>,
+  count: Int,
+) {
+  require 0 <= count <= low.order.size, adds_implies_by_id(low.marks, high.marks)
+  require earns_by_credit(low, low_seen, before), earns_by_credit(high, high_seen, after)
+  require has_no_less_credit(low, low_seen, high, high_seen)
+  claim every id in low.order[..count] { is_earned(after, id) or not is_earned(before, id) }
+
+  if count > 0 {
+    no_fewer_marks_so_far(low, low_seen, before, high, high_seen, after, count - 1)
+    last = low.order[count - 1]
+    more_marks_meet_more_needs(low.marks[last], low.marks, before, after)
+    needs_stay_met(last, low.marks, high.marks, after)
+  }
+}
+
+proof fn adding_implies_keeps_credit(fewer: Scheme, more: Scheme, observations: [Observation]) {
+  require adds_implies_by_id(fewer.marks, more.marks)
+  claim has_no_less_credit(fewer, observations, more, observations)
+
+  prove every seen in observations {
+    if has_credit(fewer, observations, seen) { has_credit(more, observations, seen) }
+  } by {
+    prove every answer: Text {
+      if is_implied_by(fewer, observations, seen.mark, answer) {
+        is_implied_by(more, observations, seen.mark, answer)
+      }
+    }
+  }
+}
+
+proof fn another_attempt_keeps_credit(scheme: Scheme, fewer: [Observation], more: [Observation]) {
+  require every seen in fewer { more.has(seen) }
+  claim has_no_less_credit(scheme, fewer, scheme, more)
+
+  prove every seen in fewer {
+    if has_credit(scheme, fewer, seen) { is_credited(scheme, more, seen.mark) }
+  } by {
+    another_attempt_keeps_implied_steps(scheme, fewer, more, seen.mark)
+    if more.find(seen) is some(at) {
+      equal_work_deserves_the_same(scheme.marks[seen.mark], more[at].work, seen.work)
+    }
+  }
+}
+
+proof fn another_attempt_keeps_implied_steps(
+  scheme: Scheme,
+  fewer: [Observation],
+  more: [Observation],
+  id: Text,
+) {
+  require every seen in fewer { more.has(seen) }
+  claim if is_implied(scheme, fewer, id) { is_implied(scheme, more, id) }
+
+  prove every answer: Text {
+    if is_implied_by(scheme, fewer, id, answer) { is_implied_by(scheme, more, id, answer) }
+  }
+}
+
+proof fn omitted_ways_add_no_credit(
+  scheme: Scheme,
+  fewer: [Observation],
+  more: [Observation],
+  slip: Observation,
+) {
+  require fewer.has(slip), slip.work is :wrong, adds_omitted_ways(scheme, fewer, more, slip.mark)
+  require every problem: Problem { not has_problem(scheme, more, problem) }
+  claim has_no_less_credit(scheme, more, scheme, fewer)
+
+  prove every seen in more {
+    if has_credit(scheme, more, seen) { is_credited(scheme, fewer, seen.mark) }
+  } by {
+    added_steps_earn_nothing(scheme, fewer, more, slip)
+    prove not has_problem(scheme, more, :conflicting(seen.mark))
+    no_new_credit(scheme, fewer, more, seen)
+    if fewer.find(seen) is some(at) {
+      equal_work_deserves_the_same(scheme.marks[seen.mark], fewer[at].work, seen.work)
+    }
+  }
 }
