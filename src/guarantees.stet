@@ -12,6 +12,8 @@ import ./work { Observation, Work, deserves, is_answered, is_observed, is_tried 
 
 part proofs/guarantees
 
+// Chains of needs, and what a lost mark costs
+
 // Each mark in the chain needs the next one.
 pub spec fn is_chain_of_needs(scheme: Scheme, chain: [Text]) -> Bool {
   every at in 1..chain.size {
@@ -32,7 +34,7 @@ pub proof fn no_scheme_is_circular(scheme: Scheme, chain: [Text]) {
   require chain.size >= 2, is_chain_of_dependencies(scheme, chain)
   claim chain[0] != chain[chain.size - 1]
 
-  ends_earlier(scheme, chain)
+  a_chain_ends_earlier(scheme, chain)
 }
 
 // Whether the mark needs nothing that was observed in another way of this need's part. That's
@@ -82,8 +84,10 @@ pub proof fn each_loss_costs_once(scheme: Scheme, observations: [Observation]) {
           })
   }
 
-  if score(scheme, observations) returns marked { adds_up(marked) }
+  if score(scheme, observations) returns marked { a_total_adds_up(marked) }
 }
+
+// Follow-through
 
 // Nothing here asks how the earlier steps went, or whether their marks were given.
 pub proof fn follow_through_survives(
@@ -117,7 +121,7 @@ pub proof fn no_follower_needs_its_source(scheme: Scheme, chain: [Text]) {
   require chain.size >= 2, is_chain_of_needs(scheme, chain)
   claim not scheme.marks[chain[0]].follows.has(chain[chain.size - 1])
 
-  rests_on_end(scheme, chain)
+  a_chain_rests_on_its_end(scheme, chain)
 }
 
 // Whether two students tried the same ways, and their work is equally good at every step, leaving
@@ -152,8 +156,16 @@ pub proof fn a_slip_never_costs_its_follower(
     if score(scheme, second) returns other { one.is_earned(id) == other.is_earned(id) }
   }
 
-  alike_so_far(scheme.marks[id].follows, scheme, first, second, scheme.order.size)
+  alike_students_earn_alike_so_far(
+    scheme.marks[id].follows,
+    scheme,
+    first,
+    second,
+    scheme.order.size,
+  )
 }
+
+// Wrong, omitted and implied work
 
 pub proof fn bad_work_earns_nothing(
   scheme: Scheme,
@@ -235,7 +247,7 @@ pub proof fn adding_implies_never_costs(fewer: Scheme, more: Scheme, observation
     if score(more, observations) returns after { before.earned <= after.earned }
   }
 
-  same_ids(fewer, more)
+  adding_implies_keeps_ids(fewer, more)
   adding_implies_keeps_credit(fewer, more, observations)
   no_less_credit_scores_no_less(fewer, observations, more, observations)
 }
@@ -253,9 +265,11 @@ pub proof fn adding_implies_refuses_only_beside_a_wrong_way(
     }
   }
 
-  same_ids(fewer, more)
-  same_problems(fewer, more, observations)
+  adding_implies_keeps_ids(fewer, more)
+  adding_implies_adds_no_other_problem(fewer, more, observations)
 }
+
+// Full marks, and the ways that count
 
 pub proof fn a_perfect_answer_gets_every_mark(scheme: Scheme, observations: [Observation]) {
   require every seen in observations { seen.work is :correct }
@@ -264,11 +278,11 @@ pub proof fn a_perfect_answer_gets_every_mark(scheme: Scheme, observations: [Obs
       and every id, mark in scheme.marks { marked.is_given(id) == is_on(marked.counted, mark) }
   }
 
-  perfect_so_far(scheme, observations, scheme.order.size)
+  a_perfect_answer_so_far(scheme, observations, scheme.order.size)
   counted_ways_were_tried(scheme, observations)
   if score(scheme, observations) returns marked {
     prove every id, mark in scheme.marks { marked.is_given(id) == is_on(marked.counted, mark) }
-    nothing_lost(marked)
+    a_perfect_route_has_full_marks(marked)
   }
 }
 
@@ -291,7 +305,7 @@ pub proof fn just_the_best_way_is_credited(
   }
 
   if is_route(route, scheme.marks) and score(scheme, observations) returns marked {
-    no_route_beats(route, marked, marked)
+    no_route_beats_the_total(route, marked, marked)
   }
 }
 
@@ -349,6 +363,8 @@ pub proof fn an_omitted_way_never_covers_a_slip(
     no_less_credit_scores_no_less(scheme, more, scheme, fewer)
   }
 }
+
+// Which students are scored
 
 // A student is never scored on a guess, and never refused for nothing.
 pub proof fn just_sound_observations_are_scored(scheme: Scheme, observations: [Observation]) {
