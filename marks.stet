@@ -1,5 +1,5 @@
-// Turns an exam marker's observations into method, accuracy and dependent marks, and keeps
-// follow-through credit. This is all that callers see. The work and its proofs are in src/.
+// Turns an exam marker's observations into method, accuracy, dependent and independent marks, and
+// keeps follow-through credit. This is all that callers see. The work and its proofs are in src/.
 
 pub module
 
@@ -31,7 +31,8 @@ pub type Sources = work.Sources
 pub type BadObservations = observed.BadObservations
 pub type Problem = observed.Problem
 
-// What the student earned, and why.
+// What the student got, and why. A Score's `earned` is the total, which leaves out marks that were
+// earned but set aside.
 pub type Score = scoring.Score
 pub type Verdict = verdicts.Verdict
 pub type Merit = verdicts.Merit
@@ -41,8 +42,8 @@ pub type BadNotation = notation.BadNotation
 pub type BadLine = notation.BadLine
 pub type Mistake = notation.Mistake
 
-// Gives or withholds each of the scheme's marks, unless the observations have a gap or contradict
-// each other.
+// Decides each of the scheme's marks, and the way that counts for each part. It fails if the
+// observations have a gap, contradict each other, or would imply a way beside a wrong one.
 pub fn score(scheme: Scheme, observations: [Observation]) -> Score fails BadObservations {
   scoring.score(scheme, observations)
 }
@@ -58,5 +59,5 @@ pub fn read_observations(text: Str) -> List<Observation> fails BadNotation {
 // A line for each mark but those of untried ways, in the examiner's order, and then the total.
 pub fn mark_sheet(score: Score) -> Text { report.mark_sheet(score) }
 
-// Says whether a mark of this kind was given, and why.
+// Says whether a mark of this kind was given, set aside, withheld or untried, and why.
 pub fn reason(kind: Kind, verdict: Verdict) -> Text { report.reason(kind, verdict) }

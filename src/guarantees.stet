@@ -52,6 +52,7 @@ pub spec fn has_no_alternative(
   }
 }
 
+// That's every dependent with no other tried way to meet the need.
 pub proof fn a_loss_reaches_every_dependent(
   scheme: Scheme,
   observations: [Observation],
@@ -72,6 +73,7 @@ pub proof fn a_loss_reaches_every_dependent(
   }
 }
 
+// A loss in a way that doesn't count costs nothing.
 pub proof fn each_loss_costs_once(scheme: Scheme, observations: [Observation]) {
   claim if score(scheme, observations) returns marked {
     0 <= marked.earned
@@ -89,7 +91,7 @@ pub proof fn each_loss_costs_once(scheme: Scheme, observations: [Observation]) {
 
 // Follow-through
 
-// Nothing here asks how the earlier steps went, or whether their marks were given.
+// Nothing here asks how the earlier steps went, or whether their marks were earned.
 pub proof fn follow_through_survives(
   scheme: Scheme,
   observations: [Observation],
@@ -271,7 +273,7 @@ pub proof fn adding_implies_refuses_only_beside_a_wrong_way(
 
 // Full marks, and the ways that count
 
-pub proof fn a_perfect_answer_gets_every_mark(scheme: Scheme, observations: [Observation]) {
+pub proof fn a_perfect_answer_gets_full_marks(scheme: Scheme, observations: [Observation]) {
   require every seen in observations { seen.work is :correct }
   claim if score(scheme, observations) returns marked {
     marked.earned == scheme.available

@@ -1,4 +1,5 @@
-// Checks that one student's observations are complete and consistent.
+// Checks that one student's observations are complete and consistent, and can be scored without a
+// guess. The refusal of a way that's implied beside a wrong one is decided in implication.stet.
 import ./implication {
   implied_beside_wrong_ways, is_implied_beside_wrong_way, none_is_implied_beside_wrong_way,
 }

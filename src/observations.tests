@@ -1,15 +1,15 @@
 import ./helpers { accuracy, following, method, problems_under, quadratic, saw, saw_all }
 
-fn two_parts() -> Scheme {
+fn two_results() -> Scheme {
   Scheme.new([method("M1"), accuracy("A1", "M1"), method("M2"), accuracy("A2", "M2")])
 }
 
 fn problems_of(observations: [Observation]) -> List<Problem> {
-  problems_under(two_parts(), observations)
+  problems_under(two_results(), observations)
 }
 
 test "observations may come in any order, and may be repeated" {
-  work = work_by_mark(two_parts(), [
+  work = work_by_mark(two_results(), [
     saw("A2", :omitted),
     saw("M1", :correct),
     saw("A1", :wrong),

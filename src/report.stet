@@ -50,7 +50,8 @@ fn sheet_rows(score: Score) -> List<List<Text>> {
 
 fn fraction(points: Int, available: Int) -> Text { "{points}/{available}" }
 
-// Says whether a mark was given, and why. If it was lost in two ways, both are named.
+// Says whether a mark was given, set aside, withheld or untried, and why. If both its work and its
+// needs cost it, both are named.
 pub fn reason(kind: Kind, verdict: Verdict) -> Text {
   claim if verdict.is_given() { result.starts_with("given: ") }
   claim if verdict.is_set_aside() { result.starts_with("set aside: ") }

@@ -9,7 +9,7 @@ part proofs/scheme
 pub type Kind =
   | method       // a valid approach
   | accuracy     // a right result from that approach
-  | dependent    // a valid approach that only counts after certain other marks
+  | dependent    // a valid approach that only earns its mark after certain others
   | independent  // a right result, with no approach asked for
 
 // Whether a mark of this kind is for a result, and not for a method.
@@ -393,7 +393,7 @@ fn follow_through_flaws_of(mark: Mark, marks: Map<Text, Mark>) -> List<Flaw> {
   flaws
 }
 
-// Finds follow-through that a chain of needs would take away again. The search runs forward from
+// Finds follow-through that a chain of needs could take away again. The search runs forward from
 // each source, because few marks need a result, while many may lie behind a follower.
 fn defeated_follow_through_flaws(marks: Map<Text, Mark>) -> List<Flaw> {
   claim result.is_empty() == no_follower_rests_on_its_source(marks)
@@ -406,13 +406,13 @@ fn defeated_follow_through_flaws(marks: Map<Text, Mark>) -> List<Flaw> {
       _rest.has(done) or every id in ids { not rests_on(marks, id, done) }
     }
 
-    lost = lost_with(source, marks, needed_by)
+    resting = marks_resting_on(source, marks, needed_by)
     spec was_empty = flaws.is_empty()
     for at, id in followers {
       invariant flaws.is_empty()
-        == (was_empty and every done in followers[..at] { not lost.has(done) })
+        == (was_empty and every done in followers[..at] { not resting.has(done) })
 
-      if lost.has(id) { flaws.push(:follow_through_needs_its_source(id, source)) }
+      if resting.has(id) { flaws.push(:follow_through_needs_its_source(id, source)) }
     }
   }
 
@@ -459,15 +459,20 @@ fn named_by(marks: Map<Text, Mark>, clause: Clause) -> Map<Text, List<Text>> {
   inverse
 }
 
-// The marks that are withheld whenever `source` is, including itself.
-fn lost_with(source: Text, marks: Map<Text, Mark>, needed_by: Map<Text, List<Text>>) -> Set<Text> {
+// `source`, and the marks that need it through a chain of any length. They needn't all be lost with
+// it, since another way can meet a need.
+fn marks_resting_on(
+  source: Text,
+  marks: Map<Text, Mark>,
+  needed_by: Map<Text, List<Text>>,
+) -> Set<Text> {
   proved require is_inverse(needed_by, marks, :needs)
   claim every id: Text { result.has(id) == rests_on(marks, id, source) }
 
-  lost = graph.reachable([source], id => needed_by.get(id) else [])
-  proof search_finds_all(marks, source, lost)
-  proof search_finds_no_more(marks, source, lost.keys(), lost.size)
-  lost
+  resting = graph.reachable([source], id => needed_by.get(id) else [])
+  proof search_finds_all(marks, source, resting)
+  proof search_finds_no_more(marks, source, resting.keys(), resting.size)
+  resting
 }
 
 fn implication_flaws(marks: Map<Text, Mark>) -> List<Flaw> {

@@ -64,32 +64,33 @@ test "two chains that meet aren't a circle" {
   expect flaws_of(diamond) == []
 }
 
-// Adds marks to a first part, in which A1 needs M1.
-fn after_first_part(marks: [Mark]) -> List<Flaw> {
+// Adds marks after a first result, A1, which needs M1.
+fn after_first_result(marks: [Mark]) -> List<Flaw> {
   flaws_of([method("M1"), accuracy("A1", "M1")] + marks)
 }
 
 test "follow-through may share a method with its source" {
-  expect after_first_part([dependent("D2", "M1"), accuracy("A2", "M1 D2", follows: "A1")]) == []
+  expect after_first_result([dependent("D2", "M1"), accuracy("A2", "M1 D2", follows: "A1")]) == []
 }
 
-test "follow-through runs from one accuracy mark to another" {
-  expect after_first_part([accuracy("A2", "M1", follows: "A9")]) == [:unknown_mark("A2", "A9")]
-  expect after_first_part([accuracy("A2", "M1", follows: "M1")]) == [:follows_a_method("A2", "M1")]
-  expect after_first_part([Mark { ..method("M2"), follows: ids("A1") }])
+test "follow-through runs from one result to another" {
+  expect after_first_result([accuracy("A2", "M1", follows: "A9")]) == [:unknown_mark("A2", "A9")]
+  expect after_first_result([accuracy("A2", "M1", follows: "M1")])
+    == [:follows_a_method("A2", "M1")]
+  expect after_first_result([Mark { ..method("M2"), follows: ids("A1") }])
     == [:method_with_follow_through("M2")]
 }
 
 test "follow-through counts toward a circle" {
-  expect after_first_part([accuracy("A2", "M1", follows: "A2")]) == [:circular(["A2"])]
-  expect after_first_part([accuracy("A2", "M1", follows: "A3"), accuracy("A3", "M1 A2")])
+  expect after_first_result([accuracy("A2", "M1", follows: "A2")]) == [:circular(["A2"])]
+  expect after_first_result([accuracy("A2", "M1", follows: "A3"), accuracy("A3", "M1 A2")])
     == [:circular(["A2", "A3"])]
 }
 
 test "follow-through that the slip itself would cost is refused" {
-  expect after_first_part([accuracy("A2", "M1 A1", follows: "A1")])
+  expect after_first_result([accuracy("A2", "M1 A1", follows: "A1")])
     == [:follow_through_needs_a_result("A2", "A1")]
-  expect after_first_part([
+  expect after_first_result([
     dependent("D2", "A1"),
     dependent("D3", "D2"),
     accuracy("A3", "D3", follows: "A1"),
@@ -97,7 +98,7 @@ test "follow-through that the slip itself would cost is refused" {
 }
 
 test "each follower that needs its source is named, and no other" {
-  expect after_first_part([
+  expect after_first_result([
     accuracy("A2", "M1"),
     dependent("D1", "A1"),
     dependent("D2", "A2"),
@@ -109,28 +110,28 @@ test "each follower that needs its source is named, and no other" {
 
 test "an independent mark needs nothing, and can follow and be followed" {
   expect flaws_of([independent("B1")]) == []
-  expect after_first_part([independent("B2", follows: "A1"), accuracy("A3", "M1", follows: "B2")])
+  expect after_first_result([independent("B2", follows: "A1"), accuracy("A3", "M1", follows: "B2")])
     == []
-  expect after_first_part([Mark { ..independent("B2"), needs: ids("M1") }])
+  expect after_first_result([Mark { ..independent("B2"), needs: ids("M1") }])
     == [:independent_with_needs("B2")]
 }
 
 test "an independent mark is a result in every other rule" {
-  expect after_first_part([independent("B1"), accuracy("A2", "B1")])
+  expect after_first_result([independent("B1"), accuracy("A2", "B1")])
     == [:accuracy_without_method("A2")]
-  expect after_first_part([independent("B1", follows: "M1")]) == [:follows_a_method("B1", "M1")]
-  expect after_first_part([independent("B1"), accuracy("A2", "M1 B1", follows: "A1")])
+  expect after_first_result([independent("B1", follows: "M1")]) == [:follows_a_method("B1", "M1")]
+  expect after_first_result([independent("B1"), accuracy("A2", "M1 B1", follows: "A1")])
     == [:follow_through_needs_a_result("A2", "B1")]
 }
 
 test "an accuracy mark may imply any of the methods that it needs" {
   implier = accuracy("A2", "M1 D2 A1", implies: each("M1", "D2", "D2 M1"))
-  expect after_first_part([dependent("D2", "M1"), implier]) == []
+  expect after_first_result([dependent("D2", "M1"), implier]) == []
 }
 
 test "it can't imply a result, a stranger, or a method that only its needs need" {
-  expect after_first_part([accuracy("A2", "M1", implies: "Z9")]) == [:unknown_mark("A2", "Z9")]
-  expect after_first_part([
+  expect after_first_result([accuracy("A2", "M1", implies: "Z9")]) == [:unknown_mark("A2", "Z9")]
+  expect after_first_result([
     independent("B1"),
     dependent("D2", "M1"),
     accuracy("A2", "D2 A1 B1", implies: "A1 B1 A2 D2 M1"),
@@ -145,11 +146,12 @@ test "it can't imply a result, a stranger, or a method that only its needs need"
 
 test "no other kind of mark can imply" {
   mark = each(method("X"), dependent("X", "M1"), independent("X"))
-  expect after_first_part([Mark { ..mark, implies: ids("M1") }]) == [:implies_without_accuracy("X")]
+  expect after_first_result([Mark { ..mark, implies: ids("M1") }])
+    == [:implies_without_accuracy("X")]
 }
 
 test "a name that isn't in the scheme is reported once, however many clauses have it" {
-  expect after_first_part([accuracy("A2", "M1 Z9", follows: "Z8 Z9", implies: "Z9 Z7")])
+  expect after_first_result([accuracy("A2", "M1 Z9", follows: "Z8 Z9", implies: "Z9 Z7")])
     == [:unknown_mark("A2", "Z9"), :unknown_mark("A2", "Z8"), :unknown_mark("A2", "Z7")]
 }
 
@@ -172,6 +174,6 @@ test "a refusal lists the flaws of just the first check that finds any" {
 
   // The marks go in backward, so that the order of the lines can't be what decides.
   first = each(0..faults.size)
-  expect after_first_part(faults[first..].reversed().flat_map(fault => fault.0))
+  expect after_first_result(faults[first..].reversed().flat_map(fault => fault.0))
     == [faults[first].1]
 }

@@ -18,13 +18,16 @@ pub type Score {
   pub readonly scheme: Scheme,
   pub readonly verdicts: Map<Text, Verdict>,  // by id
   pub readonly counted: Route,                // the way that counts for each part
-  pub readonly earned: Int,                   // the points of the marks that were given
+  // The student's total, which is the points of the marks that were given. Despite its name, it
+  // leaves out marks that were set aside, though `is_earned` is true of those.
+  pub readonly earned: Int,
 }
   claim every id, _ in @scheme.marks { @verdicts.has(id) }
-  claim @earned == @scheme.marks.values().sum(mark => points_earned(@verdicts, mark))
+  claim @earned == @scheme.marks.values().sum(mark => points_given(@verdicts, mark))
   claim is_route(@counted, @scheme.marks)
   claim every id, mark in @scheme.marks { names_counted_way(@verdicts[id], mark, @counted) }
 
+// Whether the mark was earned, and is in no way or in one that counts.
 pub fn Score.is_given(self, id: Str) -> Bool { is_given(@verdicts, id) }
 
 // Whether the mark was given or set aside.
@@ -51,10 +54,11 @@ pub fn Score.points(self, id: Str) -> Int {
   require @scheme.marks.has(id)
   claim result == if @is_given(id) { @scheme.marks[id].points } else { 0 }
 
-  points_earned(@verdicts, @scheme.marks[id])
+  points_given(@verdicts, @scheme.marks[id])
 }
 
-fn points_earned(verdicts: Map<Text, Verdict>, mark: Mark) -> Int {
+// A mark that was set aside adds nothing.
+fn points_given(verdicts: Map<Text, Verdict>, mark: Mark) -> Int {
   if is_given(verdicts, mark.id) { mark.points } else { 0 }
 }
 
@@ -99,7 +103,7 @@ pub fn score(scheme: Scheme, observations: [Observation]) -> Score fails BadObse
 
   claim if succeeds { are_best_ways(result.counted, scheme.marks, result.verdicts) }
 
-  // Each mark counts once: it's either earned or lost.
+  // The total has each given mark's points once, and nothing for any other mark.
   claim if succeeds {
     result.earned
       == scheme.marks.values().sum(mark => if result.is_given(mark.id) { mark.points } else { 0 })
@@ -182,14 +186,14 @@ fn score_work(scheme: Scheme, work: Map<Text, Work>) -> Score {
   set_aside(edit verdicts, scheme.marks, counted)
   proof all_stay_true(scheme.marks, work, judged, verdicts)
   proof stay_best(counted, scheme.marks, judged, verdicts)
-  Score { scheme, earned: total_earned(scheme, verdicts), verdicts, counted }
+  Score { scheme, earned: total_given(scheme, verdicts), verdicts, counted }
 }
 
 // This can't overflow, since the scheme's points add up to an Int.
-fn total_earned(scheme: Scheme, verdicts: Map<Text, Verdict>) -> Int {
-  claim result == scheme.marks.values().sum(mark => points_earned(verdicts, mark))
+fn total_given(scheme: Scheme, verdicts: Map<Text, Verdict>) -> Int {
+  claim result == scheme.marks.values().sum(mark => points_given(verdicts, mark))
 
   var total = 0
-  for _, mark in scheme.marks { total += points_earned(verdicts, mark) }
+  for _, mark in scheme.marks { total += points_given(verdicts, mark) }
   total
 }

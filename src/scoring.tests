@@ -3,6 +3,8 @@ import ./helpers {
   score_with, two_by_two,
 }
 
+// Needs
+
 test "correct work earns full marks" {
   marks = [Mark { ..method("M1"), points: 2 }, accuracy("A1", "M1"), dependent("D1", "A1")]
   expect score_with(marks, []).earned == 4
@@ -45,8 +47,10 @@ test "nobody is scored on incomplete observations" {
   expect score(Scheme.new([method("M1")]), []) fails BadObservations { .. }
 }
 
+// Follow-through
+
 // The second result may follow the first, and the third may follow the second.
-fn three_parts() -> List<Mark> {
+fn three_results() -> List<Mark> {
   [
     method("M1"),
     accuracy("A1", "M1"),
@@ -59,47 +63,47 @@ fn three_parts() -> List<Mark> {
 
 test "a slip that's followed through twice costs one mark" {
   slips = [saw("A1", :wrong), saw("A2", following("A1")), saw("A3", following("A2"))]
-  result = score_with(three_parts(), slips)
+  result = score_with(three_results(), slips)
   expect result.earned == 5
   expect result.verdicts["A3"] == Verdict { merit: :followed_through(ids("A2")), unmet: ids("") }
 }
 
-test "follow-through survives a wrong method in the earlier part" {
+test "follow-through survives a wrong method behind the earlier result" {
   slips = [saw("M1", :wrong), saw("A1", :wrong), saw("A2", following("A1"))]
-  expect score_with(three_parts(), slips).is_given("A2")
+  expect score_with(three_results(), slips).is_given("A2")
 }
 
 test "follow-through needs its own method" {
   slips = [saw("A1", :wrong), saw("M2", :wrong), saw("A2", following("A1"))]
-  result = score_with(three_parts(), slips)
+  result = score_with(three_results(), slips)
   expect not result.is_given("A2") and result.verdicts["A2"].unmet == ids("M2")
 }
 
 test "every wrong value that a result rests on has to be allowed" {
   slips = [saw("A1", :wrong), saw("A2", :wrong), saw("A3", following("A1 A2"))]
-  result = score_with(three_parts(), slips)
+  result = score_with(three_results(), slips)
   expect not result.is_given("A3") and result.verdicts["A3"].merit == :not_allowed(ids("A1"))
 }
 
 test "a valid approach on a wrong value keeps its mark" {
   slips = [saw("A1", :wrong), saw("M2", following("A1")), saw("D3", following("A1"))]
-  expect score_with(three_parts(), slips).earned == 5
+  expect score_with(three_results(), slips).earned == 5
 }
 
-test "a mark that's given by follow-through meets another's need" {
+test "a mark that's earned by follow-through meets another's need" {
   slips = [saw("A1", :wrong), saw("A2", following("A1"))]
-  expect score_with(three_parts() + [dependent("D4", "A2")], slips).is_given("D4")
+  expect score_with(three_results() + [dependent("D4", "A2")], slips).is_given("D4")
 }
 
 test "a method can need the first slip behind the result that's followed" {
-  marks = three_parts() + [dependent("D4", "A1"), accuracy("A4", "D4", follows: "A2")]
+  marks = three_results() + [dependent("D4", "A1"), accuracy("A4", "D4", follows: "A2")]
   result =
     score_with(marks, [saw("A1", :wrong), saw("A2", following("A1")), saw("A4", following("A2"))])
   expect result.verdicts["A4"] == Verdict { merit: :followed_through(ids("A2")), unmet: ids("D4") }
 }
 
 test "a method can need another result that the slip spoiled" {
-  marks = three_parts()
+  marks = three_results()
     + [accuracy("A4", "M2"), dependent("D5", "A4"), accuracy("A5", "D5", follows: "A1")]
   result =
     score_with(marks, [saw("A1", :wrong), saw("A4", following("A1")), saw("A5", following("A1"))])
@@ -113,6 +117,8 @@ test "an independent mark follows through only where the scheme allows it" {
   expect result.is_given("B2") and result.earned == 1
   expect result.verdicts["B3"].merit == :not_allowed(ids("B1"))
 }
+
+// Needs in a part with several ways
 
 test "either way alone gets full marks, and the other's marks are untried" {
   (way, taken, other) = each(("factorise", "M1 A1", "N2"), ("complete", "N1 N2 C1", "M1"))

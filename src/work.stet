@@ -14,7 +14,8 @@ pub type Work =
 
 pub data Observation { mark: Text, work: Work }
 
-// An earlier wrong value never costs a method, and costs a result unless the scheme allows it.
+// Whether the work is good enough for the mark. An earlier wrong value never costs a method, and
+// costs a result unless the scheme allows it.
 pub spec fn deserves(mark: Mark, work: Work) -> Bool {
   work is :correct
     or (work is :follows(sources)

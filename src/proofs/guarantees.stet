@@ -423,7 +423,7 @@ proof fn adding_implies_adds_no_other_problem(
   }
 }
 
-// For `a_perfect_answer_gets_every_mark`
+// For `a_perfect_answer_gets_full_marks`
 
 proof fn a_perfect_answer_so_far(scheme: Scheme, observations: [Observation], count: Int) {
   require 0 <= count <= scheme.order.size, every seen in observations { seen.work is :correct }

@@ -29,36 +29,42 @@ spec fn names(marks: Map<Text, Mark>, id: Text, clause: Clause, named: Text) -> 
   marks.has(id) and marks[id].names(clause).has(named)
 }
 
-// Whether `lost` has every mark that needs one of its marks.
-spec fn is_closed(lost: Set<Text>, marks: Map<Text, Mark>) -> Bool {
+// Whether `resting` has every mark that needs one of its marks.
+spec fn is_closed(resting: Set<Text>, marks: Map<Text, Mark>) -> Bool {
   every id, mark in marks {
-    every need in mark.needs { lost.has(id) or not lost.has(need) }
+    every need in mark.needs { resting.has(id) or not resting.has(need) }
   }
 }
 
-proof fn search_finds_all(marks: Map<Text, Mark>, source: Text, lost: Set<Text>) {
-  require lost.has(source), is_closed(lost, marks)
-  claim every id: Text { lost.has(id) or not rests_on(marks, id, source) }
+proof fn search_finds_all(marks: Map<Text, Mark>, source: Text, resting: Set<Text>) {
+  require resting.has(source), is_closed(resting, marks)
+  claim every id: Text { resting.has(id) or not rests_on(marks, id, source) }
 
   prove every id: Text {
     every length: Length {
-      lost.has(id) or not rests_on_within(marks, id, source, length.links)
+      resting.has(id) or not rests_on_within(marks, id, source, length.links)
     }
   } by {
-    search_finds(marks, source, lost, id, length.links)
+    search_finds(marks, source, resting, id, length.links)
   }
 }
 
-proof fn search_finds(marks: Map<Text, Mark>, source: Text, lost: Set<Text>, id: Text, links: Int) {
-  require lost.has(source), is_closed(lost, marks)
+proof fn search_finds(
+  marks: Map<Text, Mark>,
+  source: Text,
+  resting: Set<Text>,
+  id: Text,
+  links: Int,
+) {
+  require resting.has(source), is_closed(resting, marks)
   decreases links
-  claim lost.has(id) or not rests_on_within(marks, id, source, links)
+  claim resting.has(id) or not rests_on_within(marks, id, source, links)
 
   if links > 0 and marks.has(id) {
     prove every need in marks[id].needs {
-      lost.has(need) or not rests_on_within(marks, need, source, links - 1)
+      resting.has(need) or not rests_on_within(marks, need, source, links - 1)
     } by {
-      search_finds(marks, source, lost, need, links - 1)
+      search_finds(marks, source, resting, need, links - 1)
     }
   }
 }
