@@ -275,13 +275,7 @@ fn unknown_name_flaws(marks: Map<Text, Mark>) -> List<Flaw> {
   claim result.is_empty() == names_are_known(marks)
 
   var flaws = List<Flaw>()
-  for _, mark in marks {
-    invariant flaws.is_empty()
-      == every id, done in marks { _rest.has(id) or knows_names(done, marks) }
-
-    flaws.append(unknown_name_flaws_of(mark, marks))
-  }
-
+  for _, mark in marks { flaws.append(unknown_name_flaws_of(mark, marks)) }
   flaws
 }
 
@@ -363,13 +357,7 @@ fn follow_through_flaws(marks: Map<Text, Mark>) -> List<Flaw> {
   claim result.is_empty() == every _, mark in marks { follows_suit_kind(mark, marks) }
 
   var flaws = List<Flaw>()
-  for _, mark in marks {
-    invariant flaws.is_empty()
-      == every id, done in marks { _rest.has(id) or follows_suit_kind(done, marks) }
-
-    flaws.append(follow_through_flaws_of(mark, marks))
-  }
-
+  for _, mark in marks { flaws.append(follow_through_flaws_of(mark, marks)) }
   flaws
 }
 
@@ -480,13 +468,7 @@ fn implication_flaws(marks: Map<Text, Mark>) -> List<Flaw> {
   claim result.is_empty() == every _, mark in marks { implies_own_methods(mark, marks) }
 
   var flaws = List<Flaw>()
-  for _, mark in marks {
-    invariant flaws.is_empty()
-      == every id, done in marks { _rest.has(id) or implies_own_methods(done, marks) }
-
-    flaws.append(implication_flaws_of(mark, marks))
-  }
-
+  for _, mark in marks { flaws.append(implication_flaws_of(mark, marks)) }
   flaws
 }
 

@@ -128,7 +128,7 @@ proof fn no_less_credit_scores_no_less(
 
   adding_implies_keeps_ids(low, high)
   score_earns_by_credit(low, low_seen)
-  score_earns_by_credit(high, high_seen)
+  score_earns_by_credit(high, high_seen)  // Both scores are then compared mark by mark.
   if score(low, low_seen) returns before {
     if score(high, high_seen) returns after {
       no_fewer_marks_so_far(
@@ -354,7 +354,7 @@ proof fn alike_students_earn_one_mark_alike(
   }
 
   score_earns_by_credit(scheme, first)
-  score_earns_by_credit(scheme, second)
+  score_earns_by_credit(scheme, second)  // So only their credit and their needs could differ.
   if score(scheme, first) returns one {
     if score(scheme, second) returns other {
       prove is_credited(scheme, first, id) == is_credited(scheme, second, id)
